@@ -1,0 +1,46 @@
+// These tests run the real server on a simulated network, disk and clock.
+import codec
+import sha256
+import server/scenarios { TestClient, anonymous, as_user }
+import ./shorthand
+
+with scenarios
+
+fn with_server(scene: fn()) {
+  scenarios.run(main, settings: ["TESTER_NAME=tess", "TESTER_PASSWORD=tess password"], scene)
+}
+
+fn enter(path: Str, name: Str) -> TestClient {
+  as_user(name).with_login(anonymous().post(path, "name={name}&password={name}+password", :form))
+}
+
+fn tester() -> TestClient { enter("/login", "tess") }
+
+// ## Runs
+
+test "only the tester uploads a log" {
+  with_server(() => {
+    log = shorthand.log(["x+1", "x=1"])
+    expect anonymous().post("/runs", log).status() == 401
+    expect enter("/join", "acme").post("/runs", log).status() == 403
+
+    run = tester().post("/runs", log)
+    expect run.status() == 201 and run.int_at("transaction_count") == 2
+    expect run.text_at("log_sha256") == codec.hex(sha256.sha256(log))
+  })
+}
+
+test "a log that can't be reasoned about is refused, with the place of the mistake" {
+  with_server(() => {
+    tess = tester()
+    log = shorthand.log(["x+1", "x=1 x+2"])
+    for (right, wrong, field) in [
+      (`"value":2`, `"value":1`, "transactions[1].operations[1].value"),
+      (`"T1"`, `"T0"`, "transactions[1].id"),
+      (`"outcome":"committed",`, "", "transactions[0].outcome"),
+    ] {
+      refused = tess.post("/runs", log.replace(right, wrong))
+      expect refused.status() == 400 and refused.text_at("field") == field
+    }
+  })
+}
