@@ -1,7 +1,10 @@
 // The checker decides whether an example shows that no serial order explains its transactions. It
 // looks at nothing but the example, and shares no reasoning with the search that proposes one.
+part soundness
+
 import json { Json }
 import ./history { Append, Place, Read, Transaction, operation_at }
+import ./serial { Instant, appended, contents, explains, is_earlier }
 
 // Says that one operation ran before another on the same list. There are three ways to know that:
 // - An append is before a read that saw its value.
@@ -38,7 +41,11 @@ pub fn verify(take example: Example) -> Evidence {
 pub fn flaw(transactions: [Transaction], anomaly: Anomaly) -> Flaw? {
   if history.repeated_id(transactions) is not none { return :repeated_id }
   if history.repeated_append(transactions) is not none { return :repeated_append }
+  anomaly_flaw(transactions, anomaly)
+}
 
+// The same, for transactions that are already known to append no value twice.
+pub fn anomaly_flaw(transactions: [Transaction], anomaly: Anomaly) -> Flaw? {
   match anomaly {
     :cycle(cycle) => {
       if not is_closed(cycle.steps) { return :not_a_cycle }

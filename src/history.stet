@@ -24,19 +24,47 @@ pub fn operation_at(history: [Transaction], place: Place) -> read Operation? {
   (try history.get(place.transaction)).operations.get(place.operation)
 }
 
+pub spec fn appends_are_unique(history: [Transaction]) -> Bool {
+  every t, transaction in history {
+    every o, operation in transaction.operations {
+      every u, other in history {
+        every p, repeat in other.operations {
+          if operation is :append(_) and repeat == operation { t == u and o == p }
+        }
+      }
+    }
+  }
+}
+
 // Finds an append of a value that an earlier one gave to the same list. A history that has one is
 // no use, since a read of that value doesn't say which transaction it saw.
 pub fn repeated_append(history: [Transaction]) -> Place? {
-  var seen = Set<Append>()
+  claim if result is none { appends_are_unique(history) }
+
+  var places = Map<Append, Place>()
   for t, transaction in history {
+    invariant every u in 0..t { is_indexed(places, u, history[u].operations) }
+
     for o, operation in transaction.operations {
+      invariant every u in 0..t { is_indexed(places, u, history[u].operations) }
+      invariant is_indexed(places, t, transaction.operations[..o])
+
       :append(append) = operation else continue
-      if seen.has(append) { return Place { transaction: t, operation: o } }
-      seen.add(append)
+      place = Place { transaction: t, operation: o }
+      if places.has(append) { return place }
+      places[append] = place
     }
   }
 
   none
+}
+
+spec fn is_indexed(places: Map<Append, Place>, t: Int, operations: [Operation]) -> Bool {
+  every o, operation in operations {
+    if operation is :append(append) {
+      places.get(append) is some(place) and place.transaction == t and place.operation == o
+    }
+  }
 }
 
 // Finds a transaction that has an earlier one's id.
