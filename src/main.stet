@@ -10,11 +10,13 @@ import server/http
 import server/members
 import server/saved_state
 import ./accounts
+import ./checks
 import ./runs
 import ./state { database, tester_role }
 
 fn add_routes(edit router: http.Router<Text>) {
   accounts.add_routes(edit router)
+  checks.add_routes(edit router)
   runs.add_routes(edit router)
   router.health("/healthz", () => true)
 }

@@ -44,3 +44,28 @@ test "a log that can't be reasoned about is refused, with the place of the mista
     }
   })
 }
+
+// ## The checker
+
+const write_skew = `
+  {"transactions": [
+    {"id": "A", "outcome": "committed", "operations": [
+      {"type": "read", "list": "x", "values": []}, {"type": "append", "list": "y", "value": 1}]},
+    {"id": "B", "outcome": "committed", "operations": [
+      {"type": "read", "list": "y", "values": []}, {"type": "append", "list": "x", "value": 2}]}],
+   "anomaly": {"type": "cycle", "steps": [
+    {"before": {"transaction": 0, "operation": 0}, "after": {"transaction": 1, "operation": 1}},
+    {"before": {"transaction": 1, "operation": 0}, "after": {"transaction": 0, "operation": 1}}]}}
+  `
+
+test "anyone can have an example checked and explained" {
+  with_server(() => {
+    verdict = anonymous().post("/check", write_skew)
+    expect verdict.json_at("passes") == "true"
+    expect verdict.text_at("explanation.0")
+      == "A's read of x came before B's append of 2 to x, because the read lacks that value."
+
+    doubtful = anonymous().post("/check", write_skew.replace("committed", "unknown"))
+    expect doubtful.body == `{"passes":false,"flaw":"unforced_step"}`
+  })
+}
