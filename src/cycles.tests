@@ -1,0 +1,52 @@
+import ./shorthand { parse }
+
+// For each tangle, the transactions in its cycle, which has to pass the checker.
+fn cycles_in(texts: [Text]) -> List<List<Int>?> {
+  transactions = parse(texts.map(text => text[..]))
+  tangles(transactions.size, timelines.survey(transactions).timelines).map(tangle => {
+    cycle = try tangle.short_cycle()
+    expect checker.flaw(transactions, :cycle(cycle)) is none
+    cycle.steps.map(step => step.before.transaction).sorted()
+  })
+}
+
+// Each transaction sees the append of the one before it, and the first sees the last one's.
+fn ring(size: Int) -> List<Text> {
+  List.filled_by(size, t => "k{t}+1 k{(t + size - 1) % size}=1")
+}
+
+test "a transaction that reads a list and then appends to it is no cycle" {
+  expect cycles_in(["x= x+1", "x=1 x+2", "x=1,2 x+3 x=1,2,3"]).is_empty()
+}
+
+test "write skew and a lost update are found, even if nothing read their appends" {
+  expect cycles_in(["x= y+1", "y= x+1"]) == [[0, 1]]
+  expect cycles_in(["x= x+1", "x= x+2"]) == [[0, 1]]
+}
+
+test "a long fork is found" {
+  expect cycles_in(["x+1", "y+1", "x=1 y=", "x= y=1"]) == [[0, 1, 2, 3]]
+}
+
+test "an unknown transaction is in a cycle only if something saw it" {
+  expect cycles_in(["unknown x+1 y+1", "x=1 y="]) == [[0, 1]]
+  expect cycles_in(["unknown x= y+1", "y= x+1"]).is_empty()
+}
+
+test "separate tangles each get a cycle, the smaller first" {
+  expect cycles_in(ring(3) + ["x= y+1", "y= x+1"]) == [[3, 4], [0, 1, 2]]
+}
+
+test "a stale read that tangles thousands of transactions gets a cycle of two" {
+  var texts: List<Text> = ["k0+1"]
+  for t in 1..3000 { texts.push("k{t - 1}=1 k{t}+1") }
+  texts[1500] += " stale+1 fresh+1"
+  texts[0] += " stale+2"
+  texts.insert(1000, "stale= fresh=1 k2999=1")
+  expect cycles_in(texts) == [[1000, 1501]]
+}
+
+test "a cycle of more than 100 steps is too long to be an example" {
+  expect cycles_in(ring(100))[0]?.size == 100
+  expect cycles_in(ring(101)) == [none]
+}
