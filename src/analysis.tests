@@ -1,0 +1,153 @@
+import random
+import ./history { Outcome }
+import ./shorthand { parse }
+
+test "an example has only the operations and values that it needs" {
+  analysis = analyze(parse(["x+1 x+2 y+1", "z+1 x=1,2 z=1 y+2", "y=1 w+1 x+3", "x=1,2,3"]))
+  [evidence] = analysis.evidence else panic("there's one anomaly")
+  expect evidence.example.transactions.map(it => (it.id, it.operations))
+    == [("T2", parse(["y= x+3"])[0].operations), ("T1", parse(["x= y+2"])[0].operations)]
+}
+
+test "a value that a read repeats many times is shown twice" {
+  evidence = analyze(parse(["x+1", "x=1,1,1,1"])).evidence[0]
+  expect evidence.example.transactions == parse(["x+1", "x=1,1"])
+}
+
+test "many aborted reads don't crowd out a cycle" {
+  analysis = analyze(parse(List.filled(50, "z=1"[..]) + ["failed z+1", "x= y+1", "y= x+1"]))
+  expect analysis.anomaly_count == 51 and analysis.evidence.size == 11
+  expect analysis.evidence[0].example.anomaly is :cycle(_)
+}
+
+test "an empty log has no anomalies" { expect analyze([]).anomaly_count == 0 }
+
+// ## Against a model that tries every serial order
+
+type Lists = Map<Text, List<Int>>
+
+fn is_serializable(waiting: [Transaction], lists: Lists = Map()) -> Bool {
+  if waiting.all(transaction => transaction.outcome != :committed) { return true }
+  for position, next in waiting {
+    if next.outcome == :failed { continue }
+    after = replay(next, copy lists) else continue
+    if is_serializable(waiting[..position] + waiting[position + 1..], after) { return true }
+  }
+
+  false
+}
+
+fn replay(transaction: Transaction, take lists: Lists) -> Lists? {
+  for operation in transaction.operations {
+    match operation {
+      :append(append) => lists.get_or_insert(append.list, []).push(append.value)
+      :read(seen) => {
+        is_right = lists.get_or_insert(seen.list, []) == seen.values
+        if transaction.outcome == :committed and not is_right { return none }
+      }
+    }
+  }
+
+  lists
+}
+
+// A few transactions on a database that sometimes serves an old snapshot, keeps a failed write or
+// garbles a read. They're logged in any order.
+fn sloppy_history(edit rng: random.Rng) -> List<Transaction> {
+  var versions: List<Lists> = [Map()], transactions = List<Transaction>()
+  for t in 0..3 + rng.below(4) {
+    var latest = versions[versions.size - 1], operations = List<Operation>()
+    version = if rng.below(3) > 0 { rng.below(versions.size) } else { versions.size - 1 }
+    var snapshot = copy versions[version]
+    for o in 0..2 + rng.below(3) {
+      list = "k{rng.below(3)}"
+      if rng.below(2) == 0 {
+        operations.push(:append(Append { list, value: 4 * t + o }))
+        snapshot.get_or_insert(list, []).push(4 * t + o)
+        latest.get_or_insert(list, []).push(4 * t + o)
+      } else {
+        values = garble(edit rng, snapshot.get_or_insert(list, []))
+        operations.push(:read(Read { list, values }))
+      }
+    }
+
+    // The chance, in sixes, that the transaction takes effect.
+    (outcome, chance) = match rng.below(6) {
+      0 => (Outcome.failed, 2)
+      1 | 2 => (Outcome.unknown, 3)
+      else => (Outcome.committed, 6)
+    }
+
+    if rng.below(6) < chance { versions.push(latest) }
+    if rng.below(20) == 0 { operations.reverse() }
+    transactions.push(Transaction { id: "T{t}", outcome, operations })
+  }
+
+  rng.shuffle(edit transactions)
+  transactions
+}
+
+fn garble(edit rng: random.Rng, take values: List<Int>) -> List<Int> {
+  if values.is_empty() { return values }
+  position = rng.below(values.size)
+  match rng.below(30) {
+    0 => _ = values.remove(position)
+    1 => values.swap(0, position)
+    2 => values.push(values[position])
+    else => {}
+  }
+
+  values
+}
+
+// Whether the excerpt is the original with some operations and some of its reads' values left out.
+fn is_excerpt(excerpt: Transaction, original: Transaction) -> Bool {
+  excerpt.id == original.id
+    and excerpt.outcome == original.outcome
+    and is_subsequence(
+      excerpt.operations,
+      original.operations,
+      (part, whole) => match (part, whole) {
+        (:read(few), :read(all)) =>
+          few.list == all.list and is_subsequence(few.values, all.values, (a, b) => a == b)
+        else => part == whole
+      },
+    )
+}
+
+fn is_subsequence<T>(part: [T], whole: [T], matches: fn(T, T) -> Bool) -> Bool {
+  var found = 0
+  for item in whole {
+    if found < part.size and matches(part[found], item) { found += 1 }
+  }
+
+  found == part.size
+}
+
+// Returns whether the history had an anomaly.
+fn compare_with_model(transactions: [Transaction]) -> Bool {
+  analysis = analyze(transactions)
+  expect analysis.evidence.is_empty() == is_serializable(transactions)
+  expect analysis.evidence.is_empty() == (analysis.anomaly_count == 0)
+  for evidence in analysis.evidence {
+    excerpts = evidence.example.transactions
+    expect not is_serializable(excerpts)
+    expect excerpts.all(excerpt => transactions.any(original => is_excerpt(excerpt, original)))
+  }
+
+  not analysis.evidence.is_empty()
+}
+
+test "there's evidence exactly when no serial order explains a log" (seed: Int) {
+  var rng = random.new(seed)
+  _ = compare_with_model(sloppy_history(edit rng))
+}
+
+test "the same, on enough logs of both kinds to mean something" {
+  var rng = random.new(1), anomalous = 0
+  for _ in 0..20_000 {
+    if compare_with_model(sloppy_history(edit rng)) { anomalous += 1 }
+  }
+
+  expect 4_000 < anomalous < 16_000
+}
