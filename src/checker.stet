@@ -3,6 +3,7 @@
 part soundness
 
 import json { Json }
+import server/store
 import ./history { Append, Place, Read, Transaction, operation_at }
 import ./serial { Instant, appended, contents, explains, is_earlier }
 
@@ -28,6 +29,8 @@ pub data Example is Json { transactions: List<Transaction>, anomaly: Anomaly }
 // An example that has passed the checker.
 pub type Evidence { pub readonly example: Example }
   claim flaw(@example.transactions, @example.anomaly) is none
+
+pub Evidence is store.Row
 
 pub type Flaw = repeated_id | repeated_append | not_a_cycle | unforced_step | not_an_aborted_read
 pub Flaw is Json

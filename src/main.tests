@@ -1,7 +1,7 @@
 // These tests run the real server on a simulated network, disk and clock.
 import codec
 import sha256
-import server/scenarios { TestClient, anonymous, as_user }
+import server/scenarios { TestClient, anonymous, as_user, power_loss, start }
 import ./shorthand
 
 with scenarios
@@ -42,6 +42,36 @@ test "a log that can't be reasoned about is refused, with the place of the mista
       refused = tess.post("/runs", log.replace(right, wrong))
       expect refused.status() == 400 and refused.text_at("field") == field
     }
+  })
+}
+
+test "a run's log and examples outlast a power failure" {
+  with_server(() => {
+    tess = tester()
+    log = shorthand.log(["z+1 z=1,7", "x= z=1 y+1", "y= x+1"])
+    id = tess.post("/runs", log).text_at("id")
+    power_loss()
+    start([])
+
+    expect tess.get("/runs/{id}/log").body == log
+    run = tess.get("/runs/{id}")
+    expect run.int_at("example_count") == 1 and run.int_at("stray_value_count") == 1
+    expect tess.get("/runs").json_at("items.0") == run.body
+
+    evidence = tess.get("/runs/{id}/examples").json_at("examples.0.evidence")
+    expect not evidence.contains("T0")
+    expect anonymous().post("/check", evidence).json_at("passes") == "true"
+  })
+}
+
+test "runs are listed in pages, newest first" {
+  with_server(() => {
+    tess = tester()
+    for name in ["a", "b", "c"] { _ = tess.post("/runs", shorthand.log([], name)) }
+    first = tess.get("/runs?limit=2")
+    expect first.text_at("items.0.database") == "c" and first.int_at("items.size") == 2
+    rest = tess.get("/runs?from={first.text_at("next")}")
+    expect rest.text_at("items.0.database") == "a" and rest.json_at("next") == "null"
   })
 }
 

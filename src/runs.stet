@@ -5,13 +5,23 @@ import json { Json }
 import sha256
 import server/http { Created, Reply, Request, Response, Staff }
 import server/verbs { Verbs }
+import ./analysis
+import ./checker { Example }
+import ./explanation
 import ./history { Transaction }
-import ./state { database, Run, Title }
+import ./paging { Page, Wanted }
+import ./state { database, Run, State, Title }
 
 const large_log = http.Options { max_body: 32 << 20, memory: 1 << 30, time_limit: 120s }
 
 pub fn add_routes(edit router: http.Router<Text>) {
-  router.with(large_log, group => group.write("POST /runs", upload))
+  router.read("GET /runs", list)
+  router.read("GET /runs/:id", show)
+  router.read("GET /runs/:id/examples", list_examples)
+  router.with(large_log, group => {
+    group.write("POST /runs", upload)
+    group.read("GET /runs/:id/log", download)
+  })
 }
 
 data Upload is Json { database: Title, transactions: List<Transaction> }
@@ -22,22 +32,28 @@ data RunView is Json {
   uploaded_at: Moment,
   log_sha256: Text,
   transaction_count: Int,
+  anomaly_count: Int,
+  example_count: Int,
+  stray_value_count: Int,
 }
 
-fn view(id: Str, run: Run) -> RunView {
+fn view(state: State, id: Str, run: Run) -> RunView {
   RunView {
     id,
     database: run.database,
     uploaded_at: run.uploaded_at,
     log_sha256: run.log_sha256,
     transaction_count: run.transaction_count,
+    anomaly_count: run.anomaly_count,
+    example_count: state.examples.count_under(id),
+    stray_value_count: run.stray_value_count,
   }
 }
 
 fn upload(tester: Staff<Text>, request: Request, body: http.Body, log: Upload) -> Response {
-  log_sha256 = request.compute(() => {
+  (found, log_sha256) = request.compute(() => {
     refuse_repeats(log.transactions)
-    codec.hex(sha256.sha256(body.bytes))
+    (analysis.analyze(log.transactions), codec.hex(sha256.sha256(body.bytes)))
   })
 
   database.write(request, tester, (state, tx) => {
@@ -47,10 +63,14 @@ fn upload(tester: Staff<Text>, request: Request, body: http.Body, log: Upload) -
       uploaded_at: tx.now,
       log_sha256,
       transaction_count: log.transactions.size,
+      anomaly_count: found.anomaly_count,
+      stray_value_count: found.stray_value_count,
     }
 
     state.runs.insert(id, run)
-    Created(view(id, run)).respond()
+    state.logs.insert(id, copy body.bytes)
+    for position, evidence in found.evidence { state.examples.insert((id, position + 1), evidence) }
+    Created(view(state, id, run)).respond()
   })
 }
 
@@ -65,4 +85,39 @@ fn refuse_repeats(transactions: [Transaction]) {
     field = "transactions[{place.transaction}].operations[{place.operation}].value"
     fail error.with_field(refusal, field)
   }
+}
+
+fn list(_: Staff<Text>, request: Request, wanted: Wanted) -> Page<RunView> {
+  database.read(request, state => {
+    rows = state.runs.all().reversed()
+    paging.reply(rows.page(wanted.from, wanted.limit, (id, run) => view(state, id, run)))
+  })
+}
+
+fn show(_: Staff<Text>, request: Request, id: Str) -> RunView {
+  database.read(request, state => view(state, id, error.found(state.runs.get(id))))
+}
+
+fn download(_: Staff<Text>, request: Request, id: Str) -> Response {
+  log = database.read(request, state => error.found(state.logs.get(id)))
+  http.json(200, log.into_text() else panic("it was read as JSON, and so is UTF-8"))
+}
+
+data ExampleView { number: Int, evidence: Example, explanation: List<Text> }
+data Examples is Json { examples: List<ExampleView> }
+
+fn list_examples(_: Staff<Text>, request: Request, id: Str) -> Examples {
+  database.read(request, state => {
+    if not state.runs.has(id) { fail error.not_found() }
+    Examples {
+      examples: state.examples.all()
+        .under(id)
+        .to_list()
+        .map((((_, number), evidence)) => ExampleView {
+          number,
+          evidence: evidence.example,
+          explanation: explanation.sentences(evidence),
+        }),
+    }
+  })
 }
