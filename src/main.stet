@@ -12,12 +12,14 @@ import server/saved_state
 import server/saved_state_disk
 import ./accounts
 import ./checks
+import ./findings
 import ./runs
 import ./state { database, tester_role }
 
 fn add_routes(edit router: http.Router<Text>) {
   accounts.add_routes(edit router)
   checks.add_routes(edit router)
+  findings.add_routes(edit router)
   runs.add_routes(edit router)
   router.health("/healthz", () => true)
 }

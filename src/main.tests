@@ -1,5 +1,6 @@
 // These tests run the real server on a simulated network, disk and clock.
 import codec
+import json
 import sha256
 import server/scenarios { TestClient, anonymous, as_user, power_loss, start }
 import ./shorthand
@@ -97,5 +98,72 @@ test "anyone can have an example checked and explained" {
 
     doubtful = anonymous().post("/check", write_skew.replace("committed", "unknown"))
     expect doubtful.body == `{"passes":false,"flaw":"unforced_step"}`
+  })
+}
+
+// ## Drafts
+
+data Account { client: TestClient, id: Text }
+
+fn join(name: Str) -> Account {
+  joined = anonymous().post("/join", "name={name}&password={name}+password", :form)
+  Account { client: as_user(name).with_login(joined), id: joined.text_at("id") }
+}
+
+// Its first example is a cycle, and its second is an aborted read.
+fn upload(tess: TestClient, database_name: Str = "ExampleDB 1.0") -> Text {
+  log = shorthand.log(["x= y+1", "y= x+1", "failed z+1", "z=1"], database_name)
+  tess.post("/runs", log).text_at("id")
+}
+
+fn wording(run: Str, example: Int = 1, title: Str = "Write skew") -> Text {
+  json.object()
+    .put("title", title)
+    .put("summary", "It isn't serializable.")
+    .put("run", run)
+    .put("example", example)
+    .finish()
+}
+
+fn new_finding(vendor_id: Str, words: Str) -> Text { "\{\"vendor\":\"{vendor_id}\",{words[1..]}" }
+
+// Returns the finding's id.
+fn draft(tess: TestClient, vendor: Account, run: Str, title: Str = "Write skew") -> Text {
+  tess.post("/findings", new_finding(vendor.id, wording(run, 1, title))).text_at("id")
+}
+
+test "the tester drafts, revises and discards a finding" {
+  with_server(() => {
+    tess = tester()
+    run = upload(tess)
+    id = draft(tess, join("acme"), run)
+    examples = tess.get("/runs/{run}/examples")
+    expect tess.get("/findings/{id}").json_at("evidence") == examples.json_at("examples.0.evidence")
+
+    expect tess.put("/findings/{id}", wording(run, 2)).int_at("revision") == 2
+    expect tess.get("/findings/{id}").json_at("evidence") == examples.json_at("examples.1.evidence")
+    expect tess.get("/findings").text_at("items.0.vendor") == "acme"
+
+    expect tess.delete("/findings/{id}").status() == 204
+    expect tess.get("/findings/{id}").status() == 404
+  })
+}
+
+test "a finding needs a vendor, and evidence that the service found" {
+  with_server(() => {
+    (tess, acme) = (tester(), join("acme"))
+    own_id = anonymous().post("/login", "name=tess&password=tess+password", :form).text_at("id")
+    run = upload(tess)
+    clean_run = tess.post("/runs", shorthand.log(["x+1", "x=1"])).text_at("id")
+    for (body, field) in [
+      (new_finding("acme", wording(run)), "vendor"),
+      (new_finding(own_id, wording(run)), "vendor"),
+      (new_finding(acme.id, wording("nothing")), "run"),
+      (new_finding(acme.id, wording(run, 3)), "example"),
+      (new_finding(acme.id, wording(clean_run)), "example"),
+    ] {
+      refused = tess.post("/findings", body)
+      expect refused.status() == 400 and refused.text_at("field") == field
+    }
   })
 }

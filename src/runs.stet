@@ -9,8 +9,9 @@ import ./analysis
 import ./checker { Example }
 import ./explanation
 import ./history { Transaction }
+import ./lifecycle { Title }
 import ./paging { Page, Wanted }
-import ./state { database, Run, State, Title }
+import ./state { database, Run, State }
 
 const large_log = http.Options { max_body: 32 << 20, memory: 1 << 30, time_limit: 120s }
 

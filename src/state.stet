@@ -1,12 +1,17 @@
 // The stored data, and the rules that every change to it has to follow.
+part access, workflow
+
+import error
+import json { Json }
+import server/http
 import server/saved_state { Tx }
 import server/store
 import ./checker { Evidence }
+import ./lifecycle { Content, Finding, Prose, Title, Vendor }
+import ./paging { Wanted }
 
 // The role of the tester's account. Everyone else's is 0.
 pub const tester_role = 1
-
-pub type Title = Text where not it.is_blank() and it.char_count() <= 200
 
 // One uploaded log.
 pub data Run {
@@ -22,6 +27,7 @@ pub type State {
   pub runs: store.Table<Text, Run> = store.Table(),
   pub logs: store.Table<Text, List<u8>, store.OnDisk> = store.Table(),  // by run, as uploaded
   pub examples: store.Table<(Text, Int), Evidence> = store.Table(),     // by run and number
+  findings: store.Table<Text, Finding> = store.Table(),
 }
 
 pub State is store.Tables
@@ -32,15 +38,26 @@ pub State is saved_state.Stored {
   keeps_members = true
 
   fn rules(before: State, after: State, edit tx: Tx) {
-    State { runs, logs, examples } = after  // A new table won't compile until it's listed here.
+    // A new table won't compile until it's listed here.
+    State { runs, logs, examples, findings } = after
     is_tester = tx.role >= tester_role
 
     only_tester = runs.all_changes(before.runs, (_, _, _) => is_tester)
-    tx.guard_rule("only the tester changes a run", only_tester)
+      and findings.all_changes(before.findings, (_, _, _) => is_tester)
+    tx.guard_rule("only the tester changes a run or a finding", only_tester)
 
     fixed = logs.all_changes(before.logs, (id, _, _) => after.is_new_run(before, id))
       and examples.all_changes(before.examples, ((id, _), _, _) => after.is_new_run(before, id))
     tx.guard_rule("a log and its examples come with their run, and never change", fixed)
+
+    is_cited = findings.all_new_values(
+      before.findings,
+      finding => finding.content,
+      content => {
+        examples.get((content.run, content.example)) == some(content.evidence)
+      },
+    )
+    tx.guard_rule("a finding's evidence comes from the run that it names", is_cited)
   }
 }
 

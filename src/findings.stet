@@ -1,0 +1,53 @@
+// The routes for findings.
+import format
+import json { Json }
+import server/http { Created, Reply, Request, Response, SignedIn, Staff }
+import server/saved_state { Tx }
+import server/verbs { Verbs }
+import ./paging { Page, Wanted }
+import ./reports { Heading, Report }
+import ./state { database, signed_in, State, Wording, writer }
+
+pub fn add_routes(edit router: http.Router<Text>) {
+  router.read("GET /findings", list)
+  router.read("GET /findings/:id", show)
+  router.write("POST /findings", draft)
+  router.write("PUT /findings/:id", revise)
+  router.write("DELETE /findings/:id", discard)
+}
+
+fn list(caller: SignedIn<Text>, request: Request, wanted: Wanted) -> Page<Heading> {
+  database.read(request, state => reports.headings(state.dossiers(signed_in(caller), wanted)))
+}
+
+fn show(caller: SignedIn<Text>, request: Request, id: Str) -> Report {
+  database.read(request, state => reports.report(state.dossier(signed_in(caller), id)))
+}
+
+fn heading_after(state: State, tx: Tx, id: Str) -> Heading {
+  reports.heading(state.dossier(writer(tx), id))
+}
+
+// `vendor` is an account's id and not its name, since anyone can join under a vendor's name.
+data NewFinding is Json { vendor: Text, wording: format.Flat<Wording> }
+
+fn draft(tester: Staff<Text>, request: Request, new: NewFinding) -> Response {
+  database.write(request, tester, (state, tx) => {
+    id = state.draft(edit tx, new.vendor, new.wording.value)
+    Created(heading_after(state, tx, id)).respond()
+  })
+}
+
+fn revise(tester: Staff<Text>, request: Request, id: Str, wording: Wording) -> Response {
+  database.write(request, tester, (state, tx) => {
+    state.revise(tx, id, wording)
+    http.json_of(200, heading_after(state, tx, id))
+  })
+}
+
+fn discard(tester: Staff<Text>, request: Request, id: Str) -> Response {
+  database.write(request, tester, (state, tx) => {
+    state.discard(tx, id)
+    http.empty(204)
+  })
+}

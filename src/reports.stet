@@ -1,0 +1,52 @@
+// What clients are sent about a finding.
+import format
+import json { Json }
+import server/store
+import ./checker { Example }
+import ./explanation
+import ./paging { Page }
+import ./state { Dossier }
+
+// For lists, and for the response to a change.
+pub data Heading is Json { id: Text, title: Text, vendor: Text, database: Text, revision: Int }
+
+pub fn heading(dossier: Dossier) -> Heading {
+  Dossier { id, finding, run } = dossier
+  Heading {
+    id,
+    title: finding.content.title,
+    vendor: finding.vendor.name,
+    database: run.database,
+    revision: finding.revision,
+  }
+}
+
+pub fn headings(page: store.Page<Dossier>) -> Page<Heading> {
+  Page { items: page.items.map(heading), next: page.next }
+}
+
+pub data Source { run: Text, example: Int, log_sha256: Text, transaction_count: Int }
+
+pub data Report is Json {
+  heading: format.Flat<Heading>,
+  summary: Text,
+  source: Source,
+  evidence: Example,
+  explanation: List<Text>,
+}
+
+pub fn report(dossier: Dossier) -> Report {
+  content = dossier.finding.content
+  Report {
+    heading: format.Flat { value: heading(dossier) },
+    summary: content.summary,
+    source: Source {
+      run: content.run,
+      example: content.example,
+      log_sha256: dossier.run.log_sha256,
+      transaction_count: dossier.run.transaction_count,
+    },
+    evidence: content.evidence.example,
+    explanation: explanation.sentences(content.evidence),
+  }
+}

@@ -1,0 +1,42 @@
+// The changes that can be made to findings.
+part of state
+
+// What the tester writes for a finding. She cites its evidence, and can't supply her own.
+pub data Wording is Json { title: Title, summary: Prose, run: Text, example: Int }
+
+fn State.content_for(self, wording: Wording) -> Content {
+  Wording { title, summary, run, example } = wording
+  _ = error.check_field("run", @runs.get(run), "isn't a run's id")
+  evidence = error.check_field("example", @examples.get((run, example)), "isn't one of that run's")
+  Content { title, summary, run, example, evidence }
+}
+
+fn State.finding_to_manage(self, tx: Tx, id: Str) -> Finding {
+  if tx.role < tester_role { fail error.forbidden() }
+  error.found(@findings.get(id))
+}
+
+// Returns the new finding's id.
+pub fn State.draft(edit self, edit tx: Tx, vendor_id: Str, wording: Wording) -> Text {
+  if tx.role < tester_role { fail error.forbidden() }
+  account = error.check_field("vendor", tx.members.get(vendor_id), "isn't an account's id")
+  if account.role >= tester_role {
+    fail error.with_field(error.bad_request("can't be the tester"), "vendor")
+  }
+
+  id = tx.new_id()
+  vendor = Vendor { id: account.id, name: account.name }
+  @findings.insert(id, Finding { vendor, content: @content_for(wording) })
+  id
+}
+
+pub fn State.revise(edit self, tx: Tx, id: Str, wording: Wording) {
+  var finding = @finding_to_manage(tx, id)
+  finding.revise(@content_for(wording))
+  @findings.put(id, finding)
+}
+
+pub fn State.discard(edit self, tx: Tx, id: Str) {
+  _ = @finding_to_manage(tx, id)
+  @findings.remove(id)
+}
