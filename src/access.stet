@@ -2,20 +2,27 @@
 part of state
 
 // Who is asking. Only this module can make one, so a route can't ask as someone else.
-pub check Viewer { is_tester: Bool }
+pub check Viewer { id: Text, is_tester: Bool }
 
 pub fn signed_in(caller: http.SignedIn<Text>) -> Viewer {
-  Viewer { is_tester: caller.role >= tester_role }
+  Viewer { id: caller.id, is_tester: caller.role >= tester_role }
 }
 
 // Whoever a change is made for.
-pub fn writer(tx: Tx) -> Viewer { Viewer { is_tester: tx.role >= tester_role } }
+pub fn writer(tx: Tx) -> Viewer { Viewer { id: tx.user_id, is_tester: tx.role >= tester_role } }
+
+fn Viewer.may_see(self, finding: Finding) -> Bool {
+  match finding.stage {
+    :draft => @is_tester
+    :preview(_) => @is_tester or @id == finding.vendor.id
+  }
+}
 
 // A finding, and all that's shown with it.
 pub data Dossier { id: Text, finding: Finding, run: Run }
 
 fn State.reveal_to(self, viewer: Viewer, id: Str, finding: Finding) -> Dossier? {
-  if not viewer.is_tester { return none }
+  if not viewer.may_see(finding) { return none }
   run = @runs.get(finding.content.run) else panic("runs are never removed")
   Dossier { id, finding, run }
 }
@@ -25,8 +32,13 @@ pub fn State.dossier(self, viewer: Viewer, id: Str) -> Dossier {
   error.found(@reveal_to(viewer, id, error.found(@findings.get(id))))
 }
 
-// The viewer's own findings, newest first.
+// All of the tester's findings, or those that a vendor has been shown. The newest come first.
 pub fn State.dossiers(self, viewer: Viewer, wanted: Wanted) -> store.Page<Dossier> {
-  rows = @findings.all().reversed()
+  if viewer.is_tester {
+    rows = @findings.all().reversed()
+    return rows.page(wanted.from, wanted.limit, (id, finding) => @reveal_to(viewer, id, finding))
+  }
+
+  rows = @findings.all_with_key(it => it.shown_to, viewer.id).reversed()
   rows.page(wanted.from, wanted.limit, (id, finding) => @reveal_to(viewer, id, finding))
 }

@@ -14,6 +14,7 @@ pub fn add_routes(edit router: http.Router<Text>) {
   router.write("POST /findings", draft)
   router.write("PUT /findings/:id", revise)
   router.write("DELETE /findings/:id", discard)
+  router.write("POST /findings/:id/preview", open_preview)
 }
 
 fn list(caller: SignedIn<Text>, request: Request, wanted: Wanted) -> Page<Heading> {
@@ -49,5 +50,12 @@ fn discard(tester: Staff<Text>, request: Request, id: Str) -> Response {
   database.write(request, tester, (state, tx) => {
     state.discard(tx, id)
     http.empty(204)
+  })
+}
+
+fn open_preview(tester: Staff<Text>, request: Request, id: Str) -> Response {
+  database.write(request, tester, (state, tx) => {
+    state.open_preview(tx, id)
+    http.json_of(200, heading_after(state, tx, id))
   })
 }

@@ -9,10 +9,24 @@ pub data Content { title: Title, summary: Prose, run: Text, example: Int, eviden
 
 pub data Vendor { id: Text, name: Text }
 
-pub data Finding { vendor: Vendor, content: Content, revision: Int = 1 }
+pub const reply_period = 14 * 24h
 
-pub fn Finding.revise(edit self, take content: Content) {
+// `since` is when the vendor could first see the finding as it is now.
+pub type Stage = draft | preview(since: Moment)
+
+pub data Finding { vendor: Vendor, content: Content, revision: Int = 1, stage: Stage = :draft }
+
+pub type Refusal = not_a_draft
+
+pub fn Finding.open_preview(edit self, now: Moment) {
+  if @stage is not :draft { fail Refusal.not_a_draft }
+  @stage = :preview(now)
+}
+
+// Any change during the preview restarts the reply period. Saving the same content again doesn't.
+pub fn Finding.revise(edit self, take content: Content, now: Moment) {
   if content == @content { return }
   @content = content
   @revision += 1
+  if @stage is :preview(_) { @stage = :preview(now) }
 }

@@ -2,7 +2,8 @@
 import codec
 import json
 import sha256
-import server/scenarios { TestClient, anonymous, as_user, power_loss, start }
+import server/scenarios { Reply, TestClient, anonymous, as_user, day, power_loss, start, wait }
+import server/two_worlds
 import ./shorthand
 
 with scenarios
@@ -165,5 +166,93 @@ test "a finding needs a vendor, and evidence that the service found" {
       refused = tess.post("/findings", body)
       expect refused.status() == 400 and refused.text_at("field") == field
     }
+  })
+}
+
+// ## Previews
+
+fn preview(tess: TestClient, vendor: Account, run: Str, title: Str = "Write skew") -> Text {
+  tess.post("/findings/{draft(tess, vendor, run, title)}/preview", "").text_at("id")
+}
+
+fn expect_conflict(reply: Reply, code: Str) {
+  expect reply.status() == 409 and reply.text_at("error") == code
+}
+
+fn listed(client: TestClient, path: Str) -> List<Text> {
+  page = client.get(path)
+  List.filled_by(page.int_at("items.size"), position => page.text_at("items.{position}.id"))
+}
+
+test "a vendor sees their own previews, and no draft, run or other vendor's finding" {
+  with_server(() => {
+    (tess, acme, bolt) = (tester(), join("acme"), join("bolt"))
+    run = upload(tess)
+    (drafted, own, other) =
+      (draft(tess, acme, run), preview(tess, acme, run), preview(tess, bolt, run))
+
+    expect listed(tess, "/findings") == [other, own, drafted]
+    expect listed(acme.client, "/findings") == [own]
+    expect acme.client.get("/findings/{own}").body == tess.get("/findings/{own}").body
+    for id in [drafted, other] { expect acme.client.get("/findings/{id}").status() == 404 }
+    expect acme.client.get("/runs/{run}/log").status() == 403
+    expect anonymous().get("/findings/{own}").status() == 401
+  })
+}
+
+test "a preview can't be opened again or discarded" {
+  with_server(() => {
+    tess = tester()
+    id = preview(tess, join("acme"), upload(tess))
+    expect_conflict(tess.post("/findings/{id}/preview", ""), "not_a_draft")
+    expect_conflict(tess.delete("/findings/{id}"), "not_a_draft")
+  })
+}
+
+test "a change restarts the reply period, and saving the same content doesn't" {
+  with_server(() => {
+    tess = tester()
+    run = upload(tess)
+    path = "/findings/{preview(tess, join("acme"), run)}"
+    expect tess.get(path).text_at("reply_by").starts_with("2027-03-15")
+    for (words, reply_by) in [
+      (wording(run), "2027-03-15"),
+      (wording(run, 2), "2027-03-17"),
+      (wording(upload(tess), 2), "2027-03-18"),
+    ] {
+      wait(day)
+      expect tess.put(path, words).text_at("reply_by").starts_with(reply_by)
+    }
+
+    wait(day)
+    retitled = wording(tess.get(path).text_at("source.run"), 2, "Dirty read")
+    expect tess.put(path, retitled).text_at("reply_by").starts_with("2027-03-19")
+  })
+}
+
+test "nobody else can tell that a vendor has a preview" {
+  two_worlds.run(with_server, worlds => {
+    (tess, acme, bolt) = (tester(), join("acme"), join("bolt"))
+    run = upload(tess)
+    _ = preview(tess, bolt, run)
+    id = draft(tess, acme, run, "A secret")
+    _ = worlds.secretly(
+      owner: acme.client,
+      outsiders: [bolt.client, anonymous()],
+      () => tess.post("/findings/{id}/preview", ""),
+    )
+  })
+}
+
+test "a vendor can't tell that there's a draft about them" {
+  two_worlds.run(with_server, worlds => {
+    (tess, acme) = (tester(), join("acme"))
+    run = upload(tess)
+    _ = acme.client.delete("/findings/{preview(tess, acme, run)}")
+    _ = worlds.secretly(
+      owner: tess,
+      outsiders: [acme.client, anonymous()],
+      () => tess.post("/findings", new_finding(acme.id, wording(run, 2, "A secret"))),
+    )
   })
 }

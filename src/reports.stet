@@ -4,20 +4,38 @@ import json { Json }
 import server/store
 import ./checker { Example }
 import ./explanation
+import ./lifecycle { reply_period }
 import ./paging { Page }
 import ./state { Dossier }
 
+pub type Status = draft | preview
+
 // For lists, and for the response to a change.
-pub data Heading is Json { id: Text, title: Text, vendor: Text, database: Text, revision: Int }
+pub data Heading is Json {
+  id: Text,
+  status: Status,
+  title: Text,
+  vendor: Text,
+  database: Text,
+  revision: Int,
+  reply_by: Moment?,
+}
 
 pub fn heading(dossier: Dossier) -> Heading {
   Dossier { id, finding, run } = dossier
+  (status, reply_by): (Status, Moment?) = match finding.stage {
+    :draft => (:draft, none)
+    :preview(since) => (:preview, since + reply_period)
+  }
+
   Heading {
     id,
+    status,
     title: finding.content.title,
     vendor: finding.vendor.name,
     database: run.database,
     revision: finding.revision,
+    reply_by,
   }
 }
 

@@ -7,7 +7,7 @@ import server/http
 import server/saved_state { Tx }
 import server/store
 import ./checker { Evidence }
-import ./lifecycle { Content, Finding, Prose, Title, Vendor }
+import ./lifecycle { Content, Finding, Prose, Refusal, Title, Vendor }
 import ./paging { Wanted }
 
 // The role of the tester's account. Everyone else's is 0.
@@ -23,11 +23,19 @@ pub data Run {
   stray_value_count: Int,
 }
 
+data FindingIndexes { shown_to: store.Index<Text> }
+
+FindingIndexes is store.Indexes<Text, Finding> {
+  fn add_keys(edit self, _id: Text, finding: Finding) {
+    if finding.stage is not :draft { @shown_to.add(finding.vendor.id) }
+  }
+}
+
 pub type State {
   pub runs: store.Table<Text, Run> = store.Table(),
   pub logs: store.Table<Text, List<u8>, store.OnDisk> = store.Table(),  // by run, as uploaded
   pub examples: store.Table<(Text, Int), Evidence> = store.Table(),     // by run and number
-  findings: store.Table<Text, Finding> = store.Table(),
+  findings: store.Table<Text, Finding, store.InMemory, FindingIndexes> = store.Table(),
 }
 
 pub State is store.Tables
@@ -58,9 +66,28 @@ pub State is saved_state.Stored {
       },
     )
     tx.guard_rule("a finding's evidence comes from the run that it names", is_cited)
+
+    stays_shown =
+      findings.all_changes(before.findings, (_, was, now) => stays_with_vendor(was, now))
+    tx.guard_rule("a finding that its vendor was shown stays open to them", stays_shown)
+
+    restarts =
+      findings.all_changes(before.findings, (_, was, now) => restarts_period(was, now, tx.now))
+    tx.guard_rule("a reply period starts when its vendor can first see that content", restarts)
   }
 }
 
 fn State.is_new_run(self, before: State, id: Str) -> Bool {
   @runs.has(id) and not before.runs.has(id)
+}
+
+fn stays_with_vendor(before: Finding?, after: Finding?) -> Bool {
+  was = before else return true
+  was.stage is :draft
+    or (after is some(now) and now.stage is not :draft and now.vendor == was.vendor)
+}
+
+fn restarts_period(before: Finding?, after: Finding?, now: Moment) -> Bool {
+  some(:preview(since)) = after?.stage else return true
+  since == now or (before?.stage == after?.stage and before?.content == after?.content)
 }

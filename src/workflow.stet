@@ -32,11 +32,23 @@ pub fn State.draft(edit self, edit tx: Tx, vendor_id: Str, wording: Wording) -> 
 
 pub fn State.revise(edit self, tx: Tx, id: Str, wording: Wording) {
   var finding = @finding_to_manage(tx, id)
-  finding.revise(@content_for(wording))
+  finding.revise(@content_for(wording), tx.now)
   @findings.put(id, finding)
 }
 
 pub fn State.discard(edit self, tx: Tx, id: Str) {
-  _ = @finding_to_manage(tx, id)
+  if @finding_to_manage(tx, id).stage is not :draft { fail conflict(:not_a_draft) }
   @findings.remove(id)
+}
+
+pub fn State.open_preview(edit self, tx: Tx, id: Str) {
+  var finding = @finding_to_manage(tx, id)
+  finding.open_preview(tx.now) catch refusal { fail conflict(refusal) }
+  @findings.put(id, finding)
+}
+
+fn conflict(refusal: Refusal) -> error.Error {
+  match refusal {
+    :not_a_draft => error.conflict("its vendor has already been shown it", code: "not_a_draft")
+  }
 }
