@@ -1,4 +1,4 @@
-// Who may see which findings. Their table is private, so routes get them only from here.
+// Who may see which findings. Their tables are private, so routes get them only from here.
 part of state
 
 // Who is asking. Only this module can make one, so a route can't ask as someone else.
@@ -30,6 +30,12 @@ fn State.reveal_to(self, viewer: Viewer, id: Str, finding: Finding) -> Dossier? 
 // A finding that's hidden from the viewer gets 404, as if it didn't exist.
 pub fn State.dossier(self, viewer: Viewer, id: Str) -> Dossier {
   error.found(@reveal_to(viewer, id, error.found(@findings.get(id))))
+}
+
+// The replies to a finding that the viewer may see, oldest first, each with its revision.
+pub fn State.replies_to(self, viewer: Viewer, id: Str) -> List<(Int, VendorReply)> {
+  _ = @dossier(viewer, id)
+  @replies.all().under(id).to_list().map((((_, revision, _), reply)) => (revision, reply))
 }
 
 // All of the tester's findings, or those that a vendor has been shown. The newest come first.

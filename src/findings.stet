@@ -4,6 +4,7 @@ import json { Json }
 import server/http { Created, Reply, Request, Response, SignedIn, Staff }
 import server/saved_state { Tx }
 import server/verbs { Verbs }
+import ./lifecycle { Prose }
 import ./paging { Page, Wanted }
 import ./reports { Heading, Report }
 import ./state { database, signed_in, State, Wording, writer }
@@ -15,6 +16,7 @@ pub fn add_routes(edit router: http.Router<Text>) {
   router.write("PUT /findings/:id", revise)
   router.write("DELETE /findings/:id", discard)
   router.write("POST /findings/:id/preview", open_preview)
+  router.write("POST /findings/:id/replies", reply)
 }
 
 fn list(caller: SignedIn<Text>, request: Request, wanted: Wanted) -> Page<Heading> {
@@ -22,7 +24,7 @@ fn list(caller: SignedIn<Text>, request: Request, wanted: Wanted) -> Page<Headin
 }
 
 fn show(caller: SignedIn<Text>, request: Request, id: Str) -> Report {
-  database.read(request, state => reports.report(state.dossier(signed_in(caller), id)))
+  database.read(request, state => reports.report(state, signed_in(caller), id))
 }
 
 fn heading_after(state: State, tx: Tx, id: Str) -> Heading {
@@ -57,5 +59,14 @@ fn open_preview(tester: Staff<Text>, request: Request, id: Str) -> Response {
   database.write(request, tester, (state, tx) => {
     state.open_preview(tx, id)
     http.json_of(200, heading_after(state, tx, id))
+  })
+}
+
+data NewReply is Json { revision: Int, text: Prose }
+
+fn reply(caller: SignedIn<Text>, request: Request, id: Str, new: NewReply) -> Response {
+  database.write(request, caller, (state, tx) => {
+    state.reply(edit tx, id, new.revision, new.text)
+    Created(heading_after(state, tx, id)).respond()
   })
 }

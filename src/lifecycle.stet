@@ -16,7 +16,12 @@ pub type Stage = draft | preview(since: Moment)
 
 pub data Finding { vendor: Vendor, content: Content, revision: Int = 1, stage: Stage = :draft }
 
-pub type Refusal = not_a_draft
+// A vendor's answer to one revision of a finding.
+pub data VendorReply { text: Prose, sent_at: Moment }
+
+pub const max_replies_per_revision = 50
+
+pub type Refusal = not_a_draft | not_in_preview | finding_changed | too_many_replies
 
 pub fn Finding.open_preview(edit self, now: Moment) {
   if @stage is not :draft { fail Refusal.not_a_draft }
@@ -29,4 +34,12 @@ pub fn Finding.revise(edit self, take content: Content, now: Moment) {
   @content = content
   @revision += 1
   if @stage is :preview(_) { @stage = :preview(now) }
+}
+
+// A reply names the revision that its author read, so it can't be shown as an answer to another.
+// It's still taken after the reply period, which is only the least time that a vendor gets.
+pub fn Finding.check_reply(self, revision: Int, earlier_replies: Int) {
+  if @stage is not :preview(_) { fail Refusal.not_in_preview }
+  if revision != @revision { fail Refusal.finding_changed }
+  if earlier_replies >= max_replies_per_revision { fail Refusal.too_many_replies }
 }

@@ -2,6 +2,7 @@
 import codec
 import json
 import sha256
+import tasks
 import server/scenarios { Reply, TestClient, anonymous, as_user, day, power_loss, start, wait }
 import server/two_worlds
 import ./shorthand
@@ -255,4 +256,67 @@ test "a vendor can't tell that there's a draft about them" {
       () => tess.post("/findings", new_finding(acme.id, wording(run, 2, "A secret"))),
     )
   })
+}
+
+// ## Replies
+
+fn reply(
+  client: TestClient,
+  id: Str,
+  revision: Int = 1,
+  text: Str = "We can confirm it.",
+) -> Reply {
+  body = json.object().put("revision", revision).put("text", text).finish()
+  client.post("/findings/{id}/replies", body)
+}
+
+test "only its own vendor replies to a finding, once its preview is open" {
+  with_server(() => {
+    (tess, acme, bolt) = (tester(), join("acme"), join("bolt"))
+    id = draft(tess, acme, upload(tess))
+    expect reply(acme.client, id).status() == 404
+
+    _ = tess.post("/findings/{id}/preview", "")
+    expect reply(bolt.client, id).status() == 404
+    expect reply(tess, id).status() == 403
+    expect reply(acme.client, id).status() == 201
+    expect tess.get("/findings/{id}").int_at("replies.size") == 1
+  })
+}
+
+test "a reply stays with the revision that it answered, and each revision has room for 50" {
+  with_server(() => {
+    (tess, acme) = (tester(), join("acme"))
+    run = upload(tess)
+    id = preview(tess, acme, run)
+    for number in 0..50 { expect reply(acme.client, id, 1, "{number}").status() == 201 }
+    expect_conflict(reply(acme.client, id, 1), "too_many_replies")
+
+    _ = tess.put("/findings/{id}", wording(run, 2))
+    expect_conflict(reply(acme.client, id, 1), "finding_changed")
+    expect reply(acme.client, id, 2, "50").status() == 201
+
+    report = acme.client.get("/findings/{id}")
+    for number in 0..=50 { expect report.text_at("replies.{number}.text") == "{number}" }
+    expect report.int_at("replies.49.revision") == 1 and report.int_at("replies.50.revision") == 2
+  })
+}
+
+test "whatever fails, an acknowledged reply is kept, and a retry doesn't save it twice" {
+  with_server(() => {
+    (tess, acme) = (tester(), join("acme"))
+    id = preview(tess, acme, upload(tess))
+    sent = simulate(() => tasks.map_index(2, number => keyed_reply(acme, id, number)))
+    saved = tess.get("/findings/{id}")
+    for number, response in sent {
+      if response.end is :status(201) { expect saved.contains("reply {number}") }
+    }
+
+    for number in 0..2 { expect keyed_reply(acme, id, number).status() == 201 }
+    expect tess.get("/findings/{id}").int_at("replies.size") == 2
+  })
+}
+
+fn keyed_reply(vendor: Account, id: Str, number: Int) -> Reply {
+  reply(vendor.client.with_header("idempotency-key", "key-{number}"), id, 1, "reply {number}")
 }

@@ -6,7 +6,7 @@ import ./checker { Example }
 import ./explanation
 import ./lifecycle { reply_period }
 import ./paging { Page }
-import ./state { Dossier }
+import ./state { Dossier, State, Viewer }
 
 pub type Status = draft | preview
 
@@ -45,15 +45,19 @@ pub fn headings(page: store.Page<Dossier>) -> Page<Heading> {
 
 pub data Source { run: Text, example: Int, log_sha256: Text, transaction_count: Int }
 
+pub data ShownReply { revision: Int, text: Text, sent_at: Moment }
+
 pub data Report is Json {
   heading: format.Flat<Heading>,
   summary: Text,
   source: Source,
   evidence: Example,
   explanation: List<Text>,
+  replies: List<ShownReply>,
 }
 
-pub fn report(dossier: Dossier) -> Report {
+pub fn report(state: State, viewer: Viewer, id: Str) -> Report {
+  dossier = state.dossier(viewer, id)
   content = dossier.finding.content
   Report {
     heading: format.Flat { value: heading(dossier) },
@@ -66,5 +70,10 @@ pub fn report(dossier: Dossier) -> Report {
     },
     evidence: content.evidence.example,
     explanation: explanation.sentences(content.evidence),
+    replies: state.replies_to(viewer, id).map(((revision, reply)) => ShownReply {
+      revision,
+      text: reply.text,
+      sent_at: reply.sent_at,
+    }),
   }
 }

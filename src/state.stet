@@ -7,7 +7,7 @@ import server/http
 import server/saved_state { Tx }
 import server/store
 import ./checker { Evidence }
-import ./lifecycle { Content, Finding, Prose, Refusal, Title, Vendor }
+import ./lifecycle { Content, Finding, Prose, Refusal, Title, Vendor, VendorReply }
 import ./paging { Wanted }
 
 // The role of the tester's account. Everyone else's is 0.
@@ -36,6 +36,9 @@ pub type State {
   pub logs: store.Table<Text, List<u8>, store.OnDisk> = store.Table(),  // by run, as uploaded
   pub examples: store.Table<(Text, Int), Evidence> = store.Table(),     // by run and number
   findings: store.Table<Text, Finding, store.InMemory, FindingIndexes> = store.Table(),
+
+  // By finding, revision and id, which puts a finding's replies in the order that they were sent.
+  replies: store.Table<(Text, Int, Text), VendorReply> = store.Table(),
 }
 
 pub State is store.Tables
@@ -47,7 +50,7 @@ pub State is saved_state.Stored {
 
   fn rules(before: State, after: State, edit tx: Tx) {
     // A new table won't compile until it's listed here.
-    State { runs, logs, examples, findings } = after
+    State { runs, logs, examples, findings, replies } = after
     is_tester = tx.role >= tester_role
 
     only_tester = runs.all_changes(before.runs, (_, _, _) => is_tester)
@@ -74,6 +77,16 @@ pub State is saved_state.Stored {
     restarts =
       findings.all_changes(before.findings, (_, was, now) => restarts_period(was, now, tx.now))
     tx.guard_rule("a reply period starts when its vendor can first see that content", restarts)
+
+    only_vendor = replies.all_changes(before.replies, ((id, revision, _), was, _) => {
+      was is none
+        and findings.get(id) is some(finding)
+        and finding.stage is :preview(_)
+        and finding.revision == revision
+        and finding.vendor.id == tx.user_id
+    })
+
+    tx.guard_rule("a reply is written once, by its vendor, during the preview", only_vendor)
   }
 }
 

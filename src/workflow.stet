@@ -47,8 +47,21 @@ pub fn State.open_preview(edit self, tx: Tx, id: Str) {
   @findings.put(id, finding)
 }
 
+pub fn State.reply(edit self, edit tx: Tx, id: Str, revision: Int, take text: Prose) {
+  finding = @dossier(writer(tx), id).finding
+  if tx.user_id != finding.vendor.id { fail error.forbidden("only its vendor can reply") }
+  finding.check_reply(revision, @replies.count_under((id, revision))) catch refusal {
+    fail conflict(refusal)
+  }
+
+  @replies.insert((id, revision, tx.new_id()), VendorReply { text, sent_at: tx.now })
+}
+
 fn conflict(refusal: Refusal) -> error.Error {
   match refusal {
     :not_a_draft => error.conflict("its vendor has already been shown it", code: "not_a_draft")
+    :not_in_preview => error.conflict("it isn't in preview", code: "not_in_preview")
+    :finding_changed => error.conflict("that isn't its current revision", code: "finding_changed")
+    :too_many_replies => error.conflict("it has too many replies", code: "too_many_replies")
   }
 }
