@@ -2,7 +2,9 @@
 part of state
 
 // Who is asking. Only this module can make one, so a route can't ask as someone else.
-pub check Viewer { id: Text, is_tester: Bool }
+pub check Viewer { id: Text?, is_tester: Bool }
+
+pub fn the_public() -> Viewer { Viewer { id: none, is_tester: false } }
 
 pub fn signed_in(caller: http.SignedIn<Text>) -> Viewer {
   Viewer { id: caller.id, is_tester: caller.role >= tester_role }
@@ -15,6 +17,7 @@ fn Viewer.may_see(self, finding: Finding) -> Bool {
   match finding.stage {
     :draft => @is_tester
     :preview(_) => @is_tester or @id == finding.vendor.id
+    :published(_, _) => true
   }
 }
 
@@ -45,6 +48,13 @@ pub fn State.dossiers(self, viewer: Viewer, wanted: Wanted) -> store.Page<Dossie
     return rows.page(wanted.from, wanted.limit, (id, finding) => @reveal_to(viewer, id, finding))
   }
 
-  rows = @findings.all_with_key(it => it.shown_to, viewer.id).reversed()
+  vendor_id = viewer.id else return store.Page {}
+  rows = @findings.all_with_key(it => it.shown_to, vendor_id).reversed()
   rows.page(wanted.from, wanted.limit, (id, finding) => @reveal_to(viewer, id, finding))
+}
+
+// The latest to be published come first.
+pub fn State.publications(self, wanted: Wanted) -> store.Page<Dossier> {
+  rows = @findings.all_by(it => it.published_at).reversed()
+  rows.page(wanted.from, wanted.limit, (id, finding) => @reveal_to(the_public(), id, finding))
 }

@@ -1,13 +1,13 @@
 // The routes for findings.
 import format
 import json { Json }
-import server/http { Created, Reply, Request, Response, SignedIn, Staff }
+import server/http { Anyone, Created, Reply, Request, Response, SignedIn, Staff }
 import server/saved_state { Tx }
 import server/verbs { Verbs }
 import ./lifecycle { Prose }
 import ./paging { Page, Wanted }
 import ./reports { Heading, Report }
-import ./state { database, signed_in, State, Wording, writer }
+import ./state { database, signed_in, State, the_public, Wording, writer }
 
 pub fn add_routes(edit router: http.Router<Text>) {
   router.read("GET /findings", list)
@@ -17,6 +17,9 @@ pub fn add_routes(edit router: http.Router<Text>) {
   router.write("DELETE /findings/:id", discard)
   router.write("POST /findings/:id/preview", open_preview)
   router.write("POST /findings/:id/replies", reply)
+  router.write("POST /findings/:id/publish", publish)
+  router.read("GET /publications", list_published)
+  router.read("GET /publications/:id", show_published)
 }
 
 fn list(caller: SignedIn<Text>, request: Request, wanted: Wanted) -> Page<Heading> {
@@ -69,4 +72,19 @@ fn reply(caller: SignedIn<Text>, request: Request, id: Str, new: NewReply) -> Re
     state.reply(edit tx, id, new.revision, new.text)
     Created(heading_after(state, tx, id)).respond()
   })
+}
+
+fn publish(tester: Staff<Text>, request: Request, id: Str) -> Response {
+  database.write(request, tester, (state, tx) => {
+    state.publish(tx, id)
+    http.json_of(200, heading_after(state, tx, id))
+  })
+}
+
+fn list_published(_: Anyone, request: Request, wanted: Wanted) -> Page<Heading> {
+  database.read(request, state => reports.headings(state.publications(wanted)))
+}
+
+fn show_published(_: Anyone, request: Request, id: Str) -> Report {
+  database.read(request, state => reports.report(state, the_public(), id))
 }

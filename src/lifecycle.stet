@@ -12,7 +12,7 @@ pub data Vendor { id: Text, name: Text }
 pub const reply_period = 14 * 24h
 
 // `since` is when the vendor could first see the finding as it is now.
-pub type Stage = draft | preview(since: Moment)
+pub type Stage = draft | preview(since: Moment) | published(since: Moment, at: Moment)
 
 pub data Finding { vendor: Vendor, content: Content, revision: Int = 1, stage: Stage = :draft }
 
@@ -21,7 +21,13 @@ pub data VendorReply { text: Prose, sent_at: Moment }
 
 pub const max_replies_per_revision = 50
 
-pub type Refusal = not_a_draft | not_in_preview | finding_changed | too_many_replies
+pub type Refusal =
+  | not_a_draft
+  | not_in_preview
+  | finding_changed
+  | too_many_replies
+  | already_published
+  | reply_period_open
 
 pub fn Finding.open_preview(edit self, now: Moment) {
   if @stage is not :draft { fail Refusal.not_a_draft }
@@ -30,6 +36,7 @@ pub fn Finding.open_preview(edit self, now: Moment) {
 
 // Any change during the preview restarts the reply period. Saving the same content again doesn't.
 pub fn Finding.revise(edit self, take content: Content, now: Moment) {
+  if @stage is :published(_, _) { fail Refusal.already_published }
   if content == @content { return }
   @content = content
   @revision += 1
@@ -42,4 +49,15 @@ pub fn Finding.check_reply(self, revision: Int, earlier_replies: Int) {
   if @stage is not :preview(_) { fail Refusal.not_in_preview }
   if revision != @revision { fail Refusal.finding_changed }
   if earlier_replies >= max_replies_per_revision { fail Refusal.too_many_replies }
+}
+
+pub fn Finding.publish(edit self, now: Moment) {
+  match @stage {
+    :draft => fail Refusal.not_in_preview
+    :published(_, _) => fail Refusal.already_published
+    :preview(since) => {
+      if now < since + reply_period { fail Refusal.reply_period_open }
+      @stage = :published(since, now)
+    }
+  }
 }

@@ -249,7 +249,9 @@ test "a vendor can't tell that there's a draft about them" {
   two_worlds.run(with_server, worlds => {
     (tess, acme) = (tester(), join("acme"))
     run = upload(tess)
-    _ = acme.client.delete("/findings/{preview(tess, acme, run)}")
+    shown = preview(tess, acme, run)
+    _ = acme.client.delete("/findings/{shown}")
+    _ = publish(acme.client, shown)
     _ = worlds.secretly(
       owner: tess,
       outsiders: [acme.client, anonymous()],
@@ -319,4 +321,74 @@ test "whatever fails, an acknowledged reply is kept, and a retry doesn't save it
 
 fn keyed_reply(vendor: Account, id: Str, number: Int) -> Reply {
   reply(vendor.client.with_header("idempotency-key", "key-{number}"), id, 1, "reply {number}")
+}
+
+// ## Publication
+
+fn publish(tess: TestClient, id: Str) -> Reply { tess.post("/findings/{id}/publish", "") }
+
+test "a finding, its evidence and its replies come out together, after 14 days" {
+  with_server(() => {
+    (tess, acme) = (tester(), join("acme"))
+    run = upload(tess)
+    (id, drafted) = (preview(tess, acme, run), draft(tess, acme, run))
+    _ = reply(acme.client, id)
+    wait(14 * day - 1m)
+    expect_conflict(publish(tess, id), "reply_period_open")
+
+    wait(1m)
+    expect reply(acme.client, id, 1, "It's late, but it's fixed.").status() == 201
+    expect anonymous().get("/publications/{id}").status() == 404
+    expect listed(anonymous(), "/publications").is_empty()
+    expect_conflict(publish(tess, drafted), "not_in_preview")
+    expect publish(acme.client, id).status() == 403
+    expect publish(tess, id).text_at("status") == "published"
+
+    power_loss()
+    start([])
+    expect listed(anonymous(), "/publications") == [id]
+    report = anonymous().get("/publications/{id}")
+    expect report.int_at("replies.size") == 2
+    expect anonymous().post("/check", report.json_at("evidence")).json_at("passes") == "true"
+
+    expect_conflict(tess.put("/findings/{id}", wording(run, 2)), "already_published")
+    expect_conflict(publish(tess, id), "already_published")
+    expect_conflict(tess.delete("/findings/{id}"), "not_a_draft")
+    expect_conflict(reply(acme.client, id), "not_in_preview")
+    expect anonymous().get("/publications/{id}").body == report.body
+  })
+}
+
+test "changing the evidence and changing it back still costs a whole new period" {
+  with_server(() => {
+    tess = tester()
+    run = upload(tess)
+    id = preview(tess, join("acme"), run)
+    wait(14 * day)
+    for example in [2, 1] { _ = tess.put("/findings/{id}", wording(run, example)) }
+    wait(14 * day - 1m)
+    expect_conflict(publish(tess, id), "reply_period_open")
+    wait(1m)
+    expect publish(tess, id).status() == 200
+  })
+}
+
+test "when a reply and new evidence race with publication, nothing is lost or slipped in" {
+  with_server(() => {
+    (tess, acme) = (tester(), join("acme"))
+    run = upload(tess)
+    id = preview(tess, acme, run)
+    wait(14 * day)
+    statuses = simulate(only: [], () => tasks.map_index(3, which => match which {
+      0 => publish(tess, id).status()
+      1 => tess.put("/findings/{id}", wording(run, 2)).status()
+      else => reply(acme.client, id).status()
+    }))
+
+    expect statuses[..2].sorted() == [200, 409] and statuses[2] is 201 | 409
+    report = tess.get("/findings/{id}")
+    expect (report.text_at("status"), report.int_at("source.example"))
+      == if statuses[0] == 200 { ("published", 1) } else { ("preview", 2) }
+    expect report.int_at("replies.size") == if statuses[2] == 201 { 1 } else { 0 }
+  })
 }

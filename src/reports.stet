@@ -8,7 +8,7 @@ import ./lifecycle { reply_period }
 import ./paging { Page }
 import ./state { Dossier, State, Viewer }
 
-pub type Status = draft | preview
+pub type Status = draft | preview | published
 
 // For lists, and for the response to a change.
 pub data Heading is Json {
@@ -19,13 +19,15 @@ pub data Heading is Json {
   database: Text,
   revision: Int,
   reply_by: Moment?,
+  published_at: Moment?,
 }
 
 pub fn heading(dossier: Dossier) -> Heading {
   Dossier { id, finding, run } = dossier
-  (status, reply_by): (Status, Moment?) = match finding.stage {
-    :draft => (:draft, none)
-    :preview(since) => (:preview, since + reply_period)
+  (status, reply_by, published_at): (Status, Moment?, Moment?) = match finding.stage {
+    :draft => (:draft, none, none)
+    :preview(since) => (:preview, since + reply_period, none)
+    :published(since, at) => (:published, since + reply_period, at)
   }
 
   Heading {
@@ -36,6 +38,7 @@ pub fn heading(dossier: Dossier) -> Heading {
     database: run.database,
     revision: finding.revision,
     reply_by,
+    published_at,
   }
 }
 

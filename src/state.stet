@@ -23,11 +23,12 @@ pub data Run {
   stray_value_count: Int,
 }
 
-data FindingIndexes { shown_to: store.Index<Text> }
+data FindingIndexes { shown_to: store.Index<Text>, published_at: store.Index<Moment> }
 
 FindingIndexes is store.Indexes<Text, Finding> {
   fn add_keys(edit self, _id: Text, finding: Finding) {
     if finding.stage is not :draft { @shown_to.add(finding.vendor.id) }
+    if finding.stage is :published(_, at) { @published_at.add(at) }
   }
 }
 
@@ -78,6 +79,14 @@ pub State is saved_state.Stored {
       findings.all_changes(before.findings, (_, was, now) => restarts_period(was, now, tx.now))
     tx.guard_rule("a reply period starts when its vendor can first see that content", restarts)
 
+    waits =
+      findings.all_changes(before.findings, (_, was, now) => waits_for_vendor(was, now, tx.now))
+    tx.guard_rule("what's published is what its vendor had 14 days to answer", waits)
+
+    is_final =
+      findings.all_old_rows(before.findings, finding => finding.stage is not :published(_, _))
+    tx.guard_rule("a published finding never changes", is_final)
+
     only_vendor = replies.all_changes(before.replies, ((id, revision, _), was, _) => {
       was is none
         and findings.get(id) is some(finding)
@@ -103,4 +112,11 @@ fn stays_with_vendor(before: Finding?, after: Finding?) -> Bool {
 fn restarts_period(before: Finding?, after: Finding?, now: Moment) -> Bool {
   some(:preview(since)) = after?.stage else return true
   since == now or (before?.stage == after?.stage and before?.content == after?.content)
+}
+
+fn waits_for_vendor(before: Finding?, after: Finding?, now: Moment) -> Bool {
+  if after?.stage is not some(:published(_, _)) { return true }
+  before?.stage is some(:preview(since))
+    and now - since >= 336h
+    and before?.content == after?.content
 }

@@ -32,7 +32,8 @@ pub fn State.draft(edit self, edit tx: Tx, vendor_id: Str, wording: Wording) -> 
 
 pub fn State.revise(edit self, tx: Tx, id: Str, wording: Wording) {
   var finding = @finding_to_manage(tx, id)
-  finding.revise(@content_for(wording), tx.now)
+  content = @content_for(wording)
+  finding.revise(content, tx.now) catch refusal { fail conflict(refusal) }
   @findings.put(id, finding)
 }
 
@@ -57,11 +58,20 @@ pub fn State.reply(edit self, edit tx: Tx, id: Str, revision: Int, take text: Pr
   @replies.insert((id, revision, tx.new_id()), VendorReply { text, sent_at: tx.now })
 }
 
+// The evidence and the replies are shown wherever their finding is, so this releases them all.
+pub fn State.publish(edit self, tx: Tx, id: Str) {
+  var finding = @finding_to_manage(tx, id)
+  finding.publish(tx.now) catch refusal { fail conflict(refusal) }
+  @findings.put(id, finding)
+}
+
 fn conflict(refusal: Refusal) -> error.Error {
   match refusal {
     :not_a_draft => error.conflict("its vendor has already been shown it", code: "not_a_draft")
     :not_in_preview => error.conflict("it isn't in preview", code: "not_in_preview")
     :finding_changed => error.conflict("that isn't its current revision", code: "finding_changed")
     :too_many_replies => error.conflict("it has too many replies", code: "too_many_replies")
+    :already_published => error.conflict("it's already published", code: "already_published")
+    :reply_period_open => error.conflict("its vendor may still reply", code: "reply_period_open")
   }
 }
