@@ -28,6 +28,7 @@ pub type Refusal =
   | too_many_replies
   | already_published
   | reply_period_open
+  | run_invalidated
 
 pub fn Finding.open_preview(edit self, now: Moment) {
   if @stage is not :draft { fail Refusal.not_a_draft }

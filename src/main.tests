@@ -392,3 +392,69 @@ test "when a reply and new evidence race with publication, nothing is lost or sl
     expect report.int_at("replies.size") == if statuses[2] == 201 { 1 } else { 0 }
   })
 }
+
+// ## Invalidation
+
+fn invalidate(tess: TestClient, run: Str) -> Reply {
+  tess.post("/runs/{run}/invalidate", `{"reason":"The client retried its writes."}`)
+}
+
+test "invalidating a run retracts what was published from it, and nothing else" {
+  with_server(() => {
+    (tess, acme) = (tester(), join("acme"))
+    (bad, good) = (upload(tess), upload(tess))
+    ids = [preview(tess, acme, bad), preview(tess, acme, bad), preview(tess, acme, bad)]
+    _ = reply(acme.client, ids[0])
+    _ = tess.put("/findings/{ids[2]}", wording(good))
+    wait(14 * day)
+    for id in ids { _ = publish(tess, id) }
+
+    expect invalidate(acme.client, bad).status() == 403
+    expect invalidate(tess, bad).status() == 200
+    expect_conflict(invalidate(tess, bad), "run_invalidated")
+    for position, status in ["retracted", "retracted", "published"] {
+      expect anonymous().get("/publications/{ids[position]}").text_at("status") == status
+    }
+
+    retracted = anonymous().get("/publications/{ids[0]}")
+    expect retracted.text_at("invalidation.reason") == "The client retried its writes."
+    expect retracted.int_at("replies.size") == 1
+    expect anonymous().get("/publications").text_at("items.2.status") == "retracted"
+  })
+}
+
+test "a finding on an invalidated run needs new evidence, and a new period, to go on" {
+  with_server(() => {
+    (tess, acme) = (tester(), join("acme"))
+    run = upload(tess)
+    (drafted, id) = (draft(tess, acme, run), preview(tess, acme, run))
+    wait(14 * day)
+    _ = invalidate(tess, run)
+    expect acme.client.get("/findings/{id}").contains("retried")
+    expect_conflict(publish(tess, id), "run_invalidated")
+    expect_conflict(tess.post("/findings/{drafted}/preview", ""), "run_invalidated")
+    expect_conflict(tess.post("/findings", new_finding(acme.id, wording(run))), "run_invalidated")
+    expect anonymous().get("/publications/{id}").status() == 404
+
+    expect not tess.put("/findings/{id}", wording(upload(tess))).contains("retried")
+    expect_conflict(publish(tess, id), "reply_period_open")
+  })
+}
+
+test "whatever fails as publication races with invalidation, no finding stands on the run" {
+  with_server(() => {
+    tess = tester()
+    run = upload(tess)
+    id = preview(tess, join("acme"), run)
+    wait(14 * day)
+    sent = simulate(() => tasks.map_index(2, which => {
+      if which == 0 { publish(tess, id) } else { invalidate(tess, run) }
+    }))
+
+    if sent[1].end is not :status(200) { _ = invalidate(tess, run) }
+    report = anonymous().get("/publications/{id}")
+    if sent[0].end is :status(200) or report.status() != 404 {
+      expect report.text_at("status") == "retracted"
+    }
+  })
+}

@@ -4,11 +4,18 @@ import json { Json }
 import server/store
 import ./checker { Example }
 import ./explanation
-import ./lifecycle { reply_period }
+import ./lifecycle { reply_period, Stage }
 import ./paging { Page }
-import ./state { Dossier, State, Viewer }
+import ./state { Dossier, Invalidation, State, Viewer }
 
-pub type Status = draft | preview | published
+pub type Status = draft | preview | published | retracted
+
+table status(stage: Stage, is_invalidated: Bool) -> Status {
+  :draft           | _     => :draft
+  :preview(_)      | _     => :preview
+  :published(_, _) | false => :published
+  :published(_, _) | true  => :retracted
+}
 
 // For lists, and for the response to a change.
 pub data Heading is Json {
@@ -20,25 +27,27 @@ pub data Heading is Json {
   revision: Int,
   reply_by: Moment?,
   published_at: Moment?,
+  invalidation: Invalidation?,
 }
 
 pub fn heading(dossier: Dossier) -> Heading {
   Dossier { id, finding, run } = dossier
-  (status, reply_by, published_at): (Status, Moment?, Moment?) = match finding.stage {
-    :draft => (:draft, none, none)
-    :preview(since) => (:preview, since + reply_period, none)
-    :published(since, at) => (:published, since + reply_period, at)
+  (reply_by, published_at): (Moment?, Moment?) = match finding.stage {
+    :draft => (none, none)
+    :preview(since) => (since + reply_period, none)
+    :published(since, at) => (since + reply_period, at)
   }
 
   Heading {
     id,
-    status,
+    status: status(finding.stage, run.invalidation is not none),
     title: finding.content.title,
     vendor: finding.vendor.name,
     database: run.database,
     revision: finding.revision,
     reply_by,
     published_at,
+    invalidation: run.invalidation,
   }
 }
 

@@ -9,9 +9,9 @@ import ./analysis
 import ./checker { Example }
 import ./explanation
 import ./history { Transaction }
-import ./lifecycle { Title }
+import ./lifecycle { Prose, Title }
 import ./paging { Page, Wanted }
-import ./state { database, Run, State }
+import ./state { database, Invalidation, Run, State }
 
 const large_log = http.Options { max_body: 32 << 20, memory: 1 << 30, time_limit: 120s }
 
@@ -19,6 +19,7 @@ pub fn add_routes(edit router: http.Router<Text>) {
   router.read("GET /runs", list)
   router.read("GET /runs/:id", show)
   router.read("GET /runs/:id/examples", list_examples)
+  router.write("POST /runs/:id/invalidate", invalidate)
   router.with(large_log, group => {
     group.write("POST /runs", upload)
     group.read("GET /runs/:id/log", download)
@@ -36,6 +37,7 @@ data RunView is Json {
   anomaly_count: Int,
   example_count: Int,
   stray_value_count: Int,
+  invalidation: Invalidation?,
 }
 
 fn view(state: State, id: Str, run: Run) -> RunView {
@@ -48,6 +50,7 @@ fn view(state: State, id: Str, run: Run) -> RunView {
     anomaly_count: run.anomaly_count,
     example_count: state.examples.count_under(id),
     stray_value_count: run.stray_value_count,
+    invalidation: run.invalidation,
   }
 }
 
@@ -120,5 +123,15 @@ fn list_examples(_: Staff<Text>, request: Request, id: Str) -> Examples {
           explanation: explanation.sentences(evidence),
         }),
     }
+  })
+}
+
+data Grounds is Json { reason: Prose }
+
+fn invalidate(tester: Staff<Text>, request: Request, id: Str, grounds: Grounds) -> Response {
+  database.write(request, tester, (state, tx) => {
+    tx.allow_when_full()  // A retraction can't wait for more space.
+    state.invalidate(tx, id, grounds.reason)
+    http.json_of(200, view(state, id, error.found(state.runs.get(id))))
   })
 }

@@ -13,6 +13,10 @@ import ./paging { Wanted }
 // The role of the tester's account. Everyone else's is 0.
 pub const tester_role = 1
 
+// Why the tester no longer trusts a run. It's the retraction of each published finding that cites
+// it.
+pub data Invalidation is Json { reason: Prose, at: Moment }
+
 // One uploaded log.
 pub data Run {
   database: Title,
@@ -21,6 +25,7 @@ pub data Run {
   transaction_count: Size,
   anomaly_count: Int,
   stray_value_count: Int,
+  invalidation: Invalidation? = none,
 }
 
 data FindingIndexes { shown_to: store.Index<Text>, published_at: store.Index<Moment> }
@@ -62,6 +67,15 @@ pub State is saved_state.Stored {
       and examples.all_changes(before.examples, ((id, _), _, _) => after.is_new_run(before, id))
     tx.guard_rule("a log and its examples come with their run, and never change", fixed)
 
+    only_invalidated = runs.all_changes(before.runs, (_, was, now) => is_only_invalidated(was, now))
+    tx.guard_rule("a run is kept as it is, apart from being invalidated once", only_invalidated)
+
+    on_valid_run = findings.all_changes(before.findings, (_, _, finding) => {
+      if finding is some(changed) { after.is_valid_run(changed.content.run) } else { true }
+    })
+
+    tx.guard_rule("nothing is drafted, previewed or published on an invalidated run", on_valid_run)
+
     is_cited = findings.all_new_values(
       before.findings,
       finding => finding.content,
@@ -101,6 +115,15 @@ pub State is saved_state.Stored {
 
 fn State.is_new_run(self, before: State, id: Str) -> Bool {
   @runs.has(id) and not before.runs.has(id)
+}
+
+fn State.is_valid_run(self, id: Str) -> Bool {
+  @runs.get(id) is some(run) and run.invalidation is none
+}
+
+fn is_only_invalidated(before: Run?, after: Run?) -> Bool {
+  was = before else return true
+  after is some(now) and Run { ..now, invalidation: none } == was
 }
 
 fn stays_with_vendor(before: Finding?, after: Finding?) -> Bool {

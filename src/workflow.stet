@@ -1,4 +1,4 @@
-// The changes that can be made to findings.
+// The changes that can be made to findings, and to the runs that they cite.
 part of state
 
 // What the tester writes for a finding. She cites its evidence, and can't supply her own.
@@ -7,8 +7,13 @@ pub data Wording is Json { title: Title, summary: Prose, run: Text, example: Int
 fn State.content_for(self, wording: Wording) -> Content {
   Wording { title, summary, run, example } = wording
   _ = error.check_field("run", @runs.get(run), "isn't a run's id")
+  @check_run(run)
   evidence = error.check_field("example", @examples.get((run, example)), "isn't one of that run's")
   Content { title, summary, run, example, evidence }
+}
+
+fn State.check_run(self, id: Str) {
+  if not @is_valid_run(id) { fail conflict(:run_invalidated) }
 }
 
 fn State.finding_to_manage(self, tx: Tx, id: Str) -> Finding {
@@ -45,6 +50,7 @@ pub fn State.discard(edit self, tx: Tx, id: Str) {
 pub fn State.open_preview(edit self, tx: Tx, id: Str) {
   var finding = @finding_to_manage(tx, id)
   finding.open_preview(tx.now) catch refusal { fail conflict(refusal) }
+  @check_run(finding.content.run)
   @findings.put(id, finding)
 }
 
@@ -61,8 +67,18 @@ pub fn State.reply(edit self, edit tx: Tx, id: Str, revision: Int, take text: Pr
 // The evidence and the replies are shown wherever their finding is, so this releases them all.
 pub fn State.publish(edit self, tx: Tx, id: Str) {
   var finding = @finding_to_manage(tx, id)
+  @check_run(finding.content.run)
   finding.publish(tx.now) catch refusal { fail conflict(refusal) }
   @findings.put(id, finding)
+}
+
+// A finding is always shown with its run, so this retracts every published one at once.
+pub fn State.invalidate(edit self, tx: Tx, run_id: Str, take reason: Prose) {
+  if tx.role < tester_role { fail error.forbidden() }
+  var run = error.found(@runs.get(run_id))
+  @check_run(run_id)
+  run.invalidation = Invalidation { reason, at: tx.now }
+  @runs.put(run_id, run)
 }
 
 fn conflict(refusal: Refusal) -> error.Error {
@@ -73,5 +89,6 @@ fn conflict(refusal: Refusal) -> error.Error {
     :too_many_replies => error.conflict("it has too many replies", code: "too_many_replies")
     :already_published => error.conflict("it's already published", code: "already_published")
     :reply_period_open => error.conflict("its vendor may still reply", code: "reply_period_open")
+    :run_invalidated => error.conflict("the run has been invalidated", code: "run_invalidated")
   }
 }
