@@ -4,9 +4,15 @@ part of state
 // Who is asking. Only this module can make one, so a route can't ask as someone else.
 pub check Viewer { id: Text?, is_tester: Bool }
 
-pub fn the_public() -> Viewer { Viewer { id: none, is_tester: false } }
+pub fn the_public() -> Viewer {
+  claim result.id is none and not result.is_tester
+
+  Viewer { id: none, is_tester: false }
+}
 
 pub fn signed_in(caller: http.SignedIn<Text>) -> Viewer {
+  claim result.id == caller.id and result.is_tester == (caller.role > 0)
+
   Viewer { id: caller.id, is_tester: caller.role >= tester_role }
 }
 
@@ -21,10 +27,23 @@ fn Viewer.may_see(self, finding: Finding) -> Bool {
   }
 }
 
+spec fn is_hidden(finding: Finding, viewer: Viewer) -> Bool {
+  not viewer.is_tester
+    and (finding.stage is :draft
+      or (finding.stage is :preview(_) and viewer.id != finding.vendor.id))
+}
+
 // A finding, and all that's shown with it.
 pub data Dossier { id: Text, finding: Finding, run: Run }
 
 fn State.reveal_to(self, viewer: Viewer, id: Str, finding: Finding) -> Dossier? {
+  claim (result is none) == is_hidden(finding, viewer)
+  claim if result is some(shown) {
+    shown.id == id
+      and shown.finding == finding
+      and @runs.row(finding.content.run) == some(shown.run)
+  }
+
   if not viewer.may_see(finding) { return none }
   run = @runs.get(finding.content.run) else panic("runs are never removed")
   Dossier { id, finding, run }
@@ -32,17 +51,24 @@ fn State.reveal_to(self, viewer: Viewer, id: Str, finding: Finding) -> Dossier? 
 
 // A finding that's hidden from the viewer gets 404, as if it didn't exist.
 pub fn State.dossier(self, viewer: Viewer, id: Str) -> Dossier {
+  claim succeeds == (@findings.row(id) is some(finding) and not is_hidden(finding, viewer))
+  claim if succeeds { @findings.row(id) == some(result.finding) }
+
   error.found(@reveal_to(viewer, id, error.found(@findings.get(id))))
 }
 
 // The replies to a finding that the viewer may see, oldest first, each with its revision.
 pub fn State.replies_to(self, viewer: Viewer, id: Str) -> List<(Int, VendorReply)> {
+  claim succeeds == (@findings.row(id) is some(finding) and not is_hidden(finding, viewer))
+
   _ = @dossier(viewer, id)
   @replies.all().under(id).to_list().map((((_, revision, _), reply)) => (revision, reply))
 }
 
 // All of the tester's findings, or those that a vendor has been shown. The newest come first.
 pub fn State.dossiers(self, viewer: Viewer, wanted: Wanted) -> store.Page<Dossier> {
+  claim every shown in result.items { not is_hidden(shown.finding, viewer) }
+
   if viewer.is_tester {
     rows = @findings.all().reversed()
     return rows.page(wanted.from, wanted.limit, (id, finding) => @reveal_to(viewer, id, finding))
@@ -55,6 +81,8 @@ pub fn State.dossiers(self, viewer: Viewer, wanted: Wanted) -> store.Page<Dossie
 
 // The latest to be published come first.
 pub fn State.publications(self, wanted: Wanted) -> store.Page<Dossier> {
+  claim every shown in result.items { shown.finding.stage is :published(_, _) }
+
   rows = @findings.all_by(it => it.published_at).reversed()
   rows.page(wanted.from, wanted.limit, (id, finding) => @reveal_to(the_public(), id, finding))
 }

@@ -28,7 +28,11 @@ pub data Example is Json { transactions: List<Transaction>, anomaly: Anomaly }
 
 // An example that has passed the checker.
 pub type Evidence { pub readonly example: Example }
-  claim flaw(@example.transactions, @example.anomaly) is none
+  // allow(slow-guard): only the store reads this type, and it's given 300 operations at most.
+  claim history.ids_are_unique(@example.transactions)
+  // allow(slow-guard): the same.
+  claim history.appends_are_unique(@example.transactions)
+  claim anomaly_flaw(@example.transactions, @example.anomaly) is none
 
 pub Evidence is store.Row
 
@@ -42,6 +46,11 @@ pub fn verify(take example: Example) -> Evidence {
 
 // Returns why `anomaly` shows nothing about these transactions, or none if it holds.
 pub fn flaw(transactions: [Transaction], anomaly: Anomaly) -> Flaw? {
+  claim (result is none)
+    == (history.ids_are_unique(transactions)
+      and history.appends_are_unique(transactions)
+      and anomaly_flaw(transactions, anomaly) is none)
+
   if history.repeated_id(transactions) is not none { return :repeated_id }
   if history.repeated_append(transactions) is not none { return :repeated_append }
   anomaly_flaw(transactions, anomaly)
@@ -49,6 +58,9 @@ pub fn flaw(transactions: [Transaction], anomaly: Anomaly) -> Flaw? {
 
 // The same, for transactions that are already known to append no value twice.
 pub fn anomaly_flaw(transactions: [Transaction], anomaly: Anomaly) -> Flaw? {
+  claim never panics
+  claim terminates
+
   match anomaly {
     :cycle(cycle) => {
       if not is_closed(cycle.steps) { return :not_a_cycle }

@@ -39,24 +39,44 @@ pub spec fn appends_are_unique(history: [Transaction]) -> Bool {
 // Finds an append of a value that an earlier one gave to the same list. A history that has one is
 // no use, since a read of that value doesn't say which transaction it saw.
 pub fn repeated_append(history: [Transaction]) -> Place? {
-  claim if result is none { appends_are_unique(history) }
+  claim (result is none) == appends_are_unique(history)
 
   var places = Map<Append, Place>()
   for t, transaction in history {
     invariant every u in 0..t { is_indexed(places, u, history[u].operations) }
+    invariant has_only_earlier(places, history, t, 0)
 
     for o, operation in transaction.operations {
       invariant every u in 0..t { is_indexed(places, u, history[u].operations) }
       invariant is_indexed(places, t, transaction.operations[..o])
+      invariant has_only_earlier(places, history, t, o)
 
       :append(append) = operation else continue
       place = Place { transaction: t, operation: o }
-      if places.has(append) { return place }
+      if places.get(append) is some(first) {
+        prove history[first.transaction].operations[first.operation] == history[t].operations[o]
+        return place
+      }
+
       places[append] = place
     }
   }
 
   none
+}
+
+spec fn has_only_earlier(
+  places: Map<Append, Place>,
+  history: [Transaction],
+  t: Int,
+  o: Int,
+) -> Bool {
+  every append, place in places {
+    (place.transaction < t or (place.transaction == t and place.operation < o))
+      and history.get(place.transaction) is some(transaction)
+      and transaction.operations.get(place.operation) is some(:append(found))
+      and found == append
+  }
 }
 
 spec fn is_indexed(places: Map<Append, Place>, t: Int, operations: [Operation]) -> Bool {
@@ -67,10 +87,22 @@ spec fn is_indexed(places: Map<Append, Place>, t: Int, operations: [Operation]) 
   }
 }
 
+pub spec fn ids_are_unique(history: [Transaction]) -> Bool {
+  every t in 0..history.size {
+    every u in 0..t { history[u].id != history[t].id }
+  }
+}
+
 // Finds a transaction that has an earlier one's id.
 pub fn repeated_id(history: [Transaction]) -> Int? {
+  claim (result is none) == ids_are_unique(history)
+
   var seen = Set<Text>()
   for t, transaction in history {
+    invariant every id in seen {
+      any u in 0..t { history[u].id == id }
+    }
+
     if seen.has(transaction.id) { return t }
     seen.add(transaction.id)
   }

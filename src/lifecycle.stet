@@ -31,12 +31,18 @@ pub type Refusal =
   | run_invalidated
 
 pub fn Finding.open_preview(edit self, now: Moment) {
+  claim succeeds == (old @stage is :draft)
+
   if @stage is not :draft { fail Refusal.not_a_draft }
   @stage = :preview(now)
 }
 
 // Any change during the preview restarts the reply period. Saving the same content again doesn't.
 pub fn Finding.revise(edit self, take content: Content, now: Moment) {
+  claim succeeds == (old @stage is not :published(_, _))
+  claim if succeeds { @content == old content }
+  claim if old @content == old content { self == old self }
+
   if @stage is :published(_, _) { fail Refusal.already_published }
   if content == @content { return }
   @content = content
@@ -47,17 +53,21 @@ pub fn Finding.revise(edit self, take content: Content, now: Moment) {
 // A reply names the revision that its author read, so it can't be shown as an answer to another.
 // It's still taken after the reply period, which is only the least time that a vendor gets.
 pub fn Finding.check_reply(self, revision: Int, earlier_replies: Int) {
+  claim succeeds == (@stage is :preview(_) and revision == @revision and earlier_replies < 50)
+
   if @stage is not :preview(_) { fail Refusal.not_in_preview }
   if revision != @revision { fail Refusal.finding_changed }
   if earlier_replies >= max_replies_per_revision { fail Refusal.too_many_replies }
 }
 
 pub fn Finding.publish(edit self, now: Moment) {
+  claim succeeds == (old @stage is :preview(since) and now - since >= 336h)
+
   match @stage {
     :draft => fail Refusal.not_in_preview
     :published(_, _) => fail Refusal.already_published
     :preview(since) => {
-      if now < since + reply_period { fail Refusal.reply_period_open }
+      if now - since < reply_period { fail Refusal.reply_period_open }
       @stage = :published(since, now)
     }
   }

@@ -31,6 +31,11 @@ pub data Heading is Json {
 }
 
 pub fn heading(dossier: Dossier) -> Heading {
+  // Nothing is shown as standing on an invalidated run, and nothing else as retracted.
+  claim if dossier.finding.stage is :published(_, _) {
+    result.status == if dossier.run.invalidation is none { :published } else { :retracted }
+  }
+
   Dossier { id, finding, run } = dossier
   (reply_by, published_at): (Moment?, Moment?) = match finding.stage {
     :draft => (none, none)

@@ -61,20 +61,29 @@ pub State is saved_state.Stored {
 
     only_tester = runs.all_changes(before.runs, (_, _, _) => is_tester)
       and findings.all_changes(before.findings, (_, _, _) => is_tester)
-    tx.guard_rule("only the tester changes a run or a finding", only_tester)
+    kept_only_tester = tx.keeps_rule("only the tester changes a run or a finding", only_tester)
+    proved require kept_only_tester
 
     fixed = logs.all_changes(before.logs, (id, _, _) => after.is_new_run(before, id))
       and examples.all_changes(before.examples, ((id, _), _, _) => after.is_new_run(before, id))
-    tx.guard_rule("a log and its examples come with their run, and never change", fixed)
+    kept_fixed =
+      tx.keeps_rule("a log and its examples come with their run, and never change", fixed)
+    proved require kept_fixed
 
     only_invalidated = runs.all_changes(before.runs, (_, was, now) => is_only_invalidated(was, now))
-    tx.guard_rule("a run is kept as it is, apart from being invalidated once", only_invalidated)
+    kept_only_invalidated =
+      tx.keeps_rule("a run is kept as it is, apart from being invalidated once", only_invalidated)
+    proved require kept_only_invalidated
 
     on_valid_run = findings.all_changes(before.findings, (_, _, finding) => {
       if finding is some(changed) { after.is_valid_run(changed.content.run) } else { true }
     })
 
-    tx.guard_rule("nothing is drafted, previewed or published on an invalidated run", on_valid_run)
+    kept_on_valid_run = tx.keeps_rule(
+      "nothing is drafted, previewed or published on an invalidated run",
+      on_valid_run,
+    )
+    proved require kept_on_valid_run
 
     is_cited = findings.all_new_values(
       before.findings,
@@ -83,23 +92,30 @@ pub State is saved_state.Stored {
         examples.get((content.run, content.example)) == some(content.evidence)
       },
     )
-    tx.guard_rule("a finding's evidence comes from the run that it names", is_cited)
+    kept_is_cited = tx.keeps_rule("a finding's evidence comes from the run that it names", is_cited)
+    proved require kept_is_cited
 
     stays_shown =
       findings.all_changes(before.findings, (_, was, now) => stays_with_vendor(was, now))
-    tx.guard_rule("a finding that its vendor was shown stays open to them", stays_shown)
+    kept_stays_shown =
+      tx.keeps_rule("a finding that its vendor was shown stays open to them", stays_shown)
+    proved require kept_stays_shown
 
     restarts =
       findings.all_changes(before.findings, (_, was, now) => restarts_period(was, now, tx.now))
-    tx.guard_rule("a reply period starts when its vendor can first see that content", restarts)
+    kept_restarts =
+      tx.keeps_rule("a reply period starts when its vendor can first see that content", restarts)
+    proved require kept_restarts
 
     waits =
       findings.all_changes(before.findings, (_, was, now) => waits_for_vendor(was, now, tx.now))
-    tx.guard_rule("what's published is what its vendor had 14 days to answer", waits)
+    kept_waits = tx.keeps_rule("what's published is what its vendor had 14 days to answer", waits)
+    proved require kept_waits
 
     is_final =
       findings.all_old_rows(before.findings, finding => finding.stage is not :published(_, _))
-    tx.guard_rule("a published finding never changes", is_final)
+    kept_is_final = tx.keeps_rule("a published finding never changes", is_final)
+    proved require kept_is_final
 
     only_vendor = replies.all_changes(before.replies, ((id, revision, _), was, _) => {
       was is none
@@ -109,7 +125,9 @@ pub State is saved_state.Stored {
         and finding.vendor.id == tx.user_id
     })
 
-    tx.guard_rule("a reply is written once, by its vendor, during the preview", only_vendor)
+    kept_only_vendor =
+      tx.keeps_rule("a reply is written once, by its vendor, during the preview", only_vendor)
+    proved require kept_only_vendor
   }
 }
 
