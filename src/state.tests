@@ -1,0 +1,111 @@
+// These tests break each rule in `State.rules` on purpose. The routes never do, so nothing else
+// would notice if a rule were weakened or removed.
+import ./analysis
+import ./lifecycle { Stage }
+import ./shorthand
+
+const opened = Moment.epoch()
+const today = opened + 336h
+
+fn content(example: Int) -> Content {
+  found = analysis.analyze(shorthand.parse(["x= y+1", "y= x+1", "failed z+1", "z=1"]))
+  Content { title: "A", summary: "B", run: "run", example, evidence: found.evidence[example - 1] }
+}
+
+const first_reply: (Text, Int, Text) = ("finding", 1, "first")
+const next_reply: (Text, Int, Text) = ("finding", 1, "next")
+const answer = VendorReply { text: "Yes.", sent_at: opened }
+
+// One run, and one finding about Acme that has a reply.
+fn state_at(stage: Stage) -> State {
+  var state = State {}
+  state.runs.put("run", Run {
+    database: "ExampleDB",
+    uploaded_at: opened,
+    log_sha256: "",
+    transaction_count: 4,
+    anomaly_count: 2,
+    stray_value_count: 0,
+  })
+
+  for number in 1..=2 {
+    state.examples.put(("run", number), content(number).evidence)
+  }
+
+  vendor = Vendor { id: "acme", name: "acme" }
+  state.findings.put("finding", Finding { vendor, content: content(1), stage })
+  state.replies.put(first_reply, answer)
+  state
+}
+
+fn allows(before: State, user_id: Str, make_edit: fn(edit State)) -> Bool {
+  role = if user_id == "tess" { tester_role } else { 0 }
+  var after = copy before, tx = saved_state.fake_tx(user_id, today, role)
+  make_edit(edit after)
+  saved_state.run_rules(before, after, edit tx)
+  tx.broken_rule is none
+}
+
+fn may_edit(before: State, make_edit: fn(edit Finding), user_id: Str = "tess") -> Bool {
+  allows(before, user_id, state => _ = state.findings.update("finding", make_edit))
+}
+
+fn set_invalidation(edit state: State, invalidation: Invalidation?) {
+  _ = state.runs.update("run", run => run.invalidation = invalidation)
+}
+
+test "only the tester publishes, after 14 days, and just what the vendor saw" {
+  (due, published) = (state_at(:preview(opened)), Stage.published(opened, today))
+  expect may_edit(due, finding => finding.stage = published)
+  expect not may_edit(due, finding => finding.stage = published, "acme")
+  expect not may_edit(state_at(:draft), finding => finding.stage = published)
+  expect not may_edit(state_at(:preview(opened + 1ms)), finding => finding.stage = published)
+  expect not may_edit(due, finding => {
+    finding.stage = published
+    finding.content = content(2)
+  })
+}
+
+test "new evidence comes from the run, and restarts the period" {
+  state = state_at(:preview(opened))
+  expect may_edit(state, finding => finding.revise(content(2), today) catch _ {})
+  expect not may_edit(state, finding => finding.content = content(2))
+  expect not may_edit(state_at(:draft), finding => finding.stage = :preview(opened))
+  expect not may_edit(state_at(:draft), finding => finding.content.evidence = content(2).evidence)
+}
+
+test "a preview stays with its vendor, and a publication stays as it is" {
+  state = state_at(:preview(opened))
+  expect not may_edit(state, finding => finding.stage = :draft)
+  expect not may_edit(state, finding => finding.vendor.id = "bolt")
+  expect not allows(state, "tess", after => after.findings.remove("finding"))
+  expect not may_edit(
+    state_at(:published(opened, today)),
+    finding => finding.stage = :preview(today),
+  )
+}
+
+test "only its vendor adds a reply, and nobody changes one" {
+  state = state_at(:preview(opened))
+  expect allows(state, "acme", after => after.replies.put(next_reply, answer))
+  expect not allows(state, "tess", after => after.replies.put(next_reply, answer))
+  expect not allows(state, "acme", after => after.replies.put(("finding", 2, "next"), answer))
+  expect not allows(state, each("tess", "acme"), after => after.replies.remove(first_reply))
+  expect not allows(state_at(:published(opened, today)), "acme", after => {
+    after.replies.put(next_reply, answer)
+  })
+}
+
+test "a run only changes by being invalidated, which is final" {
+  var state = state_at(:preview(opened))
+  invalidation = Invalidation { reason: "A bad client.", at: today }
+  expect allows(state, "tess", after => set_invalidation(edit after, invalidation))
+  expect not allows(state, "acme", after => set_invalidation(edit after, invalidation))
+  expect not allows(state, "tess", after => after.runs.remove("run"))
+  expect not allows(state, "tess", after => after.examples.remove(("run", 2)))
+  expect not allows(state, "tess", after => after.logs.put("run", []))
+
+  set_invalidation(edit state, invalidation)
+  expect not allows(state, "tess", after => set_invalidation(edit after, none))
+  expect not may_edit(state, finding => finding.stage = :published(opened, today))
+}
