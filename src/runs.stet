@@ -13,7 +13,11 @@ import ./lifecycle { Prose, Title }
 import ./paging { Page, Wanted }
 import ./state { database, Invalidation, Run, State }
 
-const large_log = http.Options { max_body: 32 << 20, memory: 1 << 30, time_limit: 120s }
+// Reading the largest log's JSON comes close to the usual limit on CPU time.
+const large_log = http.Options { max_body: 32 << 20, memory: 1 << 30, cpu: 10s, time_limit: 120s }
+
+// A log is stored in pieces, since the store blocks everything else while it writes a large row.
+const piece_size = 512 << 10
 
 pub fn add_routes(edit router: http.Router<Text>) {
   router.read("GET /runs", list)
@@ -72,7 +76,10 @@ fn upload(tester: Staff<Text>, request: Request, body: http.Body, log: Upload) -
     }
 
     state.runs.insert(id, run)
-    state.logs.insert(id, copy body.bytes)
+    for position, piece in body.bytes.chunks(piece_size) {
+      state.logs.insert((id, position), copy piece)
+    }
+
     for position, evidence in found.evidence { state.examples.insert((id, position + 1), evidence) }
     Created(view(state, id, run)).respond()
   })
@@ -103,7 +110,11 @@ fn show(_: Staff<Text>, request: Request, id: Str) -> RunView {
 }
 
 fn download(_: Staff<Text>, request: Request, id: Str) -> Response {
-  log = database.read(request, state => error.found(state.logs.get(id)))
+  log = database.read(request, state => {
+    if not state.runs.has(id) { fail error.not_found() }
+    state.logs.all().under(id).values().join([])
+  })
+
   http.json(200, log.into_text() else panic("it was read as JSON, and so is UTF-8"))
 }
 

@@ -39,8 +39,8 @@ FindingIndexes is store.Indexes<Text, Finding> {
 
 pub type State {
   pub runs: store.Table<Text, Run> = store.Table(),
-  pub logs: store.Table<Text, List<u8>, store.OnDisk> = store.Table(),  // by run, as uploaded
-  pub examples: store.Table<(Text, Int), Evidence> = store.Table(),     // by run and number
+  pub logs: store.Table<(Text, Int), List<u8>, store.OnDisk> = store.Table(),  // by run and piece
+  pub examples: store.Table<(Text, Int), Evidence> = store.Table(),            // by run and number
   findings: store.Table<Text, Finding, store.InMemory, FindingIndexes> = store.Table(),
 
   // By finding, revision and id, which puts a finding's replies in the order that they were sent.
@@ -64,7 +64,7 @@ pub State is saved_state.Stored {
     kept_only_tester = tx.keeps_rule("only the tester changes a run or a finding", only_tester)
     proved require kept_only_tester
 
-    fixed = logs.all_changes(before.logs, (id, _, _) => after.is_new_run(before, id))
+    fixed = logs.all_changes(before.logs, ((id, _), _, _) => after.is_new_run(before, id))
       and examples.all_changes(before.examples, ((id, _), _, _) => after.is_new_run(before, id))
     kept_fixed =
       tx.keeps_rule("a log and its examples come with their run, and never change", fixed)

@@ -103,7 +103,7 @@ test "a run only changes by being invalidated, which is final" {
   expect not allows(state, "acme", after => set_invalidation(edit after, invalidation))
   expect not allows(state, "tess", after => after.runs.remove("run"))
   expect not allows(state, "tess", after => after.examples.remove(("run", 2)))
-  expect not allows(state, "tess", after => after.logs.put("run", []))
+  expect not allows(state, "tess", after => after.logs.put(("run", 0), []))
 
   set_invalidation(edit state, invalidation)
   expect not allows(state, "tess", after => set_invalidation(edit after, none))

@@ -1,4 +1,4 @@
-// Tries the built server, with real sockets and files.
+// Tries the built server, with real sockets and files, on the largest log that it takes.
 import exec
 import json { Json }
 import settings
@@ -6,7 +6,10 @@ import web
 
 data Login is Json { name: Text, password: Text }
 data Session is Json { token: Text }
-data Run is Json { id: Text, transaction_count: Int }
+data Run is Json { id: Text, transaction_count: Int, example_count: Int }
+data Verdict is Json { passes: Bool }
+
+const largest_log = 32 << 20
 
 const tester = Login { name: "tess", password: "a long password" }
 
@@ -28,12 +31,53 @@ fn start() -> exec.Child {
   server
 }
 
+fn append(list: Str, value: Int) -> Text {
+  json.object().put("type", "append").put("list", list).put("value", value).finish()
+}
+
+fn read_of(list: Str, values: List<Int>) -> Text {
+  json.object().put("type", "read").put("list", list).put("values", values).finish()
+}
+
+fn committed(id: Str, first: Str, second: Str) -> Text {
+  `{"id":` + json.quote(id) + `,"outcome":"committed","operations":[` + "{first},{second}]\}"
+}
+
+// A long serial history, and then one transaction that saw half of what the first one did.
+fn large_log() -> Text {
+  var log = `{"database":"ExampleDB","transactions":[`, t = 0
+  log.add(committed("first", append("a", 1), append("b", 1)))
+  while log.size < largest_log - 1000 {
+    list = "k{t / 40}"
+    log.add(
+      "," + committed("T{t}", read_of(list, List.filled_by(t % 40, i => i)), append(list, t % 40))
+    )
+    t += 1
+  }
+
+  log.add("," + committed("last", read_of("a", [1]), read_of("b", [])) + "]\}")
+  log.pad_end(largest_log)
+}
+
 fn main() {
   url = settings.url("URL") else panic("URL isn't set")
-  var api = web.Client { site: web.site(url) }, server = start()
+  var api = web.Client { site: web.site(url), timeout: 120s }, server = start()
   token = api.post_json<Session>("/login", json.encode(tester)).token
   api.auth = web.bearer_from_secret(copy token, url)
-  run = api.post_json<Run>("/runs", `{"database":"ExampleDB","transactions":[]}`)
-  if run.transaction_count != 0 { panic("the count is wrong") }
+  log = large_log()
+  run = api.post("/runs", :bytes("application/json", copy log.bytes)).parse_json<Run>()
+  if run.transaction_count < 100_000 or run.example_count != 1 { panic("the counts are wrong") }
+
+  // The log and its evidence are really on the disk.
+  _ = exec.stop(server, :kill, 0s)
+  server = start()
+  saved = api.request("/runs/{run.id}/log", web.Request { max_body: largest_log })
+  if saved.text() != log { panic("the log has changed") }
+
+  examples = api.get("/runs/{run.id}/examples").json()
+  evidence = examples.at("examples").item(0).at("evidence")
+  if evidence.at("transactions").items().count() != 2 { panic("the example isn't short") }
+  if not api.post_json<Verdict>("/check", evidence.json()).passes { panic("it doesn't pass") }
+
   if exec.stop(server, :term, 10s) is not :exited(0) { panic("the server didn't stop cleanly") }
 }
