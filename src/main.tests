@@ -21,6 +21,16 @@ fn enter(path: Str, name: Str) -> TestClient {
 
 fn tester() -> TestClient { enter("/login", "tess") }
 
+test "a new password takes the old one, and ends other sessions" {
+  with_server(() => {
+    (acme, leaver) = (enter("/join", "acme"), enter("/login", "acme"))
+    change = `{"old_password":"acme password","new_password":"something better"}`
+    expect acme.post("/password", change.replace("acme", "guessed")).status() == 403
+    expect acme.with_login(acme.post("/password", change)).get("/findings").status() == 200
+    expect leaver.get("/findings").status() == 401
+  })
+}
+
 // ## Runs
 
 test "only the tester uploads a log" {
@@ -465,8 +475,13 @@ test "whatever fails as publication races with invalidation, no finding stands o
 
 // A vendor who has a draft and a preview, which they've replied to.
 fn set_up_vendor(name: Str) -> Customer {
-  (tess, vendor) = (tester(), join(name))
-  spare = enter("/login", name)
+  joined = anonymous().post("/join", "name={name}&password=first+password", :form)
+  change =
+    json.object().put("old_password", "first password").put("new_password", "{name} password")
+  _ = as_user(name).with_login(joined).post("/password", change.finish())
+
+  vendor = Account { client: enter("/login", name), id: joined.text_at("id") }
+  (tess, spare) = (tester(), enter("/login", name))
   run = upload(tess, "{name}DB")
   id = preview(tess, vendor, run, "Skew in {name}")
   _ = draft(tess, vendor, run, "A draft on {name}")
