@@ -36,12 +36,15 @@ spec fn is_hidden(finding: Finding, viewer: Viewer) -> Bool {
 // A finding, and all that's shown with it.
 pub data Dossier { id: Text, finding: Finding, run: Run }
 
+// A finding's status comes from its run, so the wrong one could hide a retraction.
+spec fn State.has_own_run(self, dossier: Dossier) -> Bool {
+  @runs.row(dossier.finding.content.run) == some(dossier.run)
+}
+
 fn State.reveal_to(self, viewer: Viewer, id: Str, finding: Finding) -> Dossier? {
   claim (result is none) == is_hidden(finding, viewer)
   claim if result is some(shown) {
-    shown.id == id
-      and shown.finding == finding
-      and @runs.row(finding.content.run) == some(shown.run)
+    shown.id == id and shown.finding == finding and @has_own_run(shown)
   }
 
   if not viewer.may_see(finding) { return none }
@@ -52,7 +55,9 @@ fn State.reveal_to(self, viewer: Viewer, id: Str, finding: Finding) -> Dossier? 
 // A finding that's hidden from the viewer gets 404, as if it didn't exist.
 pub fn State.dossier(self, viewer: Viewer, id: Str) -> Dossier {
   claim succeeds == (@findings.row(id) is some(finding) and not is_hidden(finding, viewer))
-  claim if succeeds { @findings.row(id) == some(result.finding) }
+  claim if succeeds {
+    @findings.row(id) == some(result.finding) and @has_own_run(result)
+  }
 
   error.found(@reveal_to(viewer, id, error.found(@findings.get(id))))
 }
@@ -67,7 +72,7 @@ pub fn State.replies_to(self, viewer: Viewer, id: Str) -> List<(Int, VendorReply
 
 // All of the tester's findings, or those that a vendor has been shown. The newest come first.
 pub fn State.dossiers(self, viewer: Viewer, wanted: Wanted) -> store.Page<Dossier> {
-  claim every shown in result.items { not is_hidden(shown.finding, viewer) }
+  claim every shown in result.items { not is_hidden(shown.finding, viewer) and @has_own_run(shown) }
 
   if viewer.is_tester {
     rows = @findings.all().reversed()
@@ -81,7 +86,9 @@ pub fn State.dossiers(self, viewer: Viewer, wanted: Wanted) -> store.Page<Dossie
 
 // The latest to be published come first.
 pub fn State.publications(self, wanted: Wanted) -> store.Page<Dossier> {
-  claim every shown in result.items { shown.finding.stage is :published(_, _) }
+  claim every shown in result.items {
+    shown.finding.stage is :published(_, _) and @has_own_run(shown)
+  }
 
   rows = @findings.all_by(it => it.published_at).reversed()
   rows.page(wanted.from, wanted.limit, (id, finding) => @reveal_to(the_public(), id, finding))
