@@ -43,7 +43,6 @@ pub fn repeated_append(history: [Transaction]) -> Place? {
 
   var places = Map<Append, Place>()
   for t, transaction in history {
-    invariant every u in 0..t { is_indexed(places, u, history[u].operations) }
     invariant has_only_earlier(places, history, t, 0)
 
     for o, operation in transaction.operations {

@@ -134,6 +134,7 @@ proof fn step_goes_forward(transactions: [Transaction], order: [Int], step: Step
   match (append_at(transactions, step.before), append_at(transactions, step.after), step.seen_by) {
     (some(_), none, none) => seen_append_ran(transactions, order, step.before, step.after)
     (none, some(_), none) => {
+      // The read has the whole list, so it would have the value if the append had come first.
       committed_read_is_right(transactions, order, step.before)
       value_is_kept(transactions, order, step.after, step.before)
     }
