@@ -316,6 +316,23 @@ test "a reply stays with the revision that it answered, and each revision has ro
   })
 }
 
+test "a reply that races with new evidence is never shown as an answer to it" {
+  with_server(() => {
+    (tess, acme) = (tester(), join("acme"))
+    run = upload(tess)
+    id = preview(tess, acme, run)
+    statuses = simulate(only: [], () => tasks.map_index(2, which => match which {
+      0 => tess.put("/findings/{id}", wording(run, 2)).status()
+      else => reply(acme.client, id).status()
+    }))
+
+    expect statuses[0] == 200 and statuses[1] is 201 | 409
+    report = tess.get("/findings/{id}")
+    expect report.int_at("replies.size") == if statuses[1] == 201 { 1 } else { 0 }
+    if statuses[1] == 201 { expect report.int_at("replies.0.revision") == 1 }
+  })
+}
+
 test "whatever fails, an acknowledged reply is kept, and a retry doesn't save it twice" {
   with_server(() => {
     (tess, acme) = (tester(), join("acme"))
