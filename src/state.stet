@@ -107,6 +107,11 @@ pub State is saved_state.Stored {
       tx.keeps_rule("a reply period starts when its vendor can first see that content", restarts)
     proved require kept_restarts
 
+    numbered = findings.all_changes(before.findings, (_, was, now) => counts_revisions(was, now))
+    kept_numbered =
+      tx.keeps_rule("a revision's number goes up just when its content changes", numbered)
+    proved require kept_numbered
+
     waits =
       findings.all_changes(before.findings, (_, was, now) => waits_for_vendor(was, now, tx.now))
     kept_waits = tx.keeps_rule("what's published is what its vendor had 14 days to answer", waits)
@@ -128,6 +133,39 @@ pub State is saved_state.Stored {
     kept_only_vendor =
       tx.keeps_rule("a reply is written once, by its vendor, during the preview", only_vendor)
     proved require kept_only_vendor
+
+    // These never run. The `if` leaves out the tests that break a rule on purpose.
+    if not tx.skips_proof {
+      proved require if before.has_no_early_reply() {
+        after.has_no_early_reply() and after.keeps_what_was_answered(before)
+      }
+    }
+  }
+}
+
+// No reply is waiting for a finding, or a revision, that its vendor has yet to be shown.
+spec fn State.has_no_early_reply(self) -> Bool {
+  every key: (Text, Int, Text) {
+    if @replies.row(key) is not none {
+      @findings.row(key.0) is some(finding)
+        and finding.stage is not :draft
+        and key.1 <= finding.revision
+    }
+  }
+}
+
+pub proof fn a_new_store_has_no_early_reply() { claim State {}.has_no_early_reply() }
+
+// An old reply never comes to look like an answer to other evidence, or to other wording.
+spec fn State.keeps_what_was_answered(self, before: State) -> Bool {
+  every key: (Text, Int, Text) {
+    if before.replies.row(key) is not none
+        and @findings.row(key.0) is some(now)
+        and now.revision == key.1 {
+      before.findings.row(key.0) is some(was)
+        and was.revision == key.1
+        and was.content == now.content
+    }
   }
 }
 
@@ -153,6 +191,13 @@ fn stays_with_vendor(before: Finding?, after: Finding?) -> Bool {
 fn restarts_period(before: Finding?, after: Finding?, now: Moment) -> Bool {
   some(:preview(since)) = after?.stage else return true
   since == now or (before?.stage == after?.stage and before?.content == after?.content)
+}
+
+fn counts_revisions(before: Finding?, after: Finding?) -> Bool {
+  now = after else return true
+  was = before else return now.revision == 1
+  if now.content == was.content { return now.revision == was.revision }
+  now.revision.checked_sub(1) == was.revision
 }
 
 fn waits_for_vendor(before: Finding?, after: Finding?, now: Moment) -> Bool {

@@ -50,6 +50,11 @@ fn may_edit(before: State, make_edit: fn(edit Finding), user_id: Str = "tess") -
   allows(before, user_id, state => _ = state.findings.update("finding", make_edit))
 }
 
+fn set_content(edit finding: Finding, changed: Content, revision: Int) {
+  finding.content = changed
+  finding.revision = revision
+}
+
 fn set_invalidation(edit state: State, invalidation: Invalidation?) {
   _ = state.runs.update("run", run => run.invalidation = invalidation)
 }
@@ -62,16 +67,36 @@ test "only the tester publishes, after 14 days, and just what the vendor saw" {
   expect not may_edit(state_at(:preview(opened + 1ms)), finding => finding.stage = published)
   expect not may_edit(due, finding => {
     finding.stage = published
-    finding.content = content(2)
+    set_content(edit finding, content(2), 2)
   })
 }
 
 test "new evidence comes from the run, and restarts the period" {
   state = state_at(:preview(opened))
   expect may_edit(state, finding => finding.revise(content(2), today) catch _ {})
-  expect not may_edit(state, finding => finding.content = content(2))
+  expect not may_edit(state, finding => set_content(edit finding, content(2), 2))
   expect not may_edit(state_at(:draft), finding => finding.stage = :preview(opened))
-  expect not may_edit(state_at(:draft), finding => finding.content.evidence = content(2).evidence)
+  miscited = Content { ..content(1), evidence: content(2).evidence }
+  expect not may_edit(state_at(:draft), finding => set_content(edit finding, miscited, 2))
+}
+
+test "a revision's number goes up by one with new content, and at no other time" {
+  (stage, later_stage) = each((Stage.draft, Stage.draft), (:preview(opened), :preview(today)))
+  changed = each(content(1), content(2), Content { ..content(1), title: "C" })
+  revision = each(0..=3)
+  is_allowed = may_edit(state_at(stage), finding => {
+    set_content(edit finding, changed, revision)
+    finding.stage = later_stage
+  })
+
+  expect is_allowed == (revision == if changed == content(1) { 1 } else { 2 })
+}
+
+test "a finding starts at revision 1" {
+  revision = each(0..=2)
+  finding = Finding { vendor: Vendor { id: "acme", name: "acme" }, content: content(1), revision }
+  expect allows(state_at(:draft), "tess", after => after.findings.put("new", finding))
+    == (revision == 1)
 }
 
 test "a preview stays with its vendor, and a publication stays as it is" {
