@@ -117,6 +117,17 @@ pub State is saved_state.Stored {
     kept_waits = tx.keeps_rule("what's published is what its vendor had 14 days to answer", waits)
     proved require kept_waits
 
+    dated = findings.all_changes(before.findings, (_, was, now) => has_true_dates(was, now, tx.now))
+    kept_dated =
+      tx.keeps_rule("a publication says when its period began, and when it came out", dated)
+    proved require kept_dated
+
+    stamped = replies.all_new_values(before.replies, reply => reply.sent_at, at => at == tx.now)
+      and runs.all_changes(before.runs, (_, was, now) => is_stamped(was, now, tx.now))
+    kept_stamped =
+      tx.keeps_rule("a reply, an upload or an invalidation says when it was made", stamped)
+    proved require kept_stamped
+
     is_final =
       findings.all_old_rows(before.findings, finding => finding.stage is not :published(_, _))
     kept_is_final = tx.keeps_rule("a published finding never changes", is_final)
@@ -205,4 +216,15 @@ fn waits_for_vendor(before: Finding?, after: Finding?, now: Moment) -> Bool {
   before?.stage is some(:preview(since))
     and now - since >= 336h
     and before?.content == after?.content
+}
+
+fn has_true_dates(before: Finding?, after: Finding?, now: Moment) -> Bool {
+  some(:published(since, at)) = after?.stage else return true
+  before?.stage == :preview(since) and at == now
+}
+
+fn is_stamped(before: Run?, after: Run?, now: Moment) -> Bool {
+  run = after else return true
+  if before is none and run.uploaded_at != now { return false }
+  if run.invalidation is some(invalidation) { invalidation.at == now } else { true }
 }

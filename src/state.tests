@@ -14,20 +14,23 @@ fn content(example: Int) -> Content {
 
 const first_reply: (Text, Int, Text) = ("finding", 1, "first")
 const next_reply: (Text, Int, Text) = ("finding", 1, "next")
-const answer = VendorReply { text: "Yes.", sent_at: opened }
+const answer = VendorReply { text: "Yes.", sent_at: today }
 
-// One run, and one finding about Acme that has a reply.
-fn state_at(stage: Stage) -> State {
-  var state = State {}
-  state.runs.put("run", Run {
+fn uploaded(at: Moment) -> Run {
+  Run {
     database: "ExampleDB",
-    uploaded_at: opened,
+    uploaded_at: at,
     log_sha256: "",
     transaction_count: 4,
     anomaly_count: 2,
     stray_value_count: 0,
-  })
+  }
+}
 
+// One run, and one finding about Acme that has a reply.
+fn state_at(stage: Stage) -> State {
+  var state = State {}
+  state.runs.put("run", uploaded(opened))
   for number in 1..=2 {
     state.examples.put(("run", number), content(number).evidence)
   }
@@ -64,11 +67,29 @@ test "only the tester publishes, after 14 days, and just what the vendor saw" {
   expect may_edit(due, finding => finding.stage = published)
   expect not may_edit(due, finding => finding.stage = published, "acme")
   expect not may_edit(state_at(:draft), finding => finding.stage = published)
-  expect not may_edit(state_at(:preview(opened + 1ms)), finding => finding.stage = published)
+  expect not may_edit(
+    state_at(:preview(opened + 1ms)),
+    finding => finding.stage = :published(opened + 1ms, today),
+  )
   expect not may_edit(due, finding => {
     finding.stage = published
     set_content(edit finding, content(2), 2)
   })
+}
+
+test "neither of a publication's dates can be moved" {
+  (since, at) = (opened + each(-1ms, 0ms, 1ms), today + each(-1ms, 0ms, 1ms))
+  expect may_edit(state_at(:preview(opened)), finding => finding.stage = :published(since, at))
+    == (since == opened and at == today)
+}
+
+test "nor can the date of a reply, an upload or an invalidation" {
+  (state, at) = (state_at(:preview(opened)), today + each(-1ms, 0ms, 1ms))
+  reply = VendorReply { ..answer, sent_at: at }
+  expect allows(state, "acme", after => after.replies.put(next_reply, reply)) == (at == today)
+  expect allows(state, "tess", after => after.runs.put("new", uploaded(at))) == (at == today)
+  invalidation = Invalidation { reason: "A bad client.", at }
+  expect allows(state, "tess", after => set_invalidation(edit after, invalidation)) == (at == today)
 }
 
 test "new evidence comes from the run, and restarts the period" {
@@ -116,6 +137,11 @@ test "only its vendor adds a reply, and nobody changes one" {
   expect not allows(state, "tess", after => after.replies.put(next_reply, answer))
   expect not allows(state, "acme", after => after.replies.put(("finding", 2, "next"), answer))
   expect not allows(state, each("tess", "acme"), after => after.replies.remove(first_reply))
+  expect not allows(state, "acme", after => after.replies.put(first_reply, VendorReply {
+    ..answer,
+    text: "No.",
+  }))
+
   expect not allows(state_at(:published(opened, today)), "acme", after => {
     after.replies.put(next_reply, answer)
   })
