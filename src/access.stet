@@ -52,22 +52,40 @@ fn State.reveal_to(self, viewer: Viewer, id: Str, finding: Finding) -> Dossier? 
   Dossier { id, finding, run }
 }
 
+pub spec fn State.has_stored(self, dossier: Dossier) -> Bool {
+  @findings.row(dossier.id) == some(dossier.finding) and @has_own_run(dossier)
+}
+
+pub spec fn State.may_read(self, viewer: Viewer, id: Str) -> Bool {
+  @findings.row(id) is some(finding) and not is_hidden(finding, viewer)
+}
+
 // A finding that's hidden from the viewer gets 404, as if it didn't exist.
 pub fn State.dossier(self, viewer: Viewer, id: Str) -> Dossier {
-  claim succeeds == (@findings.row(id) is some(finding) and not is_hidden(finding, viewer))
-  claim if succeeds {
-    @findings.row(id) == some(result.finding) and @has_own_run(result)
-  }
+  claim succeeds == @may_read(viewer, id)
+  claim if succeeds { result.id == id and @has_stored(result) }
 
   error.found(@reveal_to(viewer, id, error.found(@findings.get(id))))
 }
 
-// The replies to a finding that the viewer may see, oldest first, each with its revision.
-pub fn State.replies_to(self, viewer: Viewer, id: Str) -> List<(Int, VendorReply)> {
-  claim succeeds == (@findings.row(id) is some(finding) and not is_hidden(finding, viewer))
+// Whether these are the finding's replies: all of them, no others, once each and oldest first.
+pub spec fn State.are_replies_to(self, id: Str, rows: [(ReplyKey, VendorReply)]) -> Bool {
+  (every (key, reply) in rows { key.0 == id and @replies.row(key) == some(reply) })
+    and (every key: ReplyKey {
+      if key.0 == id and @replies.row(key) is not none {
+        any row in rows { row.0 == key }
+      }
+    })
+    and every i in 1..rows.size { rows[i - 1].0 < rows[i].0 }
+}
+
+// The replies to a finding that the viewer may see.
+pub fn State.replies_to(self, viewer: Viewer, id: Str) -> List<(ReplyKey, VendorReply)> {
+  claim succeeds == @may_read(viewer, id)
+  claim if succeeds { @are_replies_to(id, result) }
 
   _ = @dossier(viewer, id)
-  @replies.all().under(id).to_list().map((((_, revision, _), reply)) => (revision, reply))
+  @replies.all().under(id).to_list()
 }
 
 // All of the tester's findings, or those that a vendor has been shown. The newest come first.

@@ -4,9 +4,9 @@ import json { Json }
 import server/store
 import ./checker { Example }
 import ./explanation
-import ./lifecycle { reply_period, Stage }
+import ./lifecycle { reply_period, Stage, VendorReply }
 import ./paging { Page }
-import ./state { Dossier, Invalidation, State, Viewer }
+import ./state { Dossier, Invalidation, ReplyKey, State, Viewer }
 
 pub type Status = draft | preview | published | retracted
 
@@ -30,7 +30,29 @@ pub data Heading is Json {
   invalidation: Invalidation?,
 }
 
+spec fn is_heading_of(shown: Heading, dossier: Dossier) -> Bool {
+  Dossier { id, finding, run } = dossier
+  shown.id == id
+    and shown.title == finding.content.title
+    and shown.vendor == finding.vendor.name
+    and shown.revision == finding.revision
+    and shown.database == run.database
+    and shown.invalidation == run.invalidation
+    and match finding.stage {
+      :draft => shown.status == :draft and shown.reply_by is none and shown.published_at is none
+      :preview(since) => shown.status == :preview
+        and shown.reply_by == some(since + 336h)
+        and shown.published_at is none
+      :published(since, at) => shown.status
+          == (if run.invalidation is none { :published } else { :retracted })
+        and shown.reply_by == some(since + 336h)
+        and shown.published_at == some(at)
+    }
+}
+
 pub fn heading(dossier: Dossier) -> Heading {
+  claim is_heading_of(result, dossier)
+
   // Nothing is shown as standing on an invalidated run, and nothing else as retracted.
   claim if dossier.finding.stage is :published(_, _) {
     result.status == if dossier.run.invalidation is none { :published } else { :retracted }
@@ -57,6 +79,9 @@ pub fn heading(dossier: Dossier) -> Heading {
 }
 
 pub fn headings(page: store.Page<Dossier>) -> Page<Heading> {
+  claim result.next == page.next and result.items.size == page.items.size
+  claim every i, shown in result.items { is_heading_of(shown, page.items[i]) }
+
   Page { items: page.items.map(heading), next: page.next }
 }
 
@@ -73,7 +98,38 @@ pub data Report is Json {
   replies: List<ShownReply>,
 }
 
+spec fn is_report_of(shown: Report, dossier: Dossier) -> Bool {
+  content = dossier.finding.content
+  is_heading_of(shown.heading.value, dossier)
+    and shown.summary == content.summary
+    and shown.evidence == content.evidence.example
+    and shown.source.run == content.run
+    and shown.source.example == content.example
+    and shown.source.log_sha256 == dossier.run.log_sha256
+    and shown.source.transaction_count == dossier.run.transaction_count
+}
+
+spec fn shows_replies(shown: Report, rows: [(ReplyKey, VendorReply)]) -> Bool {
+  shown.replies.size == rows.size and every i, reply in shown.replies {
+    reply.revision == rows[i].0.1
+      and reply.text == rows[i].1.text
+      and reply.sent_at == rows[i].1.sent_at
+  }
+}
+
 pub fn report(state: State, viewer: Viewer, id: Str) -> Report {
+  claim succeeds == state.may_read(viewer, id)
+  claim if succeeds { is_report_of(result, state.dossier(viewer, id)) }
+  claim if succeeds { shows_replies(result, state.replies_to(viewer, id)) }
+  claim if succeeds {
+    result.explanation == explanation.sentences(state.dossier(viewer, id).finding.content.evidence)
+  }
+
+  // Nobody is shown evidence that the checker would refuse.
+  claim if succeeds {
+    checker.flaw(result.evidence.transactions, result.evidence.anomaly) is none
+  }
+
   dossier = state.dossier(viewer, id)
   content = dossier.finding.content
   Report {
@@ -87,7 +143,7 @@ pub fn report(state: State, viewer: Viewer, id: Str) -> Report {
     },
     evidence: content.evidence.example,
     explanation: explanation.sentences(content.evidence),
-    replies: state.replies_to(viewer, id).map(((revision, reply)) => ShownReply {
+    replies: state.replies_to(viewer, id).map((((_, revision, _), reply)) => ShownReply {
       revision,
       text: reply.text,
       sent_at: reply.sent_at,

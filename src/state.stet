@@ -37,14 +37,16 @@ FindingIndexes is store.Indexes<Text, Finding> {
   }
 }
 
+// A finding's id, a revision and the reply's own id, which sorts replies in the order they were
+// sent.
+pub type ReplyKey = (Text, Int, Text)
+
 pub type State {
   pub runs: store.Table<Text, Run> = store.Table(),
   pub logs: store.Table<(Text, Int), List<u8>, store.OnDisk> = store.Table(),  // by run and piece
   pub examples: store.Table<(Text, Int), Evidence> = store.Table(),            // by run and number
   findings: store.Table<Text, Finding, store.InMemory, FindingIndexes> = store.Table(),
-
-  // By finding, revision and id, which puts a finding's replies in the order that they were sent.
-  replies: store.Table<(Text, Int, Text), VendorReply> = store.Table(),
+  replies: store.Table<ReplyKey, VendorReply> = store.Table(),
 }
 
 pub State is store.Tables
@@ -156,7 +158,7 @@ pub State is saved_state.Stored {
 
 // No reply is waiting for a finding, or a revision, that its vendor has yet to be shown.
 spec fn State.has_no_early_reply(self) -> Bool {
-  every key: (Text, Int, Text) {
+  every key: ReplyKey {
     if @replies.row(key) is not none {
       @findings.row(key.0) is some(finding)
         and finding.stage is not :draft
@@ -169,7 +171,7 @@ pub proof fn a_new_store_has_no_early_reply() { claim State {}.has_no_early_repl
 
 // An old reply never comes to look like an answer to other evidence, or to other wording.
 spec fn State.keeps_what_was_answered(self, before: State) -> Bool {
-  every key: (Text, Int, Text) {
+  every key: ReplyKey {
     if before.replies.row(key) is not none
         and @findings.row(key.0) is some(now)
         and now.revision == key.1 {

@@ -12,8 +12,8 @@ fn content(example: Int) -> Content {
   Content { title: "A", summary: "B", run: "run", example, evidence: found.evidence[example - 1] }
 }
 
-const first_reply: (Text, Int, Text) = ("finding", 1, "first")
-const next_reply: (Text, Int, Text) = ("finding", 1, "next")
+const first_reply: ReplyKey = ("finding", 1, "first")
+const next_reply: ReplyKey = ("finding", 1, "next")
 const answer = VendorReply { text: "Yes.", sent_at: today }
 
 fn uploaded(at: Moment) -> Run {
