@@ -88,26 +88,72 @@ pub fn State.replies_to(self, viewer: Viewer, id: Str) -> List<(ReplyKey, Vendor
   @replies.all().under(id).to_list()
 }
 
+// The tester's list has every finding, a vendor's has all that they've been shown, and the public's
+// has all that are published.
+spec fn is_listed(finding: Finding, viewer: Viewer) -> Bool {
+  if viewer.is_tester { return true }
+  if viewer.id is none { return finding.stage is :published(_, _) }
+  viewer.id == finding.vendor.id and finding.stage is not :draft
+}
+
+spec fn State.walks_whole_list(self, viewer: Viewer, plan: store.WalkPlan<Text, Finding>) -> Bool {
+  (plan.is_exact or plan.entries is not none)
+    and plan.is_reversed
+    and not plan.is_limited
+    and every id: Text {
+      if @findings.row(id) is some(finding) and is_listed(finding, viewer) {
+        identical(plan.rows.get(id), some(finding))
+      } else {
+        plan.rows.get(id) is none or identical(plan.rows.get(id), @findings.row(id))
+      }
+    }
+}
+
+// A proof can't see which rows the store puts on which page. So this says that the store is given
+// the viewer's whole list, that no row of it is dropped, and that the store's page is what's
+// returned.
+fn State.page_for<O: store.Order<Text, Finding, store.InMemory>>(
+  self,
+  viewer: Viewer,
+  take rows: store.Iter<Text, Finding, store.InMemory, O>,
+  wanted: Wanted,
+) -> store.Page<Dossier> {
+  require not rows.has_started
+  proved require @walks_whole_list(viewer, rows.plan)
+
+  claim last store.Iter<Text, Finding, store.InMemory, O>.page<Dossier>(
+    cursor: wanted.from,
+    limit: wanted.limit,
+  ) returned page and page == result
+  claim every shown in result.items { not is_hidden(shown.finding, viewer) and @has_stored(shown) }
+
+  rows.page(wanted.from, wanted.limit, (id, finding) => {
+    claim if is_listed(finding, viewer) { result is not none }
+
+    @reveal_to(viewer, id, finding)
+  })
+}
+
 // All of the tester's findings, or those that a vendor has been shown. The newest come first.
 pub fn State.dossiers(self, viewer: Viewer, wanted: Wanted) -> store.Page<Dossier> {
-  claim every shown in result.items { not is_hidden(shown.finding, viewer) and @has_own_run(shown) }
-
-  if viewer.is_tester {
-    rows = @findings.all().reversed()
-    return rows.page(wanted.from, wanted.limit, (id, finding) => @reveal_to(viewer, id, finding))
+  claim every shown in result.items { not is_hidden(shown.finding, viewer) and @has_stored(shown) }
+  claim if viewer.is_tester or viewer.id is not none {
+    last State.page_for(viewer: viewer, wanted: wanted) returned page and page == result
   }
 
+  if viewer.is_tester { return @page_for(viewer, @findings.all().reversed(), wanted) }
   vendor_id = viewer.id else return store.Page {}
-  rows = @findings.all_with_key(it => it.shown_to, vendor_id).reversed()
-  rows.page(wanted.from, wanted.limit, (id, finding) => @reveal_to(viewer, id, finding))
+  @page_for(viewer, @findings.all_with_key(it => it.shown_to, vendor_id).reversed(), wanted)
 }
 
 // The latest to be published come first.
 pub fn State.publications(self, wanted: Wanted) -> store.Page<Dossier> {
   claim every shown in result.items {
-    shown.finding.stage is :published(_, _) and @has_own_run(shown)
+    shown.finding.stage is :published(_, _) and @has_stored(shown)
   }
 
+  claim last State.page_for(viewer: the_public(), wanted: wanted) returned page and page == result
+
   rows = @findings.all_by(it => it.published_at).reversed()
-  rows.page(wanted.from, wanted.limit, (id, finding) => @reveal_to(the_public(), id, finding))
+  @page_for(the_public(), rows, wanted)
 }

@@ -213,6 +213,44 @@ test "a vendor sees their own previews, and no draft, run or other vendor's find
   })
 }
 
+// The ids on every page of a list.
+fn listed_in_pages(client: TestClient, path: Str, limit: Int) -> List<Text> {
+  var ids = List<Text>(), from = ""
+  loop {
+    page = client.get("{path}?limit={limit}&from={from}")
+    size = page.int_at("items.size")
+    for position in 0..size { ids.push(page.text_at("items.{position}.id")) }
+    if page.json_at("next") == "null" { return ids }
+    expect size == limit
+    from = page.text_at("next")
+  }
+}
+
+test "each finding is on exactly one page of each list that it belongs in" {
+  with_server(() => {
+    (tess, acme, bolt) = (tester(), join("acme"), join("bolt"))
+    run = upload(tess)
+    var all = List<Text>(), own = List<Text>()
+    for _ in 0..5 {
+      own.push(preview(tess, acme, run))
+      all += [own[own.size - 1], draft(tess, acme, run), preview(tess, bolt, run)]
+    }
+
+    wait(14 * day)
+    published = [own[3], all[2], own[0], own[4]]
+    for id in published {
+      expect publish(tess, id).status() == 200
+      wait(1s)
+    }
+
+    for limit in [1, 2, 5, 200] {
+      expect listed_in_pages(tess, "/findings", limit) == all.reversed()
+      expect listed_in_pages(acme.client, "/findings", limit) == own.reversed()
+      expect listed_in_pages(anonymous(), "/publications", limit) == published.reversed()
+    }
+  })
+}
+
 test "a preview can't be opened again or discarded" {
   with_server(() => {
     tess = tester()
