@@ -1,6 +1,9 @@
 // Turns a log into short pieces of evidence. The search only proposes, and the checker decides.
+part faithfulness
+
 import ./checker { AbortedRead, Anomaly, Cycle, Evidence, Example, Step }
 import ./cycles
+import ./excerpts { is_excerpt, is_rising, is_short_for, is_subsequence }
 import ./history { Append, Operation, Place, Read, Transaction }
 import ./timelines
 
@@ -13,8 +16,18 @@ pub data Analysis {
   stray_value_count: Int,
 }
 
+pub spec fn has_anomaly(transactions: [Transaction]) -> Bool {
+  any anomaly: Anomaly { checker.anomaly_flaw(transactions, anomaly) is none }
+}
+
 // The transactions mustn't repeat an id or an append.
 pub fn analyze(transactions: [Transaction]) -> Analysis {
+  claim every evidence in result.evidence {
+    is_excerpt(evidence.example.transactions, transactions)
+  }
+
+  claim if not result.evidence.is_empty() { has_anomaly(transactions) }
+
   survey = timelines.survey(transactions)
   tangles = cycles.tangles(transactions.size, survey.timelines)
 
@@ -39,6 +52,9 @@ pub fn analyze(transactions: [Transaction]) -> Analysis {
 
 // An anomaly is checked against the whole log too, so that shrinking can't invent one.
 fn confirm(transactions: [Transaction], anomaly: Anomaly) -> Evidence {
+  claim is_excerpt(result.example.transactions, transactions)
+  claim checker.anomaly_flaw(transactions, anomaly) is none
+
   if checker.anomaly_flaw(transactions, anomaly) is not none { panic("the search is wrong") }
   checker.verify(shrink(transactions, anomaly)) catch _ { panic("shrinking lost the anomaly") }
 }
@@ -46,21 +62,66 @@ fn confirm(transactions: [Transaction], anomaly: Anomaly) -> Evidence {
 // Keeps the operations that the anomaly names, in their own order. A read keeps just the values
 // whose appends are kept.
 fn shrink(transactions: [Transaction], anomaly: Anomaly) -> Example {
+  claim is_excerpt(result.transactions, transactions)
+
   kept = operations_named(anomaly)
+  appends = appends_in(transactions, kept)
+  shown = kept.map((t, positions) => cut(transactions[t], positions, appends))
+
+  spec entries = kept.entry_list()
+  prove shown.size == entries.size
+  prove every entry in entries {
+    is_rising(entry.value) and has_appends(appends, transactions[entry.key], entry.value)
+  }
+
+  prove every i, entry in entries {
+    is_cut_at(shown[i], transactions[entry.key], entry.value, appends)
+  }
+
+  prove every transaction in shown { has_only(transaction, appends) }
+  prove every i, entry in entries {
+    excerpts.is_cut_from(shown[i], transactions[entry.key], shown)
+  } by {
+    cut_is_true(shown[i], transactions[entry.key], entry.value, appends, shown)
+  }
+
+  Example { transactions: shown, anomaly: renumber(anomaly, kept) }
+}
+
+fn appends_in(transactions: [Transaction], kept: Selection) -> Set<Append> {
+  claim every t, positions in kept {
+    if 0 <= t < transactions.size { has_appends(result, transactions[t], positions) }
+  }
+
   var appends = Set<Append>()
   for t, positions in kept {
-    for o in positions {
+    invariant every u, done in kept {
+      if not _rest.has(u) and 0 <= u < transactions.size {
+        has_appends(appends, transactions[u], done)
+      }
+    }
+
+    spec earlier = appends
+    for at, o in positions {
+      invariant every append in earlier { appends.has(append) }
+      invariant if 0 <= t < transactions.size {
+        has_appends(appends, transactions[t], positions[..at])
+      }
+
       if transactions[t].operations[o] is :append(append) { appends.add(append) }
     }
   }
 
-  Example {
-    transactions: kept.map((t, positions) => Transaction {
-      id: transactions[t].id,
-      outcome: transactions[t].outcome,
-      operations: positions.map(o => shorten(transactions[t].operations[o], appends)),
-    }),
-    anomaly: renumber(anomaly, kept),
+  appends
+}
+
+fn cut(transaction: Transaction, positions: [Int], appends: Set<Append>) -> Transaction {
+  claim is_cut_at(result, transaction, positions, appends)
+
+  Transaction {
+    id: transaction.id,
+    outcome: transaction.outcome,
+    operations: positions.map(o => shorten(transaction.operations[o], appends)),
   }
 }
 
@@ -68,6 +129,8 @@ fn shrink(transactions: [Transaction], anomaly: Anomaly) -> Example {
 type Selection = Map<Int, List<Int>>
 
 fn operations_named(anomaly: Anomaly) -> Selection {
+  claim every _, positions in result { is_rising(positions) }
+
   places: List<Place> = match anomaly {
     :cycle(cycle) => cycle.steps.map(step => step.before)
       + cycle.steps.map(step => step.after)
@@ -77,6 +140,8 @@ fn operations_named(anomaly: Anomaly) -> Selection {
 
   var kept: Selection = Map()
   for place in places {
+    invariant every _, positions in kept { is_rising(positions) }
+
     edit positions = kept.get_or_insert(place.transaction, [])
     positions.push_unique(place.operation)
     positions.sort()
@@ -86,13 +151,21 @@ fn operations_named(anomaly: Anomaly) -> Selection {
 }
 
 fn shorten(operation: Operation, appends: Set<Append>) -> Operation {
+  claim is_short_for(result, operation)
+  claim keeps_values(result, operation, appends)
+
   :read(seen) = operation else return operation
   wanted =
     Set.of(appends.filter_map(append => if append.list == seen.list { append.value } else { none }))
 
   // Two copies of a value are enough to show that it was repeated.
   var values = List<Int>()
-  for value in seen.values {
+  for at, value in seen.values {
+    invariant is_subsequence(values, seen.values[..at])
+    invariant every earlier in seen.values[..at] {
+      if wanted.has(earlier) { values.has(earlier) }
+    }
+
     if wanted.has(value) and values.count(other => other == value) < 2 { values.push(value) }
   }
 

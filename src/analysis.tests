@@ -14,6 +14,16 @@ test "a value that a read repeats many times is shown twice" {
   expect evidence.example.transactions == parse(["x+1", "x=1,1"])
 }
 
+test "a transaction with an unknown outcome is shown as that, wherever it is in a long log" {
+  position = each(0, 250, 500)
+  var texts = List.filled_by(500, t => "failed k{t}+1")
+  texts.insert(position, "unknown x+1 z=7 y+1")
+  [evidence] = analyze(parse((texts + ["x=1 y="]).map(text => text[..]))).evidence
+    else panic("there's one anomaly")
+  expect Set.of(evidence.example.transactions.map(it => "{it.id} {it.outcome.name}"))
+    == Set.of(["T{position} unknown", "T501 committed"])
+}
+
 test "many aborted reads don't crowd out a cycle" {
   analysis = analyze(parse(List.filled(50, "z=1"[..]) + ["failed z+1", "x= y+1", "y= x+1"]))
   expect analysis.anomaly_count == 51 and analysis.evidence.size == 11
@@ -101,21 +111,17 @@ fn garble(edit rng: random.Rng, take values: List<Int>) -> List<Int> {
 }
 
 // Whether the excerpt is the original with some operations and some of its reads' values left out.
-fn is_excerpt(excerpt: Transaction, original: Transaction) -> Bool {
+fn is_cut_from(excerpt: Transaction, original: Transaction) -> Bool {
   excerpt.id == original.id
     and excerpt.outcome == original.outcome
-    and is_subsequence(
-      excerpt.operations,
-      original.operations,
-      (part, whole) => match (part, whole) {
-        (:read(few), :read(all)) =>
-          few.list == all.list and is_subsequence(few.values, all.values, (a, b) => a == b)
-        else => part == whole
-      },
-    )
+    and is_part_of(excerpt.operations, original.operations, (part, whole) => match (part, whole) {
+      (:read(few), :read(all)) =>
+        few.list == all.list and is_part_of(few.values, all.values, (a, b) => a == b)
+      else => part == whole
+    })
 }
 
-fn is_subsequence<T>(part: [T], whole: [T], matches: fn(T, T) -> Bool) -> Bool {
+fn is_part_of<T>(part: [T], whole: [T], matches: fn(T, T) -> Bool) -> Bool {
   var found = 0
   for item in whole {
     if found < part.size and matches(part[found], item) { found += 1 }
@@ -132,7 +138,7 @@ fn compare_with_model(transactions: [Transaction]) -> Bool {
   for evidence in analysis.evidence {
     excerpts = evidence.example.transactions
     expect not is_serializable(excerpts)
-    expect excerpts.all(excerpt => transactions.any(original => is_excerpt(excerpt, original)))
+    expect excerpts.all(excerpt => transactions.any(original => is_cut_from(excerpt, original)))
   }
 
   not analysis.evidence.is_empty()

@@ -40,6 +40,9 @@ pub type Flaw = repeated_id | repeated_append | not_a_cycle | unforced_step | no
 pub Flaw is Json
 
 pub fn verify(take example: Example) -> Evidence {
+  claim succeeds == (flaw(old example.transactions, old example.anomaly) is none)
+  claim if succeeds { result.example == old example }
+
   if flaw(example.transactions, example.anomaly) is some(found) { fail found }
   Evidence { example }
 }
