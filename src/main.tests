@@ -53,10 +53,26 @@ test "a log that can't be reasoned about is refused, with the place of the mista
       (`"value":2`, `"value":1`, "transactions[1].operations[1].value"),
       (`"T1"`, `"T0"`, "transactions[1].id"),
       (`"outcome":"committed",`, "", "transactions[0].outcome"),
+      (`"value":2`, `"value":2.5`, "transactions[1].operations[1].value"),
+      (`"id":"T1"`, `"id":"T1","retried":true`, "transactions[1].retried"),
+      (`"id":"T1"`, `"id":"T1","outcome":"unknown"`, "transactions[1].outcome"),
     ] {
       refused = tess.post("/runs", log.replace(right, wrong))
       expect refused.status() == 400 and refused.text_at("field") == field
     }
+
+    for body in ["", "\u{feff}{log}", "{log}{log}"] {
+      expect tess.post("/runs", body).status() == 400
+    }
+
+    expect tess.get("/runs").int_at("items.size") == 0
+  })
+}
+
+test "a value may be written as a float, if it's whole" {
+  with_server(() => {
+    log = shorthand.log(["failed x+7", "x=7"]).replace(`"value":7`, `"value":7.0`)
+    expect tester().post("/runs", log).int_at("example_count") == 1
   })
 }
 

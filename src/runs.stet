@@ -1,23 +1,17 @@
 // The tester's routes for logs. Each upload is a run.
-import codec
 import error
 import json { Json }
-import sha256
 import server/http { Created, Reply, Request, Response, Staff }
 import server/verbs { Verbs }
-import ./analysis
 import ./checker { Example }
 import ./explanation
-import ./history { Transaction }
-import ./lifecycle { Prose, Title }
+import ./lifecycle { Prose }
 import ./paging { Page, Wanted }
 import ./state { database, Invalidation, Run, State }
+import ./uploads
 
 // Reading the largest log's JSON comes close to the usual limit on CPU time.
 const large_log = http.Options { max_body: 32 << 20, memory: 1 << 30, cpu: 10s, time_limit: 120s }
-
-// A log is stored in pieces, since the store blocks everything else while it writes a large row.
-const piece_size = 512 << 10
 
 pub fn add_routes(edit router: http.Router<Text>) {
   router.read("GET /runs", list)
@@ -29,8 +23,6 @@ pub fn add_routes(edit router: http.Router<Text>) {
     group.read("GET /runs/:id/log", download)
   })
 }
-
-data Upload is Json { database: Title, transactions: List<Transaction> }
 
 data RunView is Json {
   id: Text,
@@ -58,44 +50,17 @@ fn view(state: State, id: Str, run: Run) -> RunView {
   }
 }
 
-fn upload(tester: Staff<Text>, request: Request, body: http.Body, log: Upload) -> Response {
-  (found, log_sha256) = request.compute(() => {
-    refuse_repeats(log.transactions)
-    (analysis.analyze(log.transactions), codec.hex(sha256.sha256(body.bytes)))
-  })
-
+fn upload(
+  tester: Staff<Text>,
+  request: Request,
+  body: http.Body,
+  log: http.Later<uploads.Log>,
+) -> Response {
+  analyzed = request.compute(() => uploads.analyze(body.bytes, log))
   database.write(request, tester, (state, tx) => {
-    id = tx.new_id()
-    run = Run {
-      database: log.database,
-      uploaded_at: tx.now,
-      log_sha256,
-      transaction_count: log.transactions.size,
-      anomaly_count: found.anomaly_count,
-      stray_value_count: found.stray_value_count,
-    }
-
-    state.runs.insert(id, run)
-    for position, piece in body.bytes.chunks(piece_size) {
-      state.logs.insert((id, position), copy piece)
-    }
-
-    for position, evidence in found.evidence { state.examples.insert((id, position + 1), evidence) }
-    Created(view(state, id, run)).respond()
+    id = state.add_run(edit tx, analyzed)
+    Created(view(state, id, error.found(state.runs.get(id)))).respond()
   })
-}
-
-fn refuse_repeats(transactions: [Transaction]) {
-  if history.repeated_id(transactions) is some(t) {
-    refusal = error.bad_request("is the id of an earlier transaction", code: "repeated_id")
-    fail error.with_field(refusal, "transactions[{t}].id")
-  }
-
-  if history.repeated_append(transactions) is some(place) {
-    refusal = error.bad_request("was already appended to that list", code: "repeated_append")
-    field = "transactions[{place.transaction}].operations[{place.operation}].value"
-    fail error.with_field(refusal, field)
-  }
 }
 
 fn list(_: Staff<Text>, request: Request, wanted: Wanted) -> Page<RunView> {

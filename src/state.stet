@@ -9,6 +9,7 @@ import server/store
 import ./checker { Evidence }
 import ./lifecycle { Content, Finding, Prose, Refusal, Title, Vendor, VendorReply }
 import ./paging { Wanted }
+import ./uploads { Log, Upload }
 
 // The role of the tester's account. Everyone else's is 0.
 pub const tester_role = 1

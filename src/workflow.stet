@@ -1,6 +1,24 @@
 // The changes that can be made to findings, and to the runs that they cite.
 part of state
 
+// Returns the new run's id.
+pub fn State.add_run(edit self, edit tx: Tx, upload: Upload) -> Text {
+  if tx.role < tester_role { fail error.forbidden() }
+  id = tx.new_id()
+  @runs.insert(id, Run {
+    database: upload.database,
+    uploaded_at: tx.now,
+    log_sha256: upload.sha256,
+    transaction_count: upload.transaction_count,
+    anomaly_count: upload.found.anomaly_count,
+    stray_value_count: upload.found.stray_value_count,
+  })
+
+  for position, piece in upload.pieces { @logs.insert((id, position), piece) }
+  for position, evidence in upload.found.evidence { @examples.insert((id, position + 1), evidence) }
+  id
+}
+
 // What the tester writes for a finding. She cites its evidence, and can't supply her own.
 pub data Wording is Json { title: Title, summary: Prose, run: Text, example: Int }
 
