@@ -1,5 +1,5 @@
 // The stored data, and the rules that every change to it has to follow.
-part access, workflow
+part access, invariants, workflow
 
 import error
 import json { Json }
@@ -150,35 +150,9 @@ pub State is saved_state.Stored {
 
     // These never run. The `if` leaves out the tests that break a rule on purpose.
     if not tx.skips_proof {
-      proved require if before.has_no_early_reply() {
-        after.has_no_early_reply() and after.keeps_what_was_answered(before)
-      }
-    }
-  }
-}
-
-// No reply is waiting for a finding, or a revision, that its vendor has yet to be shown.
-spec fn State.has_no_early_reply(self) -> Bool {
-  every key: ReplyKey {
-    if @replies.row(key) is not none {
-      @findings.row(key.0) is some(finding)
-        and finding.stage is not :draft
-        and key.1 <= finding.revision
-    }
-  }
-}
-
-pub proof fn a_new_store_has_no_early_reply() { claim State {}.has_no_early_reply() }
-
-// An old reply never comes to look like an answer to other evidence, or to other wording.
-spec fn State.keeps_what_was_answered(self, before: State) -> Bool {
-  every key: ReplyKey {
-    if before.replies.row(key) is not none
-        and @findings.row(key.0) is some(now)
-        and now.revision == key.1 {
-      before.findings.row(key.0) is some(was)
-        and was.revision == key.1
-        and was.content == now.content
+      proved require if before.is_valid() { after.is_valid() }
+      proved require if before.is_valid() { after.keeps_what_was_answered(before) }
+      proved require if before.is_valid() { after.new_runs_match_their_logs(before) }
     }
   }
 }

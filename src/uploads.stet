@@ -20,6 +20,7 @@ pub data Log is Json { database: Title, transactions: List<Transaction> }
 
 // Whether the pieces join up to the JSON of `log`, and have that digest.
 pub spec fn is_saved_as(log: Log, pieces: [List<u8>], digest: Text) -> Bool {
+  opaque
   bytes = pieces.flat_map(piece => piece)
   is_json_of(log, bytes) and digest == codec.hex_of(sha256.sha256_of(bytes))
 }
@@ -30,6 +31,7 @@ spec fn is_json_of(log: Log, bytes: [u8]) -> Bool {
 
 // The evidence is a true excerpt of the log, and no serial order explains the whole log either.
 pub spec fn Log.bears_out(self, evidence: Evidence) -> Bool {
+  opaque
   excerpts.is_excerpt(evidence.example.transactions, @transactions)
     and every order: List<Int> { not serial.explains(@transactions, order) }
 }

@@ -3,6 +3,11 @@ part of state
 
 // Returns the new run's id.
 pub fn State.add_run(edit self, edit tx: Tx, upload: Upload) -> Text {
+  claim succeeds == (tx.role >= 1)
+  claim if succeeds and (old self).has_no_stray_rows() {
+    @has_pieces(result, upload.pieces) and @run_matches(result, upload.pieces, upload.log)
+  }
+
   if tx.role < tester_role { fail error.forbidden() }
   id = tx.new_id()
   @runs.insert(id, Run {
@@ -14,8 +19,34 @@ pub fn State.add_run(edit self, edit tx: Tx, upload: Upload) -> Text {
     stray_value_count: upload.found.stray_value_count,
   })
 
-  for position, piece in upload.pieces { @logs.insert((id, position), piece) }
-  for position, evidence in upload.found.evidence { @examples.insert((id, position + 1), evidence) }
+  for position, piece in upload.pieces {
+    invariant every key: (Text, Int) {
+      @logs.row(key)
+        == if key.0 == id and 0 <= key.1 < position {
+          some(upload.pieces[key.1])
+        } else {
+          old @logs.row(key)
+        }
+    }
+
+    @logs.insert((id, position), piece)
+  }
+
+  for position, evidence in upload.found.evidence {
+    invariant every key: (Text, Int) {
+      @examples.row(key)
+        == if key.0 == id and 1 <= key.1 <= position {
+          some(upload.found.evidence[key.1 - 1])
+        } else {
+          old @examples.row(key)
+        }
+    }
+
+    @examples.insert((id, position + 1), evidence)
+  }
+
+  prove if (old self).has_no_stray_rows() { @has_pieces(id, upload.pieces) }
+  prove if (old self).has_no_stray_rows() { @run_matches(id, upload.pieces, upload.log) }
   id
 }
 

@@ -1,0 +1,63 @@
+// The rules that are proved of every change, but would take too long to check as it's made.
+part of state
+
+// What's true of a new store, and what every change keeps true.
+spec fn State.is_valid(self) -> Bool { @has_no_early_reply() and @has_no_stray_rows() }
+
+pub proof fn a_new_store_is_valid() { claim State {}.is_valid() }
+
+// No reply is waiting for a finding, or a revision, that its vendor has yet to be shown.
+spec fn State.has_no_early_reply(self) -> Bool {
+  every key: ReplyKey {
+    if @replies.row(key) is not none {
+      @findings.row(key.0) is some(finding)
+        and finding.stage is not :draft
+        and key.1 <= finding.revision
+    }
+  }
+}
+
+// No piece of a log, and no example, is waiting for its run.
+spec fn State.has_no_stray_rows(self) -> Bool {
+  every key: (Text, Int) {
+    if @runs.row(key.0) is none { @logs.row(key) is none and @examples.row(key) is none }
+  }
+}
+
+// An old reply never comes to look like an answer to other evidence, or to other wording.
+spec fn State.keeps_what_was_answered(self, before: State) -> Bool {
+  every key: ReplyKey {
+    if before.replies.row(key) is not none
+        and @findings.row(key.0) is some(now)
+        and now.revision == key.1 {
+      before.findings.row(key.0) is some(was)
+        and was.revision == key.1
+        and was.content == now.content
+    }
+  }
+}
+
+// A run, its log and its examples never change afterward, so this goes on being true of them.
+spec fn State.new_runs_match_their_logs(self, before: State) -> Bool {
+  every id: Text {
+    if before.runs.row(id) is none and @runs.row(id) is not none {
+      any pieces: List<List<u8>> {
+        any log: Log { @has_pieces(id, pieces) and @run_matches(id, pieces, log) }
+      }
+    }
+  }
+}
+
+spec fn State.has_pieces(self, id: Text, pieces: [List<u8>]) -> Bool {
+  every position: Int { @logs.row((id, position)) == pieces.get(position) }
+}
+
+spec fn State.run_matches(self, id: Text, pieces: [List<u8>], log: Log) -> Bool {
+  @runs.row(id) is some(run)
+    and uploads.is_saved_as(log, pieces, run.log_sha256)
+    and run.database == log.database
+    and run.transaction_count == log.transactions.size
+    and every number: Int {
+      if @examples.row((id, number)) is some(evidence) { log.bears_out(evidence) }
+    }
+}
