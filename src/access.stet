@@ -17,7 +17,11 @@ pub fn signed_in(caller: http.SignedIn<Text>) -> Viewer {
 }
 
 // Whoever a change is made for.
-pub fn writer(tx: Tx) -> Viewer { Viewer { id: tx.user_id, is_tester: tx.role >= tester_role } }
+pub fn writer(tx: Tx) -> Viewer {
+  claim result.id == tx.user_id and result.is_tester == (tx.role > 0)
+
+  Viewer { id: tx.user_id, is_tester: tx.role >= tester_role }
+}
 
 fn Viewer.may_see(self, finding: Finding) -> Bool {
   match finding.stage {

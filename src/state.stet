@@ -7,7 +7,7 @@ import server/http
 import server/saved_state { Tx }
 import server/store
 import ./checker { Evidence }
-import ./lifecycle { Content, Finding, Prose, Refusal, Title, Vendor, VendorReply }
+import ./lifecycle { Content, Finding, Prose, Refusal, Stage, Title, Vendor, VendorReply }
 import ./paging { Wanted }
 import ./uploads { Log, Upload }
 

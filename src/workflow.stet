@@ -70,8 +70,39 @@ fn State.finding_to_manage(self, tx: Tx, id: Str) -> Finding {
   error.found(@findings.get(id))
 }
 
+spec fn State.can_cite(self, wording: Wording) -> Bool {
+  @has_valid_run(wording.run) and @examples.row((wording.run, wording.example)) is not none
+}
+
+spec fn State.has_valid_run(self, id: Text) -> Bool {
+  @runs.row(id) is some(run) and run.invalidation is none
+}
+
+spec fn says(content: Content, wording: Wording) -> Bool {
+  content.title == wording.title
+    and content.summary == wording.summary
+    and content.run == wording.run
+    and content.example == wording.example
+}
+
 // Returns the new finding's id.
 pub fn State.draft(edit self, edit tx: Tx, vendor_id: Str, wording: Wording) -> Text {
+  claim succeeds
+    == (tx.role >= 1
+      and (old tx).members.get(vendor_id) is some(account)
+      and account.role < 1
+      and (old self).can_cite(wording))
+  claim if succeeds {
+    @findings.row(result) is some(finding)
+      and finding.stage is :draft
+      and says(finding.content, wording)
+      and (old tx).members.get(vendor_id) is some(account)
+      and finding.vendor.id == account.id
+      and finding.vendor.name == account.name
+  }
+
+  claim if succeeds { @findings.differs_only_at(old @findings, result) }
+
   if tx.role < tester_role { fail error.forbidden() }
   account = error.check_field("vendor", tx.members.get(vendor_id), "isn't an account's id")
   if account.role >= tester_role {
@@ -85,6 +116,17 @@ pub fn State.draft(edit self, edit tx: Tx, vendor_id: Str, wording: Wording) -> 
 }
 
 pub fn State.revise(edit self, tx: Tx, id: Str, wording: Wording) {
+  claim succeeds
+    == (tx.role >= 1
+      and (old self).can_cite(wording)
+      and old @findings.row(id) is some(was)
+      and was.stage is not :published(_, _))
+  claim if succeeds {
+    @findings.row(id) is some(finding) and says(finding.content, wording)
+  }
+
+  claim if succeeds { @findings.differs_only_at(old @findings, id) }
+
   var finding = @finding_to_manage(tx, id)
   content = @content_for(wording)
   finding.revise(content, tx.now) catch refusal { fail conflict(refusal) }
@@ -92,11 +134,30 @@ pub fn State.revise(edit self, tx: Tx, id: Str, wording: Wording) {
 }
 
 pub fn State.discard(edit self, tx: Tx, id: Str) {
+  claim succeeds == (tx.role >= 1 and old @findings.row(id) is some(was) and was.stage is :draft)
+  claim if succeeds {
+    @findings.row(id) is none and @findings.differs_only_at(old @findings, id)
+  }
+
   if @finding_to_manage(tx, id).stage is not :draft { fail conflict(:not_a_draft) }
   @findings.remove(id)
 }
 
+// Whether that finding has gone to this stage, and no finding has changed in any other way.
+spec fn State.has_moved_on(self, before: State, id: Text, stage: Stage) -> Bool {
+  before.findings.row(id) is some(was)
+    and @findings.row(id) == some(Finding { ..was, stage })
+    and @findings.differs_only_at(before.findings, id)
+}
+
 pub fn State.open_preview(edit self, tx: Tx, id: Str) {
+  claim succeeds
+    == (tx.role >= 1
+      and old @findings.row(id) is some(was)
+      and was.stage is :draft
+      and @has_valid_run(was.content.run))
+  claim if succeeds { @has_moved_on(old self, id, :preview(tx.now)) }
+
   var finding = @finding_to_manage(tx, id)
   finding.open_preview(tx.now) catch refusal { fail conflict(refusal) }
   @check_run(finding.content.run)
@@ -104,6 +165,24 @@ pub fn State.open_preview(edit self, tx: Tx, id: Str) {
 }
 
 pub fn State.reply(edit self, edit tx: Tx, id: Str, revision: Int, take text: Prose) {
+  // Nothing but the limit of 50 keeps a vendor from answering what they've been shown.
+  claim succeeds
+    == (@findings.row(id) is some(finding)
+      and finding.vendor.id == tx.user_id
+      and finding.stage is :preview(_)
+      and finding.revision == revision
+      and old @replies.count_in(:under((id, revision))) < 50)
+  claim if succeeds {
+    any key: ReplyKey {
+      key.0 == id
+        and key.1 == revision
+        and old @replies.row(key) is none
+        and @replies.row(key) is some(saved)
+        and saved.text == old text
+        and @replies.differs_only_at(old @replies, key)
+    }
+  }
+
   finding = @dossier(writer(tx), id).finding
   if tx.user_id != finding.vendor.id { fail error.forbidden("only its vendor can reply") }
   finding.check_reply(revision, @replies.count_under((id, revision))) catch refusal {
@@ -115,6 +194,17 @@ pub fn State.reply(edit self, edit tx: Tx, id: Str, revision: Int, take text: Pr
 
 // The evidence and the replies are shown wherever their finding is, so this releases them all.
 pub fn State.publish(edit self, tx: Tx, id: Str) {
+  claim succeeds
+    == (tx.role >= 1
+      and old @findings.row(id) is some(was)
+      and was.stage is :preview(since)
+      and tx.now - since >= 336h
+      and @has_valid_run(was.content.run))
+  claim if succeeds {
+    old @findings.row(id)?.stage is some(:preview(since))
+      and @has_moved_on(old self, id, :published(since, tx.now))
+  }
+
   var finding = @finding_to_manage(tx, id)
   @check_run(finding.content.run)
   finding.publish(tx.now) catch refusal { fail conflict(refusal) }
@@ -123,6 +213,13 @@ pub fn State.publish(edit self, tx: Tx, id: Str) {
 
 // A finding is always shown with its run, so this retracts every published one at once.
 pub fn State.invalidate(edit self, tx: Tx, run_id: Str, take reason: Prose) {
+  // Nothing keeps the tester from retracting.
+  claim succeeds == (tx.role >= 1 and (old self).has_valid_run(run_id))
+  claim if succeeds {
+    @runs.row(run_id)?.invalidation?.reason == old reason
+      and @runs.differs_only_at(old @runs, run_id)
+  }
+
   if tx.role < tester_role { fail error.forbidden() }
   var run = error.found(@runs.get(run_id))
   @check_run(run_id)
