@@ -89,7 +89,15 @@ pub fn State.replies_to(self, viewer: Viewer, id: Str) -> List<(ReplyKey, Vendor
   claim if succeeds { @are_replies_to(id, result) }
 
   _ = @dossier(viewer, id)
-  @replies.all().under(id).to_list()
+  replies_under(@replies, id)
+}
+
+// This is given no other table, so that a proof can see that it depends on no finding.
+fn replies_under(
+  replies: store.Table<ReplyKey, VendorReply>,
+  id: Str,
+) -> List<(ReplyKey, VendorReply)> {
+  replies.all().under(id).to_list()
 }
 
 // The tester's list has every finding, a vendor's has all that they've been shown, and the public's

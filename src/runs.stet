@@ -14,6 +14,9 @@ import ./uploads
 const large_log = http.Options { max_body: 32 << 20, memory: 1 << 30, cpu: 10s, time_limit: 120s }
 
 pub fn add_routes(edit router: http.Router<Text>) {
+  // Only the tester may see a run, its log or its examples.
+  claim before http.Router.adds(_, route, _) { route.entry is :staff }
+
   router.read("GET /runs", list)
   router.read("GET /runs/:id", show)
   router.read("GET /runs/:id/examples", list_examples)

@@ -1,5 +1,5 @@
 // The stored data, and the rules that every change to it has to follow.
-part access, invariants, workflow
+part access, embargo, invariants, workflow
 
 import error
 import json { Json }
@@ -9,6 +9,7 @@ import server/store
 import ./checker { Evidence }
 import ./lifecycle { Content, Finding, Prose, Refusal, Stage, Title, Vendor, VendorReply }
 import ./paging { Wanted }
+import ./reports
 import ./uploads { Log, Upload }
 
 // The role of the tester's account. Everyone else's is 0.
