@@ -1,8 +1,10 @@
 // These tests run the real server on a simulated network, disk and clock.
 import codec
 import json
+import random
 import sha256
 import tasks
+import time
 import server/access_test { Customer }
 import server/request_search
 import server/scenarios { Reply, TestClient, anonymous, as_user, day, power_loss, start, wait }
@@ -538,6 +540,216 @@ test "whatever fails as publication races with invalidation, no finding stands o
     report = anonymous().get("/publications/{id}")
     if sent[0].end is :status(200) or report.status() != 404 {
       expect report.text_at("status") == "retracted"
+    }
+  })
+}
+
+// ## Against a model
+//
+// The proofs stop short of the routes and their JSON. So this takes random steps on the server and
+// on a plain list, and compares what each caller is sent. Time passes a week at a time.
+
+data ModelRun { id: Text, is_valid: Bool = true }
+data ModelContent { run: Int, example: Int, title: Text }
+
+data ModelFinding {
+  id: Text,
+  vendor: Int,
+  content: ModelContent,
+  revision: Int = 1,
+  shown_week: Int? = none,
+  published_week: Int? = none,
+  replies: List<(Int, Text)> = [],
+}
+
+data Model {
+  tess: TestClient,
+  vendors: List<Account>,
+  runs: List<ModelRun>,
+  findings: List<ModelFinding> = [],
+  week: Int = 0,
+  statuses_with_replies: Set<Text> = Set(),  // to show that the steps got far enough
+}
+
+const vendor_names: List<Text> = ["acme", "bolt"]
+
+// Sends a request that should succeed just if it's allowed, and returns whether it was.
+fn is_taken(response: Reply, is_allowed: Bool, success: Int = 200, refusal: Int = 409) -> Bool {
+  expect response.status() == if is_allowed { success } else { refusal }
+  is_allowed
+}
+
+fn Model.take_step(edit self, edit rng: random.Rng) {
+  run = max(@runs.size - 1 - rng.below(3), 0)
+  content = ModelContent { run, example: 1 + rng.below(2), title: "Title {rng.below(2)}" }
+  words = wording(@runs[run].id, content.example, content.title)
+  vendor = rng.below(2)
+  match rng.below(24) {
+    0 => {
+      @invalidate_run(run)
+      @runs.push(ModelRun { id: upload(@tess, "DB {@runs.size}") })
+    }
+    1 | 2 => {
+      wait(7 * day)
+      @week += 1
+      @tess = tester()
+      for v, name in vendor_names { @vendors[v].client = enter("/login", name) }
+    }
+    3 | 4 => {
+      response = @tess.post("/findings", new_finding(@vendors[vendor].id, words))
+      if is_taken(response, @runs[run].is_valid, 201) {
+        @findings.push(ModelFinding { id: response.text_at("id"), vendor, content })
+      }
+    }
+    else => if not @findings.is_empty() { @change_finding(edit rng, content, words, vendor) }
+  }
+}
+
+fn Model.invalidate_run(edit self, run: Int) {
+  if is_taken(invalidate(@tess, @runs[run].id), @runs[run].is_valid) { @runs[run].is_valid = false }
+}
+
+fn Model.change_finding(
+  edit self,
+  edit rng: random.Rng,
+  content: ModelContent,
+  words: Str,
+  vendor: Int,
+) {
+  position = max(@findings.size - 1 - rng.below(4), 0)  // the latest few, so that they get far
+  var finding = @findings[position]
+  path = "/findings/{finding.id}"
+  (is_draft, is_public) = (finding.shown_week is none, finding.published_week is not none)
+  has_valid_run = @runs[finding.content.run].is_valid
+  match rng.below(12) {
+    0 => if is_taken(@tess.delete(path), is_draft, 204) {
+      @findings.remove(position)
+      expect @tess.get(path).status() == 404
+      return
+    }
+    1 => if is_taken(@tess.put(path, words), not is_public and @runs[content.run].is_valid)
+        and content != finding.content {
+      finding.content = content
+      finding.revision += 1
+      if not is_draft { finding.shown_week = @week }
+    }
+    2 | 3 | 4 => if is_taken(@tess.post("{path}/preview", ""), is_draft and has_valid_run) {
+      finding.shown_week = @week
+    }
+    5 | 6 | 7 => {
+      is_due = finding.shown_week is some(week) and @week - week >= 2
+      if is_taken(publish(@tess, finding.id), is_due and has_valid_run and not is_public) {
+        finding.published_week = @week
+      }
+    }
+    else => {
+      (revision, text) = (finding.revision - rng.below(4) / 3, "Reply {rng.below(1_000_000)}")
+      is_own = vendor == finding.vendor
+      is_allowed = is_own and not is_draft and not is_public and revision == finding.revision
+      refusal = if not finding.is_open_to(vendor) { 404 } else if is_own { 409 } else { 403 }
+      if is_taken(
+        reply(@vendors[vendor].client, finding.id, revision, text),
+        is_allowed,
+        201,
+        refusal,
+      ) {
+        finding.replies.push((revision, text))
+      }
+    }
+  }
+
+  @findings[position] = finding
+}
+
+fn ModelFinding.is_open_to(self, vendor: Int) -> Bool {
+  @published_week is not none or (@shown_week is not none and @vendor == vendor)
+}
+
+// Scenes begin on this day.
+fn expect_date(report: Reply, field: Str, week: Int?) {
+  some(weeks) = week else {
+    expect not report.contains(field)
+    return
+  }
+
+  start = time.parse("2027-03-01T00:00:00Z") else panic("it's a time")
+  expect report.text_at(field).starts_with("{start + weeks * 7 * day}"[..10])
+}
+
+fn Model.compare_report(edit self, finding: ModelFinding) {
+  ModelContent { run, example, title } = finding.content
+  report = @tess.get("/findings/{finding.id}")
+  status = match (finding.shown_week, finding.published_week) {
+    (none, _) => "draft"
+    (_, none) => "preview"
+    else => if @runs[run].is_valid { "published" } else { "retracted" }
+  }
+
+  if not finding.replies.is_empty() { @statuses_with_replies.add(status) }
+  expect ["status", "title", "vendor", "database", "source.run"].map(field => report.text_at(field))
+    == [status, title, vendor_names[finding.vendor], "DB {run}", @runs[run].id]
+  expect report.int_at("revision") == finding.revision
+    and report.int_at("source.example") == example
+  expect report.contains("invalidation") == not @runs[run].is_valid
+  expect_date(report, "reply_by", finding.shown_week.map(week => week + 2))
+  expect_date(report, "published_at", finding.published_week)
+  expect List.filled_by(
+    report.int_at("replies.size"),
+    i => (report.int_at("replies.{i}.revision"), report.text_at("replies.{i}.text")),
+  ) == finding.replies
+
+  examples = @tess.get("/runs/{@runs[run].id}/examples")
+  for field in ["evidence", "explanation"] {
+    expect report.json_at(field) == examples.json_at("examples.{example - 1}.{field}")
+  }
+
+  for v, vendor in @vendors {
+    seen = vendor.client.get("/findings/{finding.id}")
+    if is_taken(seen, finding.is_open_to(v), refusal: 404) { expect seen.body == report.body }
+  }
+
+  public = anonymous().get("/publications/{finding.id}")
+  if is_taken(public, finding.published_week is not none, refusal: 404) {
+    expect public.body == report.body
+  }
+}
+
+fn Model.compare(edit self) {
+  for finding in copy @findings { @compare_report(finding) }
+
+  newest_first = @findings.reversed()
+  expect listed_in_pages(@tess, "/findings", 7) == newest_first.map(it => it.id)
+  for v, vendor in @vendors {
+    own = newest_first.filter(it => it.vendor == v and it.shown_week is not none)
+    expect listed_in_pages(vendor.client, "/findings", 3) == own.map(it => it.id)
+  }
+
+  expect listed_in_pages(anonymous(), "/publications", 2).sorted()
+    == @findings.filter(it => it.published_week is not none).map(it => it.id).sorted()
+}
+
+test "the server agrees with a plain list of findings" {
+  set_time_limit(5m)
+  var rng = random.new(each(1..=3))
+  with_server(() => {
+    tess = tester()
+    var model = Model {
+      tess,
+      vendors: vendor_names.map(name => join(name)),
+      runs: [ModelRun { id: upload(tess, "DB 0") }],
+    }
+
+    for _ in 0..15 {
+      for _ in 0..20 { model.take_step(edit rng) }
+      model.compare()
+    }
+
+    for run in 0..model.runs.size { model.invalidate_run(run) }
+    power_loss()
+    start([])
+    model.compare()
+    for status in ["preview", "published", "retracted"] {
+      expect model.statuses_with_replies.has(status)
     }
   })
 }
