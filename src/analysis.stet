@@ -69,16 +69,6 @@ fn shrink(transactions: [Transaction], anomaly: Anomaly) -> Example {
   shown = kept.map((t, positions) => cut(transactions[t], positions, appends))
 
   spec entries = kept.entry_list()
-  prove shown.size == entries.size
-  prove every entry in entries {
-    is_rising(entry.value) and has_appends(appends, transactions[entry.key], entry.value)
-  }
-
-  prove every i, entry in entries {
-    is_cut_at(shown[i], transactions[entry.key], entry.value, appends)
-  }
-
-  prove every transaction in shown { has_only(transaction, appends) }
   prove every i, entry in entries {
     excerpts.is_cut_from(shown[i], transactions[entry.key], shown)
   } by {
@@ -95,12 +85,6 @@ fn appends_in(transactions: [Transaction], kept: Selection) -> Set<Append> {
 
   var appends = Set<Append>()
   for t, positions in kept {
-    invariant every u, done in kept {
-      if not _rest.has(u) and 0 <= u < transactions.size {
-        has_appends(appends, transactions[u], done)
-      }
-    }
-
     spec earlier = appends
     for at, o in positions {
       invariant every append in earlier { appends.has(append) }

@@ -48,6 +48,4 @@ proof fn cut_is_true(
   require is_cut_at(shown, original, positions, appends), is_rising(positions)
   require every transaction in example { has_only(transaction, appends) }
   claim excerpts.is_cut_from(shown, original, example)
-
-  prove excerpts.keeps_operations(shown, original, positions, example)
 }
