@@ -12,12 +12,15 @@
 
 ## What must always hold
 1. No database is accused wrongly. Every published finding has evidence that passes the checker on
-   its own, and evidence passes only if no serial order could explain it.
-2. A transaction with an unknown outcome is never assumed to have failed.
+   its own, and evidence passes only if no serial order could explain it. It's a true excerpt of its
+   run's log.
+2. A transaction with an unknown outcome is never assumed to have failed, or shown as failed.
 3. Until a finding is published, only the tester and, once its preview opens, its own vendor can
    see it.
 4. A vendor gets the whole reply period for exactly what's published. Changed evidence restarts it.
+   Their list has each of their previews, and the dates that are shown are the true ones.
 5. A finding is published with its evidence and every reply, and none of them changes afterward.
+   A reply is shown with the revision that it answered, and new content always gets a new number.
 6. No finding stands on an invalidated run. It can't be published, and if it already was, it's
    shown as retracted.
 
@@ -26,6 +29,7 @@
   make, and its name is published. Nothing verifies that name, so a finding names its vendor by id.
 - A finding's vendor can't be changed, and once its preview opens it can't be deleted. The tester can
   leave it unpublished.
+- A finding's id shows when it was drafted, and `revision` counts the changes to its draft too.
 - Nothing is published automatically, and nobody is notified of a preview or a change. The tester
   tells the vendor.
 - Replies are taken until publication, even after the 14 days. Those to earlier revisions are
