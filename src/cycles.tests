@@ -37,13 +37,25 @@ test "separate tangles each get a cycle, the smaller first" {
   expect cycles_in(ring(3) + ["x= y+1", "y= x+1"]) == [[3, 4], [0, 1, 2]]
 }
 
-test "a stale read that tangles thousands of transactions gets a cycle of two" {
+// A chain of 3,000 transactions, and one more that ties its end to its middle. That one and the
+// transaction at 1501 make a cycle of two.
+fn chain_with_stale_read() -> List<Text> {
   var texts: List<Text> = ["k0+1"]
   for t in 1..3000 { texts.push("k{t - 1}=1 k{t}+1") }
   texts[1500] += " stale+1 fresh+1"
   texts[0] += " stale+2"
   texts.insert(1000, "stale= fresh=1 k2999=1")
-  expect cycles_in(texts) == [[1000, 1501]]
+  texts
+}
+
+test "a stale read that tangles thousands of transactions gets a cycle of two" {
+  expect cycles_in(chain_with_stale_read()) == [[1000, 1501]]
+}
+
+test "the same, when the log has one client's transactions after another's" {
+  texts = chain_with_stale_read()
+  by_client = List.filled_by(texts.size, t => t).sorted_by(t => t % 10).map(t => texts[t])
+  expect cycles_in(by_client).map(cycle => cycle?.size) == [2]
 }
 
 test "a cycle of more than 100 steps is too long to be an example" {
