@@ -1,3 +1,4 @@
+import random
 import ./shorthand { parse }
 
 // For each tangle, the transactions in its cycle, which has to pass the checker.
@@ -61,4 +62,65 @@ test "the same, when the log has one client's transactions after another's" {
 test "a cycle of more than 100 steps is too long to be an example" {
   expect cycles_in(ring(100))[0]?.size == 100
   expect cycles_in(ring(101)) == [none]
+}
+
+// ## Large logs with a known answer
+
+// A serial history, like a real tester's: a few lists are in use at a time, and each is replaced
+// when it's full. So the way from an early transaction to a late one takes hundreds of steps.
+fn workload(edit rng: random.Rng, size: Size) -> List<Text> {
+  var in_use = List.filled_by(2 + rng.below(5), k => (k, 0)), texts = List<Text>()
+  var list_count = in_use.size
+  for _ in 0..size {
+    var text = ""
+    for _ in 0..1 + rng.below(4) {
+      slot = rng.below(in_use.size)
+      (k, length) = in_use[slot]
+      if rng.below(2) == 0 {
+        text.add(" k{k}=" + List.filled_by(length, value => "{value}").join(","))
+      } else {
+        text.add(" k{k}+{length}")
+        in_use[slot] = if length < 7 { (k, length + 1) } else { (list_count, 0) }
+        if length == 7 { list_count += 1 }
+      }
+    }
+
+    texts.push(text)
+  }
+
+  texts
+}
+
+type LogOrder = by_time | latest_first | by_client | shuffled
+
+fn arrange(edit rng: random.Rng, texts: [Text], order: LogOrder) -> List<Text> {
+  var positions = List.filled_by(texts.size, t => t)
+  match order {
+    :by_time => {}
+    :latest_first => positions.reverse()
+    :by_client => positions.sort_by(t => t % 10)
+    :shuffled => rng.shuffle(edit positions)
+  }
+
+  positions.map(t => texts[t])
+}
+
+test "long cycles don't hide a short one, whatever order the log is in" {
+  (order, short) = (each(LogOrder.all), each(2, 3, 9, 40))
+  var rng = random.new(each(1..=4))
+  var texts = workload(edit rng, 8000)
+
+  // Late transactions miss what early ones appended, which tangles all that come between.
+  for lost in 0..[1, 10, 200][rng.below(3)] {
+    texts[rng.below(800)] += " lost{lost}+1"
+    texts[7999 - rng.below(800)] += " lost{lost}="
+  }
+
+  first = rng.below(texts.size - short)
+  for t in 0..short {
+    texts[first + t] += " ring{t}+1 ring{(t + short - 1) % short}=1"
+  }
+
+  cycles = cycles_in(arrange(edit rng, texts, order))
+  expect cycles.any(cycle => cycle is some(found) and found.size <= short)
 }
