@@ -29,7 +29,7 @@ pub fn analyze(transactions: [Transaction]) -> Analysis {
   claim if not result.evidence.is_empty() { has_anomaly(transactions) }
 
   survey = timelines.survey(transactions)
-  tangles = cycles.tangles(transactions.size, survey.timelines)
+  tangles = cycles.tangles(survey.timelines)
 
   var shortest = List<Cycle>()
   for tangle in tangles {

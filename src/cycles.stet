@@ -16,13 +16,18 @@ pub type Tangle {
 data Spot { timeline: Int, event: Int }
 
 // Every cycle of two or more transactions is inside one of these. The smallest come first.
-pub fn tangles(transaction_count: Size, timelines: [Timeline]) -> List<Tangle> {
-  labels = precedence(transaction_count, timelines).strongly_connected_components().labels
+pub fn tangles(timelines: [Timeline]) -> List<Tangle> {
+  var nodes = Map<Int, Int>()  // by transaction
+  for timeline in timelines {
+    for event in timeline.events { _ = nodes.get_or_insert(event.place.transaction, nodes.size) }
+  }
+
+  labels = precedence(nodes, timelines).strongly_connected_components().labels
   var sizes = Map<u32, Int>(), found = Map<u32, Tangle>()
-  for label in labels[..transaction_count] { sizes.increment(label) }
+  for label in labels[..nodes.size] { sizes.increment(label) }
 
   for timeline in timelines {
-    for label, events in timeline.events.group_by(event => labels[event.place.transaction]) {
+    for label, events in timeline.events.group_by(event => labels[node_of(event, nodes)]) {
       if sizes.get(label) != 1 {
         found.get_or_insert(label, Tangle {})
           .add(Timeline { events, longest_read: timeline.longest_read })
@@ -33,15 +38,20 @@ pub fn tangles(transaction_count: Size, timelines: [Timeline]) -> List<Tangle> {
   found.values().sorted_by(tangle => tangle.spots.size)
 }
 
+fn node_of(event: Event, nodes: Map<Int, Int>) -> Int {
+  nodes.get(event.place.transaction) else panic("each event's transaction has a node")
+}
+
 // A graph that has a path from one transaction to another if it has to precede it. To keep that
 // small, an extra node stands between each rank of a timeline and the next.
-fn precedence(transaction_count: Size, timelines: [Timeline]) -> Graph {
-  var edges = List<(Int, Int)>(), node_count: Size = transaction_count
+fn precedence(nodes: Map<Int, Int>, timelines: [Timeline]) -> Graph {
+  var edges = List<(Int, Int)>(), node_count: Size = nodes.size
   for timeline in timelines {
     for position, peers in timeline.events.chunks_by(event => event.rank) {
       for event in peers {
-        if position > 0 { edges.push((node_count - 1, event.place.transaction)) }
-        edges.push((event.place.transaction, node_count))
+        node = node_of(event, nodes)
+        if position > 0 { edges.push((node_count - 1, node)) }
+        edges.push((node, node_count))
       }
 
       node_count += 1
@@ -61,21 +71,71 @@ fn Tangle.add(edit self, take timeline: Timeline) {
   @timelines.push(timeline)
 }
 
-// Looks for the shortest cycle through one suspect after another. A large tangle would take too
-// long to finish, so it gets the best of those that were tried. Returns none if that's too long to
-// be an example.
+// The shortest cycle that could be found, or none if no cycle was short enough to be an example.
 pub fn Tangle.short_cycle(self) -> Cycle? {
-  var best: List<Step>? = none, work_left = 1_000_000 + 20 * @event_count
-  for start in @suspects() {
-    if @cycle_through(start, best?.size else Int.max_value(), edit work_left) is some(shorter) {
-      best = shorter
-    }
+  var best: List<Step>? = none
+  @search(edit best, extra_work: 1_000_000)
+  Cycle { steps: try best }
+}
 
-    if best?.size == 2 or work_left <= 0 { break }
+// A large tangle has too many suspects to try them all, and the first may only be in long cycles.
+// So it's then cut in two. That breaks the long cycles, and leaves a short one in a smaller tangle
+// or passing through the border.
+fn Tangle.search(self, edit best: List<Step>?, extra_work: Int = 0) {
+  if @try_each(@suspects(), edit best, extra_work) { return }
+
+  Halves { near, border } = @halves()
+  for is_near in [true, false] {
+    for part in tangles(@timelines_of(transaction => near.has(transaction) == is_near)) {
+      // allow(may-not-terminate): a part has at most half of the transactions, rounded up.
+      part.search(edit best)
+      if is_unbeatable(best) { return }
+    }
   }
 
-  steps = try best
-  if steps.size <= checker.max_steps { Cycle { steps } } else { none }
+  _ = @try_each(border, edit best, extra_work)
+}
+
+fn is_unbeatable(best: List<Step>?) -> Bool { best?.size == 2 }
+
+// Looks for a shorter cycle through each of `starts`. Returns false if it runs out of work first.
+fn Tangle.try_each(self, starts: [Int], edit best: List<Step>?, extra_work: Int) -> Bool {
+  var work_left = extra_work + 20 * @event_count
+  for start in starts {
+    if work_left <= 0 { return false }
+    to_beat = best?.size else checker.max_steps + 1
+    if @cycle_through(start, to_beat, edit work_left) is some(shorter) { best = shorter }
+    if is_unbeatable(best) { break }
+  }
+
+  true
+}
+
+// `border` is where the steps out of `near` lead, so it's on every cycle that's in both halves.
+data Halves { near: Set<Int>, border: List<Int> }
+
+// `near` grows by following steps, so the halves don't depend on the log being in order of time.
+fn Tangle.halves(self) -> Halves {
+  var near = Set<Int>(), waiting = Deque<Int>(), scanned: Scanned = Map(), uncounted_work = 0
+  for start, _ in @spots {
+    if near.size == @spots.size / 2 { break }
+    waiting.push_back(start)
+    while near.size < @spots.size / 2 and waiting.pop_front() is some(transaction) {
+      if not near.add(transaction) { continue }
+      for step in @new_steps_from(transaction, edit scanned, edit uncounted_work) {
+        waiting.push_back(step.after.transaction)
+      }
+    }
+  }
+
+  Halves { near, border: Set.of(waiting.map(it => it)).difference(near).keys() }
+}
+
+fn Tangle.timelines_of(self, is_kept: fn(Int) -> Bool) -> List<Timeline> {
+  @timelines.map(timeline => Timeline {
+    events: timeline.events.filter(event => is_kept(event.place.transaction)),
+    longest_read: timeline.longest_read,
+  })
 }
 
 // The transactions that have to precede one that's earlier in the log, as every cycle has one. A
