@@ -328,6 +328,25 @@ test "a vendor can't tell that there's a draft about them" {
   })
 }
 
+// ## Replacing the tester
+
+fn start_with_tester(name: Str) {
+  start(["TESTER_NAME={name}", "TESTER_PASSWORD={name} password"])
+}
+
+test "a tester who has been replaced can't read an embargoed finding, or invalidate its run" {
+  with_server(() => {
+    tess = tester()
+    run = upload(tess)
+    id = preview(tess, join("acme"), run)
+
+    start_with_tester("tina")
+    expect enter("/login", "tina").get("/findings/{id}").status() == 200
+    expect tess.get("/findings/{id}").status() == 401
+    expect invalidate(tess, run).status() == 401
+  })
+}
+
 // ## Replies
 
 fn reply(
