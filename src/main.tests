@@ -7,7 +7,9 @@ import tasks
 import time
 import server/access_test { Customer }
 import server/request_search
-import server/scenarios { Reply, TestClient, anonymous, as_user, day, power_loss, start, wait }
+import server/scenarios {
+  Reply, TestClient, anonymous, as_user, day, power_loss, program_is_running, start, wait,
+}
 import server/two_worlds
 import ./shorthand
 
@@ -344,6 +346,39 @@ test "a tester who has been replaced can't read an embargoed finding, or invalid
     expect enter("/login", "tina").get("/findings/{id}").status() == 200
     expect tess.get("/findings/{id}").status() == 401
     expect invalidate(tess, run).status() == 401
+  })
+}
+
+// One is an address, which the library looks up in another way.
+const tester_names: List<Text> = ["tess", "tina", "tom@example.com"]
+
+test "after any starts, only the last tester to be named gets in, by a session or a password" {
+  // "" leaves the setting out, and a vendor has the name acme.
+  choices = tester_names + ["", "acme"]
+  names = [each(choices), each(choices), each(choices)]
+  with_server(() => {
+    acme = join("acme")
+    var current = "tess", sessions: List<(Text, TestClient)> = [("tess", tester())]
+    for name in names {
+      start_with_tester(name)
+      expect program_is_running() == (name != "acme")
+      if name == "acme" { continue }
+      if name != "" { current = name }
+
+      for other in tester_names {
+        login = anonymous().post("/login", "name={other}&password={other}+password", :form)
+        expect (login.status() == 200) == (other == current)
+        if other == current { sessions.push((other, as_user(other).with_login(login))) }
+      }
+
+      expect sessions.all(
+        ((owner, client)) => client.get("/runs").status()
+          == if owner == current { 200 } else { 401 }
+      )
+      sessions.retain(((owner, _)) => owner == current)
+      expect acme.client.get("/findings").status() == 200
+      expect acme.client.get("/runs").status() == 403
+    }
   })
 }
 
