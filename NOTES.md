@@ -25,8 +25,11 @@
    shown as retracted.
 
 ## Other rules that a user would notice
-- There's one tester, who is set when the server starts. A vendor is an account, which anyone can
-  make, and its name is published. Nothing verifies that name, so a finding names its vendor by id.
+- There's one tester: whoever `TESTER_NAME` last named. An earlier one is shut out until she's named
+  again, and then has her old password. The server won't start if that name is a vendor's, or if its
+  account can't be made.
+- A vendor is an account, which anyone can make, and its name is published. Nothing verifies that
+  name, so a finding names its vendor by id.
 - A finding's vendor can't be changed, and once its preview opens it can't be deleted. The tester can
   leave it unpublished.
 - A finding's id shows when it was drafted, and `revision` counts the changes to its draft too.

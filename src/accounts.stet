@@ -1,11 +1,37 @@
 // Signing up and logging in. Anyone may join, and an account sees nothing private until the tester
 // opens a preview for it. Accounts aren't deleted, since findings and replies name them.
 import json { Json }
+import settings
 import server/account { Password }
 import server/http { Anyone, NoLimit, Request, Response, SignedIn }
 import server/members
+import server/rules
 import server/verbs { Verbs }
-import ./state { database }
+import ./state { database, tester_role }
+
+// The tester comes from the settings, or a stranger could take over a new server by joining. Naming
+// another shuts out whoever it was before, and naming nobody changes nothing.
+pub fn appoint_tester() {
+  members.add_admin_from_env("TESTER_NAME", "TESTER_PASSWORD", database, tester_role)
+  name = settings.text("TESTER_NAME") else return
+  tester = database.members().by_name(name)
+    else fail settings.invalid("TESTER_NAME", "its account couldn't be made")
+  if tester.role < tester_role {
+    fail settings.invalid("TESTER_NAME", "a vendor has that name")
+  }
+
+  // An earlier tester keeps her role, since the library would never give it back if she returned.
+  testers = database.members().list().items.filter(member => member.role >= tester_role)
+  database.change(rules.no_caller(), (_, tx) => {
+    for member in testers {
+      if member.id == tester.id {
+        members.enable(edit tx, member.id, members.allowed_by_app(), database)
+      } else {
+        members.disable(edit tx, member.id, members.allowed_by_app(), database)
+      }
+    }
+  })
+}
 
 pub fn add_routes(edit router: http.Router<Text>) {
   router.write("POST /logout", log_out)

@@ -37,8 +37,7 @@ fn main() {
   // Check the settings first, since opening the data may upgrade it, and that can't be undone.
   http_config.validate(host)
   with saved_state.Store = saved_state_disk.open(database) {
-    // The tester comes from the settings, or a stranger could take over a new server by joining.
-    members.add_admin_from_env("TESTER_NAME", "TESTER_PASSWORD", database, tester_role)
+    accounts.appoint_tester()
     cores.each(config.core_count(port), _ => {
       http.serve(
         host,

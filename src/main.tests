@@ -8,7 +8,8 @@ import time
 import server/access_test { Customer }
 import server/request_search
 import server/scenarios {
-  Reply, TestClient, anonymous, as_user, day, power_loss, program_is_running, start, wait,
+  Reply, TestClient, anonymous, as_user, checkpoint, day, power_loss, program_is_running,
+  set_disk_fault, start, wait,
 }
 import server/two_worlds
 import ./shorthand
@@ -360,9 +361,14 @@ test "after any starts, only the last tester to be named gets in, by a session o
     acme = join("acme")
     var current = "tess", sessions: List<(Text, TestClient)> = [("tess", tester())]
     for name in names {
+      since = checkpoint()
       start_with_tester(name)
       expect program_is_running() == (name != "acme")
-      if name == "acme" { continue }
+      if name == "acme" {
+        expect since.exit_codes().last() == 2
+        continue
+      }
+
       if name != "" { current = name }
 
       for other in tester_names {
@@ -379,6 +385,17 @@ test "after any starts, only the last tester to be named gets in, by a session o
       expect acme.client.get("/findings").status() == 200
       expect acme.client.get("/runs").status() == 403
     }
+  })
+}
+
+test "a full disk doesn't keep the server from starting with the same tester" {
+  with_server(() => {
+    tess = tester()
+    start_with_tester("tina")
+    tina = enter("/login", "tina")
+    set_disk_fault(:full)
+    start([])
+    expect tina.get("/runs").status() == 200 and tess.get("/runs").status() == 401
   })
 }
 
