@@ -5,6 +5,12 @@ import ./history { Operation, Place, Transaction }
 pub fn sentences(evidence: Evidence) -> List<Text> {
   transactions = evidence.example.transactions
   match evidence.example.anomaly {
+    // The checker's way to say that a read repeats a value is that its append came before itself.
+    :cycle(cycle)
+      if cycle.steps is [step] and step.before == step.after and step.seen_by is some(seen) => [
+        "{describe(transactions, seen)} has {describe(transactions, step.before)} twice.",
+        "That value was only appended once, so no serial order explains this.",
+      ]
     :cycle(cycle) => {
       var lines = cycle.steps.map(step => step_sentence(transactions, step))
       lines.push(
@@ -38,10 +44,14 @@ fn step_sentence(transactions: [Transaction], step: Step) -> Text {
 }
 
 fn describe(transactions: [Transaction], place: Place) -> Text {
-  id = transactions[place.transaction].id
+  Transaction { id, operations, .. } = transactions[place.transaction]
   match operation(transactions, place) {
     :append(append) => "{id}'s append of {append.value} to {append.list}"
-    :read(seen) => "{id}'s read of {seen.list}"
+    :read(seen) => {
+      read_count = operations.count(other => other is :read(it) and it.list == seen.list)
+      which = if read_count > 1 { " (operation {place.operation})" } else { "" }
+      "{id}'s read of {seen.list}{which}"
+    }
   }
 }
 
