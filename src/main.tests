@@ -272,6 +272,15 @@ test "each finding is on exactly one page of each list that it belongs in" {
   })
 }
 
+test "a list of over a thousand findings has them all" {
+  with_server(() => {
+    (tess, acme) = (tester(), join("acme"))
+    run = upload(tess)
+    ids = List.filled_by(1100, _ => draft(tess, acme, run))
+    expect listed_in_pages(tess, "/findings", 200) == ids.reversed()
+  })
+}
+
 test "a preview can't be opened again or discarded" {
   with_server(() => {
     tess = tester()
