@@ -113,6 +113,14 @@ pub fn State.revise(edit self, tx: Tx, id: Str, wording: Wording) {
     @findings.row(id) is some(finding) and says(finding.content, wording)
   }
 
+  // An edit never shows a finding to anyone new.
+  claim if succeeds {
+    old @findings.row(id) is some(was)
+      and @findings.row(id) is some(now)
+      and now.vendor == was.vendor
+      and if was.stage is :draft { now.stage is :draft } else { now.stage is :preview(_) }
+  }
+
   claim if succeeds { @findings.differs_only_at(old @findings, id) }
 
   var finding = @finding_to_manage(tx, id)
