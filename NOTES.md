@@ -9,6 +9,22 @@
   is accepted too, since no serial order explains it and it makes no cycle.
 - **What if a vendor won't make an account?** A finding needs one. The tester can make it and send
   them the password, but could then reply in their name until they change it.
+- **Should invalidating a run cover every upload of the same log?** Each upload is a run of its own. So
+  a finding on a second upload stays published beside a retracted one with the same SHA-256, and an
+  invalidated log can be uploaded and cited again. Going by the SHA-256 would stop that, but leave no
+  way back from an invalidation that was a mistake.
+- **Should a finding's replies have a total limit?** Each revision takes 50, or up to 6 MB of JSON, and
+  a report has them all. If a vendor fills about 20 revisions, some readers get a 500 when many ask at
+  once, and at about 30 a lone reader does. A total limit could leave a vendor unable to answer the
+  last revision, and pages of replies would change the API.
+- **Can a preview be withdrawn?** Not here. If it's opened for the wrong account, that account can go on
+  reading it. The tester can only replace its wording and evidence, and leave it unpublished.
+- **Should a vendor be notified?** The 14 days run whether or not they've been told of a preview or a
+  change, and while the server is down. A vendor who forgets their password can't reset it.
+- **Should a publication keep its earlier revisions?** Replies to those are published, but what they
+  answered isn't kept, so a reader can't tell what a reply was about.
+- **Can a value that nothing appended be a finding?** It's only counted, though no serial order explains
+  it. Its evidence would have to be every append to that list, and couldn't be checked on its own.
 
 ## What must always hold
 1. No database is accused wrongly. Every published finding has evidence that passes the checker on
@@ -42,7 +58,6 @@
 - A whole log is never shown to a vendor or the public, who get its SHA-256 and the excerpt.
 - A retracted finding stays public, with its evidence, its replies and the reason. An unpublished one
   on an invalidated run can go on with evidence from another run.
-- Each upload is a run of its own, so a log that was uploaded twice has to be invalidated twice.
 - A run gets up to 30 examples: 10 cycles that one list shows by itself, 10 from groups of transactions
   that all have to precede each other, and 10 aborted reads. A cycle of over 100 steps isn't one.
   `anomaly_count` also counts those that were left out, and counts such a group once.
