@@ -1,14 +1,6 @@
 # Notes
 
 ## Open questions
-- **How long is the reply period?** SPEC.md doesn't say. It's 14 days, and nobody can shorten it.
-- **Does new wording restart the reply period?** SPEC.md only says that changed evidence does. Here a
-  new title or summary does too, since otherwise a vendor could be accused in public of something
-  that they had no time to answer. The price is that mending a typo takes another 14 days.
-- **Are cycles the only evidence?** SPEC.md names only those. A read of a failed transaction's append
-  is accepted too, since no serial order explains it and it makes no cycle.
-- **What if a vendor won't make an account?** A finding needs one. The tester can make it and send
-  them the password, but could then reply in their name until they change it.
 - **Should invalidating a run cover every upload of the same log?** Each upload is a run of its own. So
   a finding on a second upload stays published beside a retracted one with the same SHA-256, and an
   invalidated log can be uploaded and cited again. Going by the SHA-256 would stop that, but leave no
@@ -17,14 +9,6 @@
   a report has them all. If a vendor fills about 20 revisions, some readers get a 500 when many ask at
   once, and at about 30 a lone reader does. A total limit could leave a vendor unable to answer the
   last revision, and pages of replies would change the API.
-- **Can a preview be withdrawn?** Not here. If it's opened for the wrong account, that account can go on
-  reading it. The tester can only replace its wording and evidence, and leave it unpublished.
-- **Should a vendor be notified?** The 14 days run whether or not they've been told of a preview or a
-  change, and while the server is down. A vendor who forgets their password can't reset it.
-- **Should a publication keep its earlier revisions?** Replies to those are published, but what they
-  answered isn't kept, so a reader can't tell what a reply was about.
-- **Can a value that nothing appended be a finding?** It's only counted, though no serial order explains
-  it. Its evidence would have to be every append to that list, and couldn't be checked on its own.
 
 ## What must always hold
 1. No database is accused wrongly. Every published finding has evidence that passes the checker on
@@ -46,13 +30,17 @@
   account can't be made.
 - A vendor is an account, which anyone can make, and its name is published. Nothing verifies that
   name, so a finding names its vendor by id.
-- A finding's vendor can't be changed, and once its preview opens it can't be deleted. The tester can
-  leave it unpublished.
+- A finding needs a vendor's account, and a vendor's password can't be reset.
+- A finding's vendor can't be changed, and once its preview opens it can't be withdrawn or deleted.
+  The tester can leave it unpublished.
+- The reply period is 14 days, and nobody can shorten it. A new title or summary restarts it, as new
+  evidence does.
 - A finding's id shows when it was drafted, and `revision` counts the changes to its draft too.
 - Nothing is published automatically, and nobody is notified of a preview or a change. The tester
   tells the vendor.
 - Replies are taken until publication, even after the 14 days. Those to earlier revisions are
-  published too, with their revision's number, but the earlier wording and evidence aren't kept.
+  published too, with their revision's number. The earlier revisions themselves aren't published or
+  kept, since they may say things that the tester has taken back.
 - A revision takes up to 50 replies. A reply, a summary or a reason has up to 20,000 characters, a
   title or a database's name up to 200, and a list's name or a transaction's id up to 200 bytes.
 - A whole log is never shown to a vendor or the public, who get its SHA-256 and the excerpt.
@@ -61,7 +49,7 @@
 - A run gets up to 30 examples: 10 cycles that one list shows by itself, 10 from groups of transactions
   that all have to precede each other, and 10 aborted reads. A cycle of over 100 steps isn't one.
   `anomaly_count` also counts those that were left out, and counts such a group once.
-- A value that a committed read has and nothing appended is counted in `stray_value_count`. It isn't
-  evidence, since no excerpt could show that nothing appended it.
+- An aborted read is evidence, as a cycle is. A value that a committed read has and nothing appended
+  isn't, since evidence has to pass on its own. It's counted in `stray_value_count`.
 - Only serializability is judged. The order of a log and of each client's transactions isn't.
 - `POST /check` takes up to 2 MiB, and its answer is 200 whether or not the evidence passes.
