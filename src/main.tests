@@ -146,9 +146,12 @@ fn join(name: Str) -> Account {
 }
 
 // Its first example is a cycle, and its second is an aborted read.
+fn sample_log(database_name: Str = "ExampleDB 1.0") -> Text {
+  shorthand.log(["x= y+1", "y= x+1", "failed z+1", "z=1"], database_name)
+}
+
 fn upload(tess: TestClient, database_name: Str = "ExampleDB 1.0") -> Text {
-  log = shorthand.log(["x= y+1", "y= x+1", "failed z+1", "z=1"], database_name)
-  tess.post("/runs", log).text_at("id")
+  tess.post("/runs", sample_log(database_name)).text_at("id")
 }
 
 fn wording(run: Str, example: Int = 1, title: Str = "Write skew") -> Text {
@@ -560,14 +563,14 @@ test "when a reply and new evidence race with publication, nothing is lost or sl
 
 // ## Invalidation
 
-fn invalidate(tess: TestClient, run: Str) -> Reply {
-  tess.post("/runs/{run}/invalidate", `{"reason":"The client retried its writes."}`)
+fn invalidate(tess: TestClient, run: Str, reason: Str = "The client retried its writes.") -> Reply {
+  tess.post("/runs/{run}/invalidate", json.object().put("reason", reason).finish())
 }
 
 test "invalidating a run retracts what was published from it, and nothing else" {
   with_server(() => {
     (tess, acme) = (tester(), join("acme"))
-    (bad, good) = (upload(tess), upload(tess))
+    (bad, good) = (upload(tess), upload(tess, "ExampleDB 1.1"))
     ids = [preview(tess, acme, bad), preview(tess, acme, bad), preview(tess, acme, bad)]
     _ = reply(acme.client, ids[0])
     _ = tess.put("/findings/{ids[2]}", wording(good))
@@ -601,7 +604,8 @@ test "a finding on an invalidated run needs new evidence, and a new period, to g
     expect_conflict(tess.post("/findings", new_finding(acme.id, wording(run))), "run_invalidated")
     expect anonymous().get("/publications/{id}").status() == 404
 
-    expect not tess.put("/findings/{id}", wording(upload(tess))).contains("retried")
+    revised = tess.put("/findings/{id}", wording(upload(tess, "ExampleDB 1.1")))
+    expect revised.status() == 200 and not revised.contains("retried")
     expect_conflict(publish(tess, id), "reply_period_open")
   })
 }
@@ -621,6 +625,73 @@ test "whatever fails as publication races with invalidation, no finding stands o
     if sent[0].end is :status(200) or report.status() != 404 {
       expect report.text_at("status") == "retracted"
     }
+  })
+}
+
+// It differs from `sample_log` by one space.
+fn upload_other_log(tess: TestClient) -> Text {
+  tess.post("/runs", sample_log() + " ").text_at("id")
+}
+
+test "invalidating a run retracts every upload of its log, which can't be uploaded again" {
+  with_server(() => {
+    (tess, acme) = (tester(), join("acme"))
+    runs = [upload(tess), upload(tess), upload_other_log(tess)]
+    ids = runs.map(run => preview(tess, acme, run))
+    wait(14 * day)
+    for id in ids {
+      expect publish(tess, id).status() == 200
+      wait(1s)
+    }
+
+    named = invalidate(tess, runs[1], "bad client")
+    expect named.text_at("id") == runs[1] and named.text_at("invalidation.reason") == "bad client"
+    for is_restarted in [false, true] {
+      if is_restarted {
+        power_loss()
+        start([])
+      }
+
+      list = anonymous().get("/publications")
+      for position, status in ["retracted", "retracted", "published"] {
+        report = anonymous().get("/publications/{ids[position]}")
+        expect report.text_at("status") == status
+        expect list.text_at("items.{2 - position}.status") == status
+        for shown in [report, tess.get("/runs/{runs[position]}")] {
+          if status == "retracted" {
+            expect shown.json_at("invalidation") == named.json_at("invalidation")
+          } else {
+            expect not shown.contains("invalidation")
+          }
+        }
+      }
+    }
+
+    expect_conflict(invalidate(tess, runs[0], "another reason"), "run_invalidated")
+    expect tess.get("/runs/{runs[0]}").json_at("invalidation") == named.json_at("invalidation")
+    expect_conflict(tess.post("/runs", sample_log()), "run_invalidated")
+    expect listed(tess, "/runs") == runs.reversed()
+    expect tess.post("/runs", sample_log() + " ").status() == 201
+  })
+}
+
+test "nothing more comes of a log once another upload of it is invalidated" {
+  with_server(() => {
+    (tess, acme) = (tester(), join("acme"))
+    (first, second) = (upload(tess), upload(tess))
+    id = preview(tess, acme, second)
+    _ = invalidate(tess, first)
+    wait(14 * day)
+    expect_conflict(publish(tess, id), "run_invalidated")
+    expect_conflict(
+      tess.post("/findings", new_finding(acme.id, wording(second))),
+      "run_invalidated",
+    )
+
+    expect tess.put("/findings/{id}", wording(upload_other_log(tess))).status() == 200
+    expect_conflict(publish(tess, id), "reply_period_open")
+    wait(14 * day)
+    expect publish(tester(), id).text_at("status") == "published"
   })
 }
 
