@@ -37,6 +37,22 @@ spec fn State.keeps_what_was_answered(self, before: State) -> Bool {
   }
 }
 
+// Older data may have a valid run beside an invalidated one of the same log. No change makes such a
+// pair, whether by invalidating only one of them or by adding the other.
+spec fn State.leaves_no_run_on_a_disowned_log(self, before: State) -> Bool {
+  every valid_id: Text {
+    every bad_id: Text {
+      if @runs.row(valid_id) is some(valid)
+          and valid.invalidation is none
+          and @runs.row(bad_id) is some(bad)
+          and bad.invalidation is not none
+          and valid.log_sha256 == bad.log_sha256 {
+        before.runs.row(valid_id) == some(valid) and before.runs.row(bad_id) == some(bad)
+      }
+    }
+  }
+}
+
 // A run, its log and its examples never change afterward, so this goes on being true of them.
 spec fn State.new_runs_match_their_logs(self, before: State) -> Bool {
   every id: Text {

@@ -695,12 +695,31 @@ test "nothing more comes of a log once another upload of it is invalidated" {
   })
 }
 
+test "whatever fails as an upload races with invalidation, a log's runs all stand or fall together" {
+  with_server(() => {
+    tess = tester()
+    (first, _) = (upload(tess), upload(tess))
+    sent = simulate(() => tasks.map_index(2, which => {
+      if which == 0 { tess.post("/runs", sample_log()) } else { invalidate(tess, first) }
+    }))
+
+    is_invalidated = tess.get("/runs/{first}").contains("invalidation")
+    if sent[1].end is :status(200) { expect is_invalidated }
+    runs = listed(tess, "/runs")
+    if sent[0].end is :status(201) { expect runs.size == 3 }
+    if sent[0].end is :status(409) { expect runs.size == 2 and is_invalidated }
+    for run in runs {
+      expect tess.get("/runs/{run}").contains("invalidation") == is_invalidated
+    }
+  })
+}
+
 // ## Against a model
 //
 // The proofs stop short of the routes and their JSON. So this takes random steps on the server and
 // on a plain list, and compares what each caller is sent. Time passes a week at a time.
 
-data ModelRun { id: Text, is_valid: Bool = true }
+data ModelRun { id: Text, log: Int, is_valid: Bool = true }  // Equal logs have equal numbers.
 data ModelContent { run: Int, example: Int, title: Text }
 
 data ModelFinding {
@@ -737,8 +756,11 @@ fn Model.take_step(edit self, edit rng: random.Rng) {
   vendor = rng.below(2)
   match rng.below(24) {
     0 => {
+      @upload_log(@runs[run].log)
       @invalidate_run(run)
-      @runs.push(ModelRun { id: upload(@tess, "DB {@runs.size}") })
+      @upload_log(@runs[run].log)
+      fresh = @runs.size
+      for _ in 0..=rng.below(2) { @upload_log(fresh) }
     }
     1 | 2 => {
       wait(7 * day)
@@ -756,8 +778,19 @@ fn Model.take_step(edit self, edit rng: random.Rng) {
   }
 }
 
-fn Model.invalidate_run(edit self, run: Int) {
-  if is_taken(invalidate(@tess, @runs[run].id), @runs[run].is_valid) { @runs[run].is_valid = false }
+fn Model.upload_log(edit self, log: Int) {
+  response = @tess.post("/runs", sample_log("DB {log}"))
+  if is_taken(response, @runs.all(run => run.log != log or run.is_valid), 201) {
+    @runs.push(ModelRun { id: response.text_at("id"), log })
+  }
+}
+
+fn Model.invalidate_run(edit self, named: Int) {
+  if not is_taken(invalidate(@tess, @runs[named].id), @runs[named].is_valid) { return }
+  log = @runs[named].log
+  for edit run in @runs {
+    if run.log == log { run.is_valid = false }
+  }
 }
 
 fn Model.change_finding(
@@ -838,7 +871,7 @@ fn Model.compare_report(edit self, finding: ModelFinding) {
 
   if not finding.replies.is_empty() { @statuses_with_replies.add(status) }
   expect ["status", "title", "vendor", "database", "source.run"].map(field => report.text_at(field))
-    == [status, title, vendor_names[finding.vendor], "DB {run}", @runs[run].id]
+    == [status, title, vendor_names[finding.vendor], "DB {@runs[run].log}", @runs[run].id]
   expect report.int_at("revision") == finding.revision
     and report.int_at("source.example") == example
   expect report.contains("invalidation") == not @runs[run].is_valid
@@ -868,6 +901,11 @@ fn Model.compare_report(edit self, finding: ModelFinding) {
 fn Model.compare(edit self) {
   for finding in copy @findings { @compare_report(finding) }
 
+  expect listed_in_pages(@tess, "/runs", 5) == @runs.reversed().map(it => it.id)
+  for run in @runs {
+    expect @tess.get("/runs/{run.id}").contains("invalidation") == not run.is_valid
+  }
+
   newest_first = @findings.reversed()
   expect listed_in_pages(@tess, "/findings", 7) == newest_first.map(it => it.id)
   for v, vendor in @vendors {
@@ -887,7 +925,7 @@ test "the server agrees with a plain list of findings" {
     var model = Model {
       tess,
       vendors: vendor_names.map(name => join(name)),
-      runs: [ModelRun { id: upload(tess, "DB 0") }],
+      runs: [ModelRun { id: upload(tess, "DB 0"), log: 0 }],
     }
 
     for _ in 0..15 {
