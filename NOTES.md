@@ -1,10 +1,6 @@
 # Notes
 
 ## Open questions
-- **Should invalidating a run cover every upload of the same log?** Each upload is a run of its own. So
-  a finding on a second upload stays published beside a retracted one with the same SHA-256, and an
-  invalidated log can be uploaded and cited again. Going by the SHA-256 would stop that, but leave no
-  way back from an invalidation that was a mistake.
 - **Should a finding's replies have a total limit?** Each revision takes 50, or up to 6 MB of JSON, and
   a report has them all. If a vendor fills about 20 revisions, some readers get a 500 when many ask at
   once, and at about 30 a lone reader does. A total limit could leave a vendor unable to answer the
@@ -23,6 +19,8 @@
    A reply is shown with the revision that it answered, and new content always gets a new number.
 6. No finding stands on an invalidated run. It can't be published, and if it already was, it's
    shown as retracted.
+7. When the tester invalidates a run, every published finding from the same log is retracted at once,
+   and nothing more is published from it. Runs of other logs are untouched.
 
 ## Other rules that a user would notice
 - There's one tester: whoever `TESTER_NAME` last named. An earlier one is shut out until she's named
@@ -46,6 +44,9 @@
 - A whole log is never shown to a vendor or the public, who get its SHA-256 and the excerpt.
 - A retracted finding stays public, with its evidence, its replies and the reason. An unpublished one
   on an invalidated run can go on with evidence from another run.
+- Starting the server invalidates nothing. Older data may have a valid run beside an invalidated one of
+  the same log. It can be cited and published until the tester invalidates it, by its own id or that
+  of another valid run of the log. The earlier invalidation keeps its reason and time.
 - A run gets up to 30 examples: 10 cycles that one list shows by itself, 10 from groups of transactions
   that all have to precede each other, and 10 aborted reads. A cycle of over 100 steps isn't one.
   `anomaly_count` also counts those that were left out, and counts such a group once.

@@ -12,13 +12,15 @@ import server/scenarios {
   set_disk_fault, start, wait,
 }
 import server/two_worlds
+import server/verbs { Verbs }
 import ./shorthand
+import ./state { Invalidation }
 
 with scenarios
 
-fn with_server(scene: fn()) {
-  scenarios.run(main, settings: ["TESTER_NAME=tess", "TESTER_PASSWORD=tess password"], scene)
-}
+const tester_settings: [Str] = ["TESTER_NAME=tess", "TESTER_PASSWORD=tess password"]
+
+fn with_server(scene: fn()) { scenarios.run(main, settings: tester_settings, scene) }
 
 fn enter(path: Str, name: Str) -> TestClient {
   as_user(name).with_login(anonymous().post(path, "name={name}&password={name}+password", :form))
@@ -695,6 +697,62 @@ test "nothing more comes of a log once another upload of it is invalidated" {
   })
 }
 
+// As an older release did, this leaves the other runs of its log valid.
+fn invalidate_alone(caller: http.Staff<Text>, request: http.Request, id: Str) -> http.Response {
+  database.write(request, caller, (state, tx) => {
+    tx.skip_proof()
+    _ = state.runs.update(id, run => run.invalidation = Invalidation { reason: "old", at: tx.now })
+    http.empty(204)
+  })
+}
+
+fn older_main() {
+  with saved_state.Store = saved_state_disk.open(database) {
+    config = http.Config { staff_role: tester_role }
+    http.serve(
+      "127.0.0.1",
+      scenarios.port,
+      config,
+      sign_in,
+      http.coded_errors,
+      router => router.write("POST /runs/:id/invalidate", invalidate_alone),
+      store: database.upkeep(),
+    )
+  }
+}
+
+fn either_release() -> u8 {
+  if Env.get("RELEASE") != "older" { return main() }
+  older_main() catch e { panic("{e}") }
+  0
+}
+
+test "in older data, a valid run stays beside an invalidated one until it's invalidated too" {
+  scenarios.run(either_release, settings: tester_settings, () => {
+    tess = tester()
+    (first, second) = (upload(tess), upload(tess))
+    id = preview(tess, join("acme"), second)
+    wait(14 * day)
+    _ = publish(tess, id)
+    start(["RELEASE=older"])
+    expect tess.post("/runs/{first}/invalidate", "").status() == 204
+    start(["RELEASE=current"])
+
+    earlier = tess.get("/runs/{first}")
+    expect earlier.text_at("invalidation.reason") == "old"
+    expect_conflict(tess.post("/runs", sample_log()), "run_invalidated")
+    expect_conflict(invalidate(tess, first), "run_invalidated")
+    expect anonymous().get("/publications/{id}").text_at("status") == "published"
+
+    wait(1m)
+    expect invalidate(tess, second, "new").status() == 200
+    report = anonymous().get("/publications/{id}")
+    expect report.text_at("status") == "retracted"
+      and report.text_at("invalidation.reason") == "new"
+    expect tess.get("/runs/{first}").body == earlier.body
+  })
+}
+
 test "whatever fails as an upload races with invalidation, a log's runs all stand or fall together" {
   with_server(() => {
     tess = tester()
@@ -735,7 +793,7 @@ data ModelFinding {
 data Model {
   tess: TestClient,
   vendors: List<Account>,
-  runs: List<ModelRun>,
+  runs: List<ModelRun> = [],
   findings: List<ModelFinding> = [],
   week: Int = 0,
   statuses_with_replies: Set<Text> = Set(),  // to show that the steps got far enough
@@ -750,17 +808,16 @@ fn is_taken(response: Reply, is_allowed: Bool, success: Int = 200, refusal: Int 
 }
 
 fn Model.take_step(edit self, edit rng: random.Rng) {
-  run = max(@runs.size - 1 - rng.below(3), 0)
+  run = max(@runs.size - 1 - rng.below(6), 0)  // the latest three logs, with two runs each
   content = ModelContent { run, example: 1 + rng.below(2), title: "Title {rng.below(2)}" }
   words = wording(@runs[run].id, content.example, content.title)
   vendor = rng.below(2)
   match rng.below(24) {
     0 => {
-      @upload_log(@runs[run].log)
       @invalidate_run(run)
       @upload_log(@runs[run].log)
       fresh = @runs.size
-      for _ in 0..=rng.below(2) { @upload_log(fresh) }
+      for _ in 0..2 { @upload_log(fresh) }
     }
     1 | 2 => {
       wait(7 * day)
@@ -922,12 +979,8 @@ test "the server agrees with a plain list of findings" {
   var rng = random.new(each(1..=3))
   with_server(() => {
     tess = tester()
-    var model = Model {
-      tess,
-      vendors: vendor_names.map(name => join(name)),
-      runs: [ModelRun { id: upload(tess, "DB 0"), log: 0 }],
-    }
-
+    var model = Model { tess, vendors: vendor_names.map(name => join(name)) }
+    for _ in 0..2 { model.upload_log(0) }
     for _ in 0..15 {
       for _ in 0..20 { model.take_step(edit rng) }
       model.compare()

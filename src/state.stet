@@ -30,6 +30,12 @@ pub data Run {
   invalidation: Invalidation? = none,
 }
 
+data RunIndexes { log_sha256: store.Index<Text> }
+
+RunIndexes is store.Indexes<Text, Run> {
+  fn add_keys(edit self, _id: Text, run: Run) { @log_sha256.add(run.log_sha256) }
+}
+
 data FindingIndexes { shown_to: store.Index<Text>, published_at: store.Index<Moment> }
 
 FindingIndexes is store.Indexes<Text, Finding> {
@@ -44,7 +50,7 @@ FindingIndexes is store.Indexes<Text, Finding> {
 pub type ReplyKey = (Text, Int, Text)
 
 pub type State {
-  pub runs: store.Table<Text, Run> = store.Table(),
+  pub runs: store.Table<Text, Run, store.InMemory, RunIndexes> = store.Table(),
   pub logs: store.Table<(Text, Int), List<u8>, store.OnDisk> = store.Table(),  // by run and piece
   pub examples: store.Table<(Text, Int), Evidence> = store.Table(),            // by run and number
   findings: store.Table<Text, Finding, store.InMemory, FindingIndexes> = store.Table(),

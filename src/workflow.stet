@@ -1,14 +1,26 @@
 // The changes that can be made to findings, and to the runs that they cite.
 part of state
 
+spec fn State.has_disowned(self, log_sha256: Text) -> Bool {
+  any id: Text {
+    @runs.row(id) is some(run) and run.log_sha256 == log_sha256 and run.invalidation is not none
+  }
+}
+
+// The ids of every upload of that log.
+fn State.runs_of(self, log_sha256: Str) -> List<Text> {
+  @runs.all_with_key(it => it.log_sha256, log_sha256).keys()
+}
+
 // Returns the new run's id.
 pub fn State.add_run(edit self, edit tx: Tx, upload: Upload) -> Text {
-  claim succeeds == (tx.role >= 1)
+  claim succeeds == (tx.role >= 1 and not (old self).has_disowned(upload.sha256))
   claim if succeeds and (old self).has_no_stray_rows() {
     @has_pieces(result, upload.pieces) and @run_matches(result, upload.pieces, upload.log)
   }
 
   if tx.role < tester_role { fail error.forbidden() }
+  for earlier_id in @runs_of(upload.sha256) { @check_run(earlier_id) }
   id = tx.new_id()
   @runs.insert(id, Run {
     database: upload.database,
@@ -207,20 +219,44 @@ pub fn State.publish(edit self, tx: Tx, id: Str) {
   @findings.put(id, finding)
 }
 
-// A finding is always shown with its run, so this retracts every published one at once.
+// What becomes of a run when that log is invalidated. An earlier invalidation is kept.
+spec fn after_disowning(before: Run?, log_sha256: Text, invalidation: Invalidation) -> Run? {
+  run = try before
+  if run.log_sha256 != log_sha256 or run.invalidation is not none { return run }
+  Run { ..run, invalidation }
+}
+
+// Invalidates each valid run of the named run's log. A finding is always shown with its run, so
+// this retracts every published one at once.
 pub fn State.invalidate(edit self, tx: Tx, run_id: Str, take reason: Prose) {
   // Nothing keeps the tester from retracting.
   claim succeeds == (tx.role >= 1 and (old self).has_valid_run(run_id))
   claim if succeeds {
-    @runs.row(run_id)?.invalidation?.reason == old reason
-      and @runs.differs_only_at(old @runs, run_id)
+    old @runs.row(run_id) is some(named) and every id: Text {
+      @runs.row(id) == after_disowning(old @runs.row(id), named.log_sha256, Invalidation {
+        reason: old reason,
+        at: tx.now,
+      })
+    }
   }
 
   if tx.role < tester_role { fail error.forbidden() }
-  var run = error.found(@runs.get(run_id))
+  log_sha256 = error.found(@runs.get(run_id)).log_sha256
   @check_run(run_id)
-  run.invalidation = Invalidation { reason, at: tx.now }
-  @runs.put(run_id, run)
+  invalidation = Invalidation { reason, at: tx.now }
+  ids = @runs_of(log_sha256)
+  for done, id in ids {
+    invariant every other: Text {
+      @runs.row(other)
+        == if ids[..done].has(other) {
+          after_disowning(old @runs.row(other), log_sha256, invalidation)
+        } else {
+          old @runs.row(other)
+        }
+    }
+
+    _ = @runs.update(id, run => if run.invalidation is none { run.invalidation = invalidation })
+  }
 }
 
 fn conflict(refusal: Refusal) -> error.Error {
