@@ -457,6 +457,66 @@ test "a reply stays with the revision that it answered, and each revision has ro
   })
 }
 
+// Gives the finding that revision, and sends `text` in reply until one is refused or `most` are
+// taken. Returns how many were.
+fn fill_revision(tess: TestClient, vendor: Account, id: Str, run: Str, revision: Int, most: Int, text: fn(Int) -> Text) -> Int {
+  expect tess.put("/findings/{id}", wording(run, 1, "Title {revision}")).int_at("revision") == revision
+  for number in 0..most {
+    response = reply(vendor.client, id, revision, text(number))
+    if response.status() != 201 {
+      expect_conflict(response, "too_many_replies")
+      return number
+    }
+  }
+
+  most
+}
+
+test "once a finding has 100 replies, each revision still takes two, and no more" {
+  // For each revision, how many replies are sent, and how many of them are taken.
+  revisions: List<(Int, Int)> = each([(50, 50), (40, 40), (11, 10), (3, 2)], [(50, 50), (49, 49), (3, 2)])
+  with_server(() => {
+    (tess, acme) = (tester(), join("acme"))
+    run = upload(tess)
+    id = preview(tess, acme, run, "Title 1")
+    var expected = List<(Int, Text)>()
+    for position, (sent, taken) in revisions {
+      expect fill_revision(tess, acme, id, run, position + 1, sent, number => "{number}") == taken
+      for number in 0..taken { expected.push((position + 1, "{number}")) }
+    }
+
+    expect replies_in(tess.get("/findings/{id}")) == expected
+    other = preview(tess, acme, run, "Title 1")
+    expect fill_revision(tess, acme, other, run, 1, 51, number => "{number}") == 50
+  })
+}
+
+// Each reply's revision and text.
+fn replies_in(report: Reply) -> List<(Int, Text)> {
+  replies = json.parse(report.body).at("replies").items()
+  replies.map(it => (it.at("revision").int(), it.at("text").text()))
+}
+
+test "a publication with 200 revisions, each filled with the longest replies, can be read" {
+  set_time_limit(5m)
+  longest = "a" + "\u{1}".repeat(19_999)  // JSON takes six bytes for each of those.
+  with_server(() => {
+    (tess, acme) = (tester(), join("acme"))
+    run = upload(tess)
+    id = preview(tess, acme, run, "Title 1")
+    for revision in 1..=200 {
+      expect fill_revision(tess, acme, id, run, revision, 51, _ => longest) == if revision <= 2 { 50 } else { 2 }
+    }
+
+    wait(14 * day)
+    expect publish(tess, id).status() == 200
+    report = anonymous().get("/publications/{id}")
+    expect report.status() == 200
+    replies = replies_in(report)
+    expect replies.size == 496 and replies.all(((_, text)) => text == longest)
+  })
+}
+
 test "a reply that races with new evidence is never shown as an answer to it" {
   with_server(() => {
     (tess, acme) = (tester(), join("acme"))
@@ -934,10 +994,7 @@ fn Model.compare_report(edit self, finding: ModelFinding) {
   expect report.contains("invalidation") == not @runs[run].is_valid
   expect_date(report, "reply_by", finding.shown_week.map(week => week + 2))
   expect_date(report, "published_at", finding.published_week)
-  expect List.filled_by(
-    report.int_at("replies.size"),
-    i => (report.int_at("replies.{i}.revision"), report.text_at("replies.{i}.text")),
-  ) == finding.replies
+  expect replies_in(report) == finding.replies
 
   examples = @tess.get("/runs/{@runs[run].id}/examples")
   for field in ["evidence", "explanation"] {

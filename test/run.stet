@@ -1,35 +1,13 @@
 // Tries the built server, with real sockets and files, on the largest log that it takes.
 import exec
 import json { Json }
-import settings
 import web
+import ./built { start }
 
-data Login is Json { name: Text, password: Text }
-data Session is Json { token: Text }
 data Run is Json { id: Text, transaction_count: Int, example_count: Int }
 data Verdict is Json { passes: Bool }
 
 const largest_log = 32 << 20
-
-const tester = Login { name: "tess", password: "a long password" }
-
-// Starts the server, and waits until it says that it's ready.
-fn start() -> exec.Child {
-  program = settings.program("PROGRAM") else panic("PROGRAM isn't set")
-  options = exec.Start {
-    output: :pipe,
-    error: :inherit,
-    overrides: exec.any_environment(),
-    env: [
-      exec.Variable { name: "TESTER_NAME", value: tester.name },
-      exec.Variable { name: "TESTER_PASSWORD", value: tester.password },
-    ],
-  }
-
-  :started(server) = exec.start(program, options) else panic("the server didn't start")
-  if Exec.stream(server, :output)?.next() is none { panic("the server didn't start") }
-  server
-}
 
 fn append(list: Str, value: Int) -> Text {
   json.object().put("type", "append").put("list", list).put("value", value).finish()
@@ -60,10 +38,8 @@ fn large_log() -> Text {
 }
 
 fn main() {
-  url = settings.url("URL") else panic("URL isn't set")
-  var api = web.Client { site: web.site(url), timeout: 120s }, server = start()
-  token = api.post_json<Session>("/login", json.encode(tester)).token
-  api.auth = web.bearer_from_secret(copy token, url)
+  var server = start()
+  api = built.tester_client()
   log = large_log()
   run = api.post("/runs", :bytes("application/json", copy log.bytes)).parse_json<Run>()
   if run.transaction_count < 100_000 or run.example_count != 1 { panic("the counts are wrong") }
