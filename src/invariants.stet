@@ -37,6 +37,25 @@ spec fn State.keeps_what_was_answered(self, before: State) -> Bool {
   }
 }
 
+// A report has every reply, so their number is what a vendor can do to its size. This counts the
+// two that the current revision always has room for, whether or not they've been sent.
+spec fn State.has_few_replies(self, id: Text) -> Bool {
+  total = @replies.count_in(:under(id))
+  finding = @findings.row(id) else return total == 0
+  if finding.stage is :draft { return total == 0 and finding.revision >= 1 }
+  to_come = max(2 - @replies.count_in(:under((id, finding.revision))), 0)
+  finding.revision >= 1 and total + to_come <= 100 + 2 * finding.revision
+}
+
+pub proof fn a_new_store_has_few_replies(id: Text) { claim State {}.has_few_replies(id) }
+
+// This isn't part of `is_valid`, since a finding in older data may have more.
+spec fn State.keeps_reports_small(self, before: State) -> Bool {
+  every id: Text {
+    if before.has_few_replies(id) { @has_few_replies(id) }
+  }
+}
+
 // Older data may have a valid run beside an invalidated one of the same log. No change makes such a
 // pair, whether by invalidating only one of them or by adding the other.
 spec fn State.leaves_no_run_on_a_disowned_log(self, before: State) -> Bool {

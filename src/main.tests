@@ -459,8 +459,17 @@ test "a reply stays with the revision that it answered, and each revision has ro
 
 // Gives the finding that revision, and sends `text` in reply until one is refused or `most` are
 // taken. Returns how many were.
-fn fill_revision(tess: TestClient, vendor: Account, id: Str, run: Str, revision: Int, most: Int, text: fn(Int) -> Text) -> Int {
-  expect tess.put("/findings/{id}", wording(run, 1, "Title {revision}")).int_at("revision") == revision
+fn fill_revision(
+  tess: TestClient,
+  vendor: Account,
+  id: Str,
+  run: Str,
+  revision: Int,
+  most: Int,
+  text: fn(Int) -> Text,
+) -> Int {
+  expect tess.put("/findings/{id}", wording(run, 1, "Title {revision}")).int_at("revision")
+    == revision
   for number in 0..most {
     response = reply(vendor.client, id, revision, text(number))
     if response.status() != 201 {
@@ -474,7 +483,8 @@ fn fill_revision(tess: TestClient, vendor: Account, id: Str, run: Str, revision:
 
 test "once a finding has 100 replies, each revision still takes two, and no more" {
   // For each revision, how many replies are sent, and how many of them are taken.
-  revisions: List<(Int, Int)> = each([(50, 50), (40, 40), (11, 10), (3, 2)], [(50, 50), (49, 49), (3, 2)])
+  revisions: List<(Int, Int)> =
+    each([(50, 50), (40, 40), (11, 10), (3, 2)], [(50, 50), (49, 49), (3, 2)])
   with_server(() => {
     (tess, acme) = (tester(), join("acme"))
     run = upload(tess)
@@ -505,7 +515,8 @@ test "a publication with 200 revisions, each filled with the longest replies, ca
     run = upload(tess)
     id = preview(tess, acme, run, "Title 1")
     for revision in 1..=200 {
-      expect fill_revision(tess, acme, id, run, revision, 51, _ => longest) == if revision <= 2 { 50 } else { 2 }
+      expect fill_revision(tess, acme, id, run, revision, 51, _ => longest)
+        == if revision <= 2 { 50 } else { 2 }
     }
 
     wait(14 * day)

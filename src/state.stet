@@ -161,6 +161,7 @@ pub State is saved_state.Stored {
       proved require if before.is_valid() { after.keeps_what_was_answered(before) }
       proved require if before.is_valid() { after.new_runs_match_their_logs(before) }
       proved require after.leaves_no_run_on_a_disowned_log(before)
+      proved require after.keeps_reports_small(before)
     }
   }
 }
