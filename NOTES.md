@@ -1,10 +1,7 @@
 # Notes
 
 ## Open questions
-- **Should a finding's replies have a total limit?** Each revision takes 50, or up to 6 MB of JSON, and
-  a report has them all. If a vendor fills about 20 revisions, some readers get a 500 when many ask at
-  once, and at about 30 a lone reader does. A total limit could leave a vendor unable to answer the
-  last revision, and pages of replies would change the API.
+None.
 
 ## What must always hold
 1. No database is accused wrongly. Every published finding has evidence that passes the checker on
@@ -21,6 +18,9 @@
    shown as retracted.
 7. When the tester invalidates a run, every published finding from the same log is retracted at once,
    and nothing more is published from it. Runs of other logs are untouched.
+8. A vendor can always answer the revision that would be published, and no reply that was taken is
+   lost.
+9. Replies alone can't make a report unreadable, for a finding of up to 200 revisions.
 
 ## Other rules that a user would notice
 - There's one tester: whoever `TESTER_NAME` last named. An earlier one is shut out until she's named
@@ -39,8 +39,9 @@
 - Replies are taken until publication, even after the 14 days. Those to earlier revisions are
   published too, with their revision's number. The earlier revisions themselves aren't published or
   kept, since they may say things that the tester has taken back.
-- A revision takes up to 50 replies. A reply, a summary or a reason has up to 20,000 characters, a
-  title or a database's name up to 200, and a list's name or a transaction's id up to 200 bytes.
+- Replies that were stored before a finding had a limit of 100 all stay, and count toward it.
+- A reply, a summary or a reason has up to 20,000 characters, a title or a database's name up to 200,
+  and a list's name or a transaction's id up to 200 bytes.
 - A whole log is never shown to a vendor or the public, who get its SHA-256 and the excerpt.
 - A retracted finding stays public, with its evidence, its replies and the reason. An unpublished one
   on an invalidated run can go on with evidence from another run.

@@ -21,6 +21,10 @@ pub data VendorReply { text: Prose, sent_at: Moment }
 
 pub const max_replies_per_revision = 50
 
+// Once a finding has this many replies in all, a revision only takes the few that it's assured of.
+const many_replies = 100
+const assured_replies_per_revision = 2
+
 pub type Refusal =
   | not_a_draft
   | not_in_preview
@@ -50,14 +54,26 @@ pub fn Finding.revise(edit self, take content: Content, now: Moment) {
   if @stage is :preview(_) { @stage = :preview(now) }
 }
 
+// Whether there's room for another reply, given how many its revision and its finding have.
+pub spec fn has_room(to_revision: Int, to_finding: Int) -> Bool {
+  to_revision < 50 and not (to_finding >= 100 and to_revision >= 2)
+}
+
 // A reply names the revision that its author read, so it can't be shown as an answer to another.
 // It's still taken after the reply period, which is only the least time that a vendor gets.
-pub fn Finding.check_reply(self, revision: Int, earlier_replies: Int) {
-  claim succeeds == (@stage is :preview(_) and revision == @revision and earlier_replies < 50)
+pub fn Finding.check_reply(self, revision: Int, to_revision: Int, to_finding: Int) {
+  claim succeeds
+    == (@stage is :preview(_) and revision == @revision and has_room(to_revision, to_finding))
 
   if @stage is not :preview(_) { fail Refusal.not_in_preview }
   if revision != @revision { fail Refusal.finding_changed }
-  if earlier_replies >= max_replies_per_revision { fail Refusal.too_many_replies }
+  limit = if to_finding < many_replies {
+    max_replies_per_revision
+  } else {
+    assured_replies_per_revision
+  }
+
+  if to_revision >= limit { fail Refusal.too_many_replies }
 }
 
 pub fn Finding.publish(edit self, now: Moment) {

@@ -501,6 +501,21 @@ test "once a finding has 100 replies, each revision still takes two, and no more
   })
 }
 
+test "replies that race for the last places get just those" {
+  with_server(() => {
+    (tess, acme) = (tester(), join("acme"))
+    run = upload(tess)
+    id = preview(tess, acme, run, "Title 1")
+    for position, count in [50, 45, 3] {
+      expect fill_revision(tess, acme, id, run, position + 1, count, _ => "No.") == count
+    }
+
+    statuses = simulate(only: [], () => tasks.map_index(3, _ => reply(acme.client, id, 3).status()))
+    expect statuses.sorted() == [201, 201, 409]
+    expect tess.get("/findings/{id}").int_at("replies.size") == 100
+  })
+}
+
 // Each reply's revision and text.
 fn replies_in(report: Reply) -> List<(Int, Text)> {
   replies = json.parse(report.body).at("replies").items()

@@ -146,6 +146,19 @@ test "only its vendor adds a reply, and nobody changes one" {
   })
 }
 
+test "a finding in older data keeps its many replies, and its vendor can still answer twice" {
+  var state = state_at(:preview(opened)), tx = saved_state.fake_tx("acme", today)
+  for number in 1..150 {
+    state.replies.put(("finding", 1 + number / 50, "{number}"), answer)
+  }
+
+  _ = state.findings.update("finding", finding => finding.revision = 4)
+
+  for _ in 0..2 { state.reply(edit tx, "finding", 4, "Yes.") }
+  expect state.reply(edit tx, "finding", 4, "Yes.") fails e and e.code == "too_many_replies"
+  expect reports.report(state, writer(tx), "finding").replies.size == 152
+}
+
 test "a run only changes by being invalidated, which is final" {
   var state = state_at(:preview(opened))
   invalidation = Invalidation { reason: "A bad client.", at: today }

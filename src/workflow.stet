@@ -173,13 +173,26 @@ pub fn State.open_preview(edit self, tx: Tx, id: Str) {
 }
 
 pub fn State.reply(edit self, edit tx: Tx, id: Str, revision: Int, take text: Prose) {
-  // Nothing but the limit of 50 keeps a vendor from answering what they've been shown.
+  // Nothing but the limits on replies keeps a vendor from answering what they've been shown.
   claim succeeds
     == (@findings.row(id) is some(finding)
       and finding.vendor.id == tx.user_id
       and finding.stage is :preview(_)
       and finding.revision == revision
-      and old @replies.count_in(:under((id, revision))) < 50)
+      and lifecycle.has_room(
+        old @replies.count_in(:under((id, revision))),
+        old @replies.count_in(:under(id)),
+      ))
+
+  // They can always answer twice, whatever they sent to earlier revisions.
+  claim if @findings.row(id) is some(finding)
+      and finding.vendor.id == tx.user_id
+      and finding.stage is :preview(_)
+      and finding.revision == revision
+      and old @replies.count_in(:under((id, revision))) < 2 {
+    succeeds
+  }
+
   claim if succeeds {
     any key: ReplyKey {
       key.0 == id
@@ -193,9 +206,8 @@ pub fn State.reply(edit self, edit tx: Tx, id: Str, revision: Int, take text: Pr
 
   finding = @dossier(writer(tx), id).finding
   if tx.user_id != finding.vendor.id { fail error.forbidden("only its vendor can reply") }
-  finding.check_reply(revision, @replies.count_under((id, revision))) catch refusal {
-    fail conflict(refusal)
-  }
+  (to_revision, to_finding) = (@replies.count_under((id, revision)), @replies.count_under(id))
+  finding.check_reply(revision, to_revision, to_finding) catch refusal { fail conflict(refusal) }
 
   @replies.insert((id, revision, tx.new_id()), VendorReply { text, sent_at: tx.now })
 }
