@@ -77,5 +77,9 @@ fn main() {
   _ = tasks.map_index(8, _ => preview.expect_report(taken))
   if taken != 496 { panic("{taken} replies were taken") }
 
+  // Older data can have 2,000 replies in 40 revisions. It now takes this many to get that far.
+  for revision in 201..=1000 { taken += preview.fill(revision) }
+  _ = tasks.map_index(2, _ => preview.expect_report(taken))
+
   if exec.stop(server, :term, 10s) is not :exited(0) { panic("the server didn't stop cleanly") }
 }
