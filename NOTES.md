@@ -48,6 +48,8 @@ None.
 - Starting the server invalidates nothing. Older data may have a valid run beside an invalidated one of
   the same log. It can be cited and published until the tester invalidates it, by its own id or that
   of another valid run of the log. The earlier invalidation keeps its reason and time.
+- An invalidation saves its reason with each run of the log, and one change may write 64 MiB. So with
+  hundreds of uploads of one log, the longest reasons may be refused. A shorter one then works.
 - A run gets up to 30 examples: 10 cycles that one list shows by itself, 10 from groups of transactions
   that all have to precede each other, and 10 aborted reads. A cycle of over 100 steps isn't one.
   `anomaly_count` also counts those that were left out, and counts such a group once.

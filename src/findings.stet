@@ -6,12 +6,14 @@ import server/saved_state { Tx }
 import server/verbs { Verbs }
 import ./lifecycle { Prose }
 import ./paging { Page, Wanted }
-import ./reports { Heading, Report }
-import ./state { database, signed_in, State, the_public, Wording, writer }
+import ./reports { Heading }
+import ./state { database, signed_in, State, the_public, Viewer, Wording, writer }
+
+// In older data each of 200 revisions can have 50 long replies, which is 1.2 GB of JSON.
+const large_report = http.Options { memory: 4 << 30, cpu: 20s }
 
 pub fn add_routes(edit router: http.Router<Text>) {
   router.read("GET /findings", list)
-  router.read("GET /findings/:id", show)
   router.write("POST /findings", draft)
   router.write("PUT /findings/:id", revise)
   router.write("DELETE /findings/:id", discard)
@@ -19,15 +21,23 @@ pub fn add_routes(edit router: http.Router<Text>) {
   router.write("POST /findings/:id/replies", reply)
   router.write("POST /findings/:id/publish", publish)
   router.read("GET /publications", list_published)
-  router.read("GET /publications/:id", show_published)
+  router.with(large_report, group => {
+    group.read("GET /findings/:id", show)
+    group.read("GET /publications/:id", show_published)
+  })
 }
 
 fn list(caller: SignedIn<Text>, request: Request, wanted: Wanted) -> Page<Heading> {
   database.read(request, state => reports.headings(state.dossiers(signed_in(caller), wanted)))
 }
 
-fn show(caller: SignedIn<Text>, request: Request, id: Str) -> Report {
-  database.read(request, state => reports.report(state, signed_in(caller), id))
+fn show(caller: SignedIn<Text>, request: Request, id: Str) -> Response {
+  send_report(request, signed_in(caller), id)
+}
+
+// The JSON is written inside the read, so that other requests are served in the meantime.
+fn send_report(request: Request, viewer: Viewer, id: Str) -> Response {
+  database.read(request, state => http.json_of(200, reports.report(state, viewer, id)))
 }
 
 fn heading_after(state: State, tx: Tx, id: Str) -> Heading {
@@ -85,6 +95,6 @@ fn list_published(_: Anyone, request: Request, wanted: Wanted) -> Page<Heading> 
   database.read(request, state => reports.headings(state.publications(wanted)))
 }
 
-fn show_published(_: Anyone, request: Request, id: Str) -> Report {
-  database.read(request, state => reports.report(state, the_public(), id))
+fn show_published(_: Anyone, request: Request, id: Str) -> Response {
+  send_report(request, the_public(), id)
 }
