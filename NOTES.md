@@ -4,23 +4,28 @@
 None.
 
 ## What must always hold
-1. No database is accused wrongly. Every published finding has evidence that passes the checker on
-   its own, and evidence passes only if no serial order could explain it. It's a true excerpt of its
-   run's log.
+1. No database is accused wrongly. Evidence passes at a level only if no database that keeps that
+   level could have given those results, whichever unknown transactions took effect. Every finding's
+   evidence passes on its own at the level that's shown with it, and is a true excerpt of its run's log.
 2. A transaction with an unknown outcome is never assumed to have failed, or shown as failed.
 3. Until a finding is published, only the tester and, once its preview opens, its own vendor can
    see it.
-4. A vendor gets the whole reply period for exactly what's published. Changed evidence restarts it.
-   Their list has each of their previews, and the dates that are shown are the true ones.
+4. A vendor gets the whole reply period for exactly what's published, including its level. Changed
+   evidence restarts it. Their list has each of their previews, and the dates that are shown are the
+   true ones.
 5. A finding is published with its evidence and every reply, and none of them changes afterward.
    A reply is shown with the revision that it answered, and new content always gets a new number.
 6. No finding stands on an invalidated run. It can't be published, and if it already was, it's
    shown as retracted.
 7. When the tester invalidates a run, every published finding from the same log is retracted at once,
-   and nothing more is published from it. Runs of other logs are untouched.
+   whatever its level, and nothing more is published from it. Runs of other logs are untouched.
 8. A vendor can always answer the revision that would be published, and no reply that was taken is
    lost.
 9. Replies alone can't make a report unreadable, for a finding of up to 200 revisions.
+10. A run's level never changes, and its examples and `anomaly_count` have only what that level forbids.
+11. Milder anomalies don't hide worse ones. For the run's level and each weaker one, if the log holds
+    evidence of a kind that's forbidden there, so do the examples, as far as the search's limited work
+    allows. The order of appends that no other transaction read is never guessed.
 
 ## Other rules that a user would notice
 - There's one tester: whoever `TESTER_NAME` last named. An earlier one is shut out until she's named
@@ -50,10 +55,15 @@ None.
   of another valid run of the log. The earlier invalidation keeps its reason and time.
 - An invalidation saves its reason with each run of the log, and one change may write 64 MiB. So with
   hundreds of uploads of one log, the longest reasons may be refused. A shorter one then works.
-- A run gets up to 30 examples: 10 cycles that one list shows by itself, 10 from groups of transactions
-  that all have to precede each other, and 10 aborted reads. A cycle of over 100 steps isn't one.
-  `anomaly_count` also counts those that were left out, and counts such a group once.
+- A run gets up to 10 examples of each kind: cycles from the shortest up, and then aborted reads. A
+  cycle of over 100 steps isn't one.
+- `anomaly_count` counts aborted reads, cycles that one list shows by itself, and groups of transactions
+  that all have to precede each other, including those that got no example. A group counts once, if it
+  holds a cycle that the level forbids. It may give several examples, so there can be more examples
+  than the count.
+- Older runs and findings are `serializable`. Their logs aren't searched again, so they keep their
+  examples.
 - An aborted read is evidence, as a cycle is. A value that a committed read has and nothing appended
   isn't, since evidence has to pass on its own. It's counted in `stray_value_count`.
-- Only serializability is judged. The order of a log and of each client's transactions isn't.
+- No level judges the order of a log, or of each client's transactions.
 - `POST /check` takes up to 2 MiB, and its answer is 200 whether or not the evidence passes.
