@@ -1,6 +1,6 @@
 // The checker decides whether an example shows that no serial order explains its transactions. It
 // looks at nothing but the example, and shares no reasoning with the search that proposes one.
-part soundness
+part kinds, soundness
 
 import json { Json }
 import server/store

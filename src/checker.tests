@@ -87,3 +87,57 @@ test "only a transaction that's known to have failed makes an aborted read" {
     expect flaw(parse(texts), aborted) == :not_an_aborted_read
   }
 }
+
+// ## Kinds
+
+// The kind of a cycle that passes, which has to be the same whichever step comes first.
+fn cycle_kind(texts: [Str], steps: [Step]) -> Kind {
+  kinds = List.filled_by(steps.size, first => {
+    rotated = steps[first..] + steps[..first]
+    expect cycle_flaw(texts, rotated) is none
+    kind_of(parse(texts), :cycle(Cycle { steps: rotated }))
+  })
+
+  expect Set.of(kinds).size == 1
+  kinds[0]
+}
+
+test "a cycle of one step is internal, even if it joins two appends" {
+  expect cycle_kind(["x+1 x="], [step(at(0, 1), at(0, 0))]) == :internal
+  expect cycle_kind(["x+1 x+2", "x=2,1"], [step(at(0, 1), at(0, 0), at(1, 0))]) == :internal
+}
+
+test "a cycle with no miss is a write cycle if it has no read, even on one list" {
+  steps = [step(at(0, 0), at(1, 0), at(2, 0)), step(at(1, 0), at(0, 0), at(2, 1))]
+  expect cycle_kind(["x+1", "x+2", "x=1,2 x=2,1"], steps) == :write_cycle
+  expect cycle_kind(["x+1 y=1", "y+1 x=1"], crosswise) == :circular_flow
+  expect cycle_kind(
+    ["x+1 x=1,2", "x+2"],
+    [step(at(0, 0), at(1, 0), at(0, 1)), step(at(1, 0), at(0, 1))],
+  ) == :circular_flow
+}
+
+test "a read is torn only if each miss starts at the read that the step before it reached" {
+  seen = step(at(0, 0), at(1, 0))
+  expect cycle_kind(["x+1 x+2", "x=1"], [seen, step(at(1, 0), at(0, 1))]) == :torn_read
+  expect cycle_kind(["x+1 x+2", "x=1 x=1"], [seen, step(at(1, 1), at(0, 1))]) == :read_skew
+
+  torn = [step(at(0, 0), at(2, 0)), step(at(2, 0), at(1, 0)), step(at(1, 0), at(3, 0))]
+  texts = ["x+1", "x+2", "x=1", "x=2 x="]
+  expect cycle_kind(texts, torn + [step(at(3, 0), at(0, 0))]) == :torn_read
+  expect cycle_kind(texts, torn + [step(at(3, 1), at(0, 0))]) == :long_fork
+}
+
+test "a lost update has two steps to appends, on one list" {
+  expect cycle_kind(["x= x+1", "x= x+2"], crosswise) == :lost_update
+  expect cycle_kind(["x= y+1", "y= x+1"], crosswise) == :write_skew
+
+  steps = [crosswise[0], step(at(1, 0), at(0, 1), at(2, 0))]
+  expect cycle_kind(["x= y+1", "y+2 x+2", "y=2,1"], steps) == :read_skew
+  expect cycle_kind(["x= x+1", "x+2 x+3", "x=2,1"], steps) == :lost_update
+}
+
+test "two misses in a row make a write skew, even as the last step and the first" {
+  steps = [step(at(1, 1), at(0, 1)), step(at(0, 1), at(2, 1)), step(at(2, 0), at(1, 2))]
+  expect cycle_kind(["y= y+1", "x= y= x+1", "x= y=1"], steps) == :write_skew
+}

@@ -129,7 +129,7 @@ const write_skew = `
 test "anyone can have an example checked and explained" {
   with_server(() => {
     verdict = anonymous().post("/check", write_skew)
-    expect verdict.json_at("passes") == "true"
+    expect verdict.json_at("passes") == "true" and verdict.text_at("kind") == "write_skew"
     expect verdict.text_at("explanation.0")
       == "A's read of x came before B's append of 2 to x, because the read lacks that value."
 
@@ -1023,7 +1023,8 @@ fn Model.compare_report(edit self, finding: ModelFinding) {
   expect replies_in(report) == finding.replies
 
   examples = @tess.get("/runs/{@runs[run].id}/examples")
-  for field in ["evidence", "explanation"] {
+  expect report.text_at("kind") == if example == 1 { "write_skew" } else { "aborted_read" }
+  for field in ["kind", "evidence", "explanation"] {
     expect report.json_at(field) == examples.json_at("examples.{example - 1}.{field}")
   }
 

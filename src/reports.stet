@@ -2,7 +2,7 @@
 import format
 import json { Json }
 import server/store
-import ./checker { Example }
+import ./checker { Example, Kind }
 import ./explanation
 import ./lifecycle { reply_period, Stage, VendorReply }
 import ./paging { Page }
@@ -24,6 +24,7 @@ pub data Heading is Json {
   title: Text,
   vendor: Text,
   database: Text,
+  kind: Kind,
   revision: Int,
   reply_by: Moment?,
   published_at: Moment?,
@@ -37,6 +38,7 @@ spec fn is_heading_of(shown: Heading, dossier: Dossier) -> Bool {
     and shown.vendor == finding.vendor.name
     and shown.revision == finding.revision
     and shown.database == run.database
+    and shown.kind == finding.content.evidence.kind()
     and shown.invalidation == run.invalidation
     and match finding.stage {
       :draft => shown.status == :draft and shown.reply_by is none and shown.published_at is none
@@ -71,6 +73,7 @@ pub fn heading(dossier: Dossier) -> Heading {
     title: finding.content.title,
     vendor: finding.vendor.name,
     database: run.database,
+    kind: finding.content.evidence.kind(),
     revision: finding.revision,
     reply_by,
     published_at,

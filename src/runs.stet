@@ -3,7 +3,7 @@ import error
 import json { Json }
 import server/http { Created, Reply, Request, Response, Staff }
 import server/verbs { Verbs }
-import ./checker { Example }
+import ./checker { Example, Kind }
 import ./explanation
 import ./lifecycle { Prose }
 import ./paging { Page, Wanted }
@@ -86,7 +86,7 @@ fn download(_: Staff<Text>, request: Request, id: Str) -> Response {
   http.json(200, log.into_text() else panic("it was read as JSON, and so is UTF-8"))
 }
 
-data ExampleView { number: Int, evidence: Example, explanation: List<Text> }
+data ExampleView { number: Int, kind: Kind, evidence: Example, explanation: List<Text> }
 data Examples is Json { examples: List<ExampleView> }
 
 fn list_examples(_: Staff<Text>, request: Request, id: Str) -> Examples {
@@ -98,6 +98,7 @@ fn list_examples(_: Staff<Text>, request: Request, id: Str) -> Examples {
         .to_list()
         .map((((_, number), evidence)) => ExampleView {
           number,
+          kind: evidence.kind(),
           evidence: evidence.example,
           explanation: explanation.sentences(evidence),
         }),
