@@ -5,6 +5,7 @@ part kinds, soundness
 import json { Json }
 import server/store
 import ./history { Append, Place, Read, Transaction, operation_at }
+import ./levels { Isolation, forbids }
 import ./serial { Instant, appended, contents, explains, is_earlier }
 
 // Says that one operation ran before another on the same list. There are three ways to know that:
@@ -36,7 +37,14 @@ pub type Evidence { pub readonly example: Example }
 
 pub Evidence is store.Row
 
-pub type Flaw = repeated_id | repeated_append | not_a_cycle | unforced_step | not_an_aborted_read
+pub type Flaw =
+  | repeated_id
+  | repeated_append
+  | not_a_cycle
+  | unforced_step
+  | not_an_aborted_read
+  | allowed_kind
+
 pub Flaw is Json
 
 pub fn verify(take example: Example) -> Evidence {
@@ -45,6 +53,12 @@ pub fn verify(take example: Example) -> Evidence {
 
   if flaw(example.transactions, example.anomaly) is some(found) { fail found }
   Evidence { example }
+}
+
+// What `verify` accepts passes at `serializable`. A weaker level may allow its kind.
+pub spec fn passes(example: Example, isolation: Isolation) -> Bool {
+  flaw(example.transactions, example.anomaly) is none
+    and forbids(isolation, kind_of(example.transactions, example.anomaly))
 }
 
 // Returns why `anomaly` shows nothing about these transactions, or none if it holds.

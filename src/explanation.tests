@@ -6,7 +6,7 @@ import ./sloppy { sloppy_history }
 
 fn explain(texts: [Str]) -> List<Text> {
   [evidence] = analysis.analyze(parse(texts)).evidence else panic("there's one anomaly")
-  sentences(evidence)
+  sentences(evidence, :serializable)
 }
 
 test "a value that was read twice is explained as that" {
@@ -22,6 +22,29 @@ test "a transaction's two reads of a list are told apart" {
     "T0's append of 1 to x came before T1's read of x (operation 1), because the read has that value.",
     "No transaction can come before itself, so no serial order explains this.",
   ]
+}
+
+test "a weaker level has the same facts, and ends with the promise that they break" {
+  (isolation, name) = each((Isolation.read_committed, "read committed"), (:snapshot, "snapshot"))
+  (texts, promise) = each([
+    ("failed x+1; x=1", "a failed transaction's appends are never shown"),
+    ("x+1 x=", "its reads has its earlier appends"),
+    ("x+1; x=1,1", "appends take effect once each"),
+    ("x+1 y+1; x+2 y+2; x=1,2; y=2,1", "each with all of its appends"),
+    ("x+1 y=1; y+1 x=1", "nobody else sees a transaction's appends until it commits"),
+    ("x+1 x+2; x=1", "what it saw was committed before what it missed"),
+    ("x= x+1; x= x+2", "one has to commit before the other takes its snapshot"),
+    ("x+1 y+1; x=1 y=", "the missed append's commit before the snapshot"),
+    ("x+1; y+1; x=1 y=; y=1 x=", "disagree about the order of the commits"),
+  ])
+  evidence = analysis.analyze(parse(texts.split(';').list())).evidence[0]
+  if not levels.forbids(isolation, evidence.kind()) { return }
+
+  (lines, serial) = (sentences(evidence, isolation), sentences(evidence, :serializable))
+  last = lines.size - 1
+  expect lines[..last] == serial[..serial.size - 1]
+  expect lines[last].starts_with("This breaks {name} isolation, because ")
+  expect lines[last].contains(promise) and not lines.any(line => line.contains("serial"))
 }
 
 // ## Against a reader who looks up each sentence in the evidence
@@ -110,7 +133,7 @@ test "each sentence says which operations it means, and is true of them" {
   for _ in 0..3000 {
     for evidence in analysis.analyze(sloppy_history(edit rng)).evidence {
       reader = Reader { transactions: evidence.example.transactions }
-      kinds.add(reader.check(sentences(evidence)))
+      kinds.add(reader.check(sentences(evidence, :serializable)))
     }
   }
 

@@ -125,7 +125,8 @@ pub fn report(state: State, viewer: Viewer, id: Str) -> Report {
   claim if succeeds { is_report_of(result, state.dossier(viewer, id)) }
   claim if succeeds { shows_replies(result, state.replies_to(viewer, id)) }
   claim if succeeds {
-    result.explanation == explanation.sentences(state.dossier(viewer, id).finding.content.evidence)
+    result.explanation
+      == explanation.sentences(state.dossier(viewer, id).finding.content.evidence, :serializable)
   }
 
   // Nobody is shown evidence that the checker would refuse.
@@ -145,7 +146,7 @@ pub fn report(state: State, viewer: Viewer, id: Str) -> Report {
       transaction_count: dossier.run.transaction_count,
     },
     evidence: content.evidence.example,
-    explanation: explanation.sentences(content.evidence),
+    explanation: explanation.sentences(content.evidence, :serializable),
     replies: state.replies_to(viewer, id).map((((_, revision, _), reply)) => ShownReply {
       revision,
       text: reply.text,

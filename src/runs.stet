@@ -100,7 +100,7 @@ fn list_examples(_: Staff<Text>, request: Request, id: Str) -> Examples {
           number,
           kind: evidence.kind(),
           evidence: evidence.example,
-          explanation: explanation.sentences(evidence),
+          explanation: explanation.sentences(evidence, :serializable),
         }),
     }
   })
