@@ -28,7 +28,7 @@ pub fn analyze(transactions: [Transaction]) -> Analysis {
 
   claim if not result.evidence.is_empty() { has_anomaly(transactions) }
 
-  survey = timelines.survey(transactions)
+  survey = timelines.survey(transactions, :serializable)
   tangles = cycles.tangles(survey.timelines)
 
   var shortest = List<Cycle>()

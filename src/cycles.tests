@@ -4,7 +4,7 @@ import ./shorthand { parse }
 // For each tangle, the transactions in its cycle, which has to pass the checker.
 fn cycles_in(texts: [Text]) -> List<List<Int>?> {
   transactions = parse(texts.map(text => text[..]))
-  tangles(timelines.survey(transactions).timelines).map(tangle => {
+  tangles(timelines.survey(transactions, :serializable).timelines).map(tangle => {
     cycle = try tangle.short_cycle()
     expect checker.flaw(transactions, :cycle(cycle)) is none
     cycle.steps.map(step => step.before.transaction).sorted()

@@ -2,8 +2,12 @@
 // read gives the order of the appends, and any other read's length says where it fell among them.
 //
 // Reads that don't fit such an order are anomalies in themselves, and are found here too.
+//
+// Below `serializable`, others may commit between what a read saw and its transaction's own
+// appends. So there only the rest of a read, which was committed, has a place on the timeline.
 import ./checker { AbortedRead, Cycle, Step }
 import ./history { Place, Transaction }
+import ./levels { Isolation, forbids }
 
 // An unseen append is one that no committed read has. If it took effect, it came after them all.
 pub type EventKind = read | seen_append | unseen_append
@@ -34,16 +38,18 @@ pub fn Timeline.step(self, earlier: Event, later: Event) -> Step? {
   }
 }
 
-// The transactions mustn't append any value twice.
-pub fn survey(transactions: [Transaction]) -> Survey {
+// Reports only what the level forbids. The transactions mustn't append any value twice.
+pub fn survey(transactions: [Transaction], isolation: Isolation) -> Survey {
   var found = Survey {}
-  for _, list in split_by_list(transactions) { found.add_list(transactions, list) }
+  for _, list in split_by_list(transactions) { found.add_list(transactions, list, isolation) }
   found
 }
 
-// A list's appends, by value, and its committed reads.
+// A list's appends, by value and in the log's order, and its committed reads.
 data ListLog { appends: Map<Int, Place> = Map(), reads: List<Sighting> = [] }
-data Sighting { place: Place, values: List<Int> }
+
+// `own` is the end of the read, if its own transaction's appends have been split off from `values`.
+data Sighting { place: Place, values: List<Int>, own: List<Int> = [] }
 
 fn split_by_list(transactions: [Transaction]) -> Map<Text, ListLog> {
   var lists = Map<Text, ListLog>()
@@ -68,17 +74,21 @@ fn ListLog.append_of(self, value: Int) -> Place {
   @appends.get(value) else panic("stray values have been left out")
 }
 
-fn Survey.add_list(edit self, transactions: [Transaction], list: ListLog) {
+fn Survey.add_list(edit self, transactions: [Transaction], list: ListLog, isolation: Isolation) {
   var reads = List<Sighting>()
   for seen in list.reads {
     if @screen(transactions, list, seen) is some(kept) { reads.push(kept) }
   }
 
+  if isolation is not :serializable { reads = @split_off_own_appends(list, reads) }
+
   longest = reads.max_by(seen => seen.values.size) else return
   var events = append_events(transactions, list, longest)
   for seen in reads {
-    if disagreement(list, seen, longest) is some(cycle) {
-      @contradictions.push(cycle)
+    if disagreement(list, seen, longest) is some(steps) {
+      @contradictions.push(tighten(steps, cycle => {
+        forbids(isolation, checker.kind_of(transactions, :cycle(cycle)))
+      }))
     } else {
       events.push(Event { place: seen.place, kind: :read, rank: 2 * seen.values.size })
     }
@@ -86,7 +96,7 @@ fn Survey.add_list(edit self, transactions: [Transaction], list: ListLog) {
 
   events.sort_by(event => (event.rank, event.place.transaction, event.place.operation))
   timeline = Timeline { events, longest_read: longest.place }
-  @contradictions.append(self_contradictions(timeline))
+  @contradictions.append(self_contradictions(timeline, isolation))
   @timelines.push(timeline)
 }
 
@@ -125,6 +135,53 @@ fn Survey.screen(
   Sighting { place: seen.place, values: kept.keys() }
 }
 
+// Leaves out the reads that don't end with just their transaction's earlier appends.
+fn Survey.split_off_own_appends(
+  edit self,
+  list: ListLog,
+  take reads: List<Sighting>,
+) -> List<Sighting> {
+  appends = list.appends.values()
+  var kept = List<Sighting>()
+  for edit seen in reads {
+    Place { transaction, operation } = seen.place
+    start = seen.values.find_where(value => list.append_of(value).transaction == transaction)
+    seen.own = seen.values.split_off(start else seen.values.size)
+
+    from = appends.partition_point(it => it.transaction < transaction)
+    to = appends.partition_point(it => (it.transaction, it.operation) < (transaction, operation))
+    if wrong_ending(seen.place, seen.own.map(value => list.append_of(value)), appends[from..to])
+        is some(steps) {
+      @contradictions.push(Cycle { steps })
+    } else {
+      kept.push(seen)
+    }
+  }
+
+  kept
+}
+
+// `ending` is the appends that a read saw, from the first of its own transaction's on. Returns a
+// cycle that every level forbids, unless they're the `earlier` appends of that transaction.
+fn wrong_ending(reader: Place, ending: [Place], earlier: [Place]) -> List<Step>? {
+  for append in ending {
+    saw_it = Step { before: append, after: reader }
+    if append.transaction != reader.transaction {
+      return [Step { before: ending[0], after: append, seen_by: reader }, saw_it]
+    }
+
+    if goes_backward(saw_it) { return [saw_it] }
+  }
+
+  for position, append in earlier {
+    if ending.get(position) == append { continue }
+    if not ending.has(append) { return [Step { before: reader, after: append }] }
+    return [Step { before: ending[position], after: append, seen_by: reader }]
+  }
+
+  none
+}
+
 // A read of n values has rank 2n, so the appends go in between, and the unseen ones at the end.
 fn append_events(transactions: [Transaction], list: ListLog, longest: Sighting) -> List<Event> {
   var events = List.filled_by(longest.values.size, position => {
@@ -146,13 +203,11 @@ fn append_events(transactions: [Transaction], list: ListLog, longest: Sighting) 
 }
 
 // If two reads have different values at some position, each puts its own value's append first.
-fn disagreement(list: ListLog, shorter: Sighting, longest: Sighting) -> Cycle? {
+fn disagreement(list: ListLog, shorter: Sighting, longest: Sighting) -> List<Step>? {
   for position, mine in shorter.values {
     theirs = longest.values[position]
     if mine != theirs {
-      return tighten(
-        puts_first(list, shorter, mine, theirs) + puts_first(list, longest, theirs, mine)
-      )
+      return puts_first(list, shorter, mine, theirs) + puts_first(list, longest, theirs, mine)
     }
   }
 
@@ -161,22 +216,27 @@ fn disagreement(list: ListLog, shorter: Sighting, longest: Sighting) -> Cycle? {
 
 fn puts_first(list: ListLog, seen: Sighting, first: Int, second: Int) -> List<Step> {
   (before, after) = (list.append_of(first), list.append_of(second))
-  if seen.values.has(second) { return [Step { before, after, seen_by: seen.place }] }
+  if seen.values.has(second) or seen.own.has(second) {
+    return [Step { before, after, seen_by: seen.place }]
+  }
+
   [Step { before, after: seen.place }, Step { before: seen.place, after }]
 }
 
-// Turns a loop of up to four operations into a cycle that visits no transaction twice.
-fn tighten(steps: [Step]) -> Cycle {
+// Turns a loop of up to four operations into a cycle. That visits a transaction twice only if the
+// shorter way round is allowed.
+fn tighten(steps: [Step], is_forbidden: fn(Cycle) -> Bool) -> Cycle {
   if steps.first_where(goes_backward) is some(step) { return Cycle { steps: [step] } }
 
   crossings = steps.filter(step => step.before.transaction != step.after.transaction)
   for end, last in crossings {
     start = crossings[..end].find_where(step => step.before.transaction == last.after.transaction)
       else continue
-    return Cycle { steps: copy crossings[start..=end] }
+    cycle = Cycle { steps: copy crossings[start..=end] }
+    if is_forbidden(cycle) { return cycle }
   }
 
-  panic("a loop comes back to a transaction that it has left")
+  panic("the level forbids the whole loop")
 }
 
 fn goes_backward(step: Step) -> Bool {
@@ -186,9 +246,11 @@ fn goes_backward(step: Step) -> Bool {
 
 // Finds transactions whose events are out of their own order. If two such events take more than one
 // step, the steps pass through another transaction, and the search for cycles finds those.
-fn self_contradictions(timeline: Timeline) -> List<Cycle> {
+fn self_contradictions(timeline: Timeline, isolation: Isolation) -> List<Cycle> {
   var latest = Map<Int, Event>(), cycles = List<Cycle>()
   for event in timeline.events {
+    // Such a read has already been compared with its own appends, and its rank leaves them out.
+    if event.kind is :read and isolation is not :serializable { continue }
     if latest.get(event.place.transaction) is some(earlier)
         and timeline.step(earlier, event) is some(step)
         and goes_backward(step) {
