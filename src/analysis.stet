@@ -29,11 +29,11 @@ pub fn analyze(transactions: [Transaction]) -> Analysis {
   claim if not result.evidence.is_empty() { has_anomaly(transactions) }
 
   survey = timelines.survey(transactions, :serializable)
-  tangles = cycles.tangles(survey.timelines)
+  tangles = cycles.tangles(survey.timelines, :serializable)
 
-  var shortest = List<Cycle>()
+  var shortest = List<Cycle>(), spare_work = cycles.shared_work
   for tangle in tangles {
-    if tangle.short_cycle() is some(cycle) { shortest.push(cycle) }
+    if tangle.short_cycle(edit spare_work) is some(cycle) { shortest.push(cycle) }
     if shortest.size == examples_per_kind { break }
   }
 

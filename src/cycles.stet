@@ -1,106 +1,112 @@
-// Searches the lists' timelines for short cycles of transactions.
+// Searches the lists' timelines for short cycles of transactions that a level forbids.
 //
 // An event precedes nearly every later one on its timeline, so the steps between transactions are
 // too many to list. The search reads them off the timelines as it goes.
-import graph { Graph }
 import ./checker { Cycle, Step }
+import ./levels { Isolation }
+import ./precedence { Point, point_of, source_of, target_of }
 import ./timelines { Event, EventKind, Timeline }
 
-// Transactions that each have to precede all the others, and the timelines of just their events.
+// Points that each have to precede all the others, and the timelines of just their events.
 pub type Tangle {
+  isolation: Isolation,
   timelines: List<Timeline> = [],
-  spots: Map<Int, List<Spot>> = Map(),  // by transaction
+  spots: Map<Point, List<Spot>> = Map(),  // by where their steps begin
   event_count: Int = 0,
 }
 
 data Spot { timeline: Int, event: Int }
 
-// Every cycle of two or more transactions is inside one of these. The smallest come first.
-pub fn tangles(timelines: [Timeline]) -> List<Tangle> {
-  var nodes = Map<Int, Int>()  // by transaction
+// Every cycle of two or more transactions that the level forbids is inside one of these, and each
+// has such a cycle. The smallest come first.
+pub fn tangles(timelines: [Timeline], isolation: Isolation) -> List<Tangle> {
+  knots = precedence.knots(timelines, isolation)
+  var found = Map<u32, Tangle>()
   for timeline in timelines {
-    for event in timeline.events { _ = nodes.get_or_insert(event.place.transaction, nodes.size) }
-  }
-
-  labels = precedence(nodes, timelines).strongly_connected_components().labels
-  var sizes = Map<u32, Int>(), found = Map<u32, Tangle>()
-  for label in labels[..nodes.size] { sizes.increment(label) }
-
-  for timeline in timelines {
-    for label, events in timeline.events.group_by(event => labels[node_of(event, nodes)]) {
-      if sizes.get(label) != 1 {
-        found.get_or_insert(label, Tangle {})
-          .add(Timeline { events, longest_read: timeline.longest_read })
+    var parts = Map<u32, List<Event>>()
+    for event in timeline.events {
+      // An append can be in two tangles, one by its snapshot and one by its commit.
+      (point, source) = (point_of(event, isolation), source_of(event, isolation))
+      own = knots.label(point)
+      if own is some(label) { parts.get_or_insert(label, []).push(event) }
+      if source != point and knots.label(source) is some(label) and own != label {
+        parts.get_or_insert(label, []).push(event)
       }
+    }
+
+    for label, events in parts {
+      found.get_or_insert(label, Tangle { isolation })
+        .add(Timeline { events, longest_read: timeline.longest_read })
     }
   }
 
   found.values().sorted_by(tangle => tangle.spots.size)
 }
 
-fn node_of(event: Event, nodes: Map<Int, Int>) -> Int {
-  nodes.get(event.place.transaction) else panic("each event's transaction has a node")
-}
-
-// A graph that has a path from one transaction to another if it has to precede it. To keep that
-// small, an extra node stands between each rank of a timeline and the next.
-fn precedence(nodes: Map<Int, Int>, timelines: [Timeline]) -> Graph {
-  var edges = List<(Int, Int)>(), node_count: Size = nodes.size
-  for timeline in timelines {
-    for position, peers in timeline.events.chunks_by(event => event.rank) {
-      for event in peers {
-        node = node_of(event, nodes)
-        if position > 0 { edges.push((node_count - 1, node)) }
-        edges.push((node, node_count))
-      }
-
-      node_count += 1
-    }
-  }
-
-  Graph.from_edges(node_count, edges) else panic("an upload is far smaller than a graph may be")
-}
-
 fn Tangle.add(edit self, take timeline: Timeline) {
   for position, event in timeline.events {
     spot = Spot { timeline: @timelines.size, event: position }
-    @spots.get_or_insert(event.place.transaction, []).push(spot)
+    @spots.get_or_insert(source_of(event, @isolation), []).push(spot)
   }
 
   @event_count += timeline.events.size
   @timelines.push(timeline)
 }
 
-// The shortest cycle that could be found, or none if no cycle was short enough to be an example.
-pub fn Tangle.short_cycle(self) -> Cycle? {
-  var best: List<Step>? = none
-  @search(edit best, extra_work: 1_000_000)
+// Each tangle may do work in proportion to its size. They share this much more, and one try can
+// borrow only a part of it.
+pub const shared_work = 20_000_000
+const most_borrowed = 1_000_000
+
+// The shortest forbidden cycle that could be found, or none if no cycle was short enough to be an
+// example. `spare_work` is what's left of `shared_work`.
+pub fn Tangle.short_cycle(self, edit spare_work: Int) -> Cycle? {
+  var best = @lost_update()
+  if best is none { @search(edit best, edit spare_work) }
   Cycle { steps: try best }
+}
+
+fn Tangle.lost_update(self) -> List<Step>? {
+  if @isolation is not :snapshot { return none }
+  for timeline in @timelines {
+    (one, other) = timeline.lost_updates().first() else continue
+    return [
+      Step { before: one.first_read.place, after: other.last_append.place },
+      Step { before: other.first_read.place, after: one.last_append.place },
+    ]
+  }
+
+  none
 }
 
 // A large tangle has too many suspects to try them all, and the first may only be in long cycles.
 // So it's then cut in two. That breaks the long cycles, and leaves a short one in a smaller tangle
 // or passing through the border.
-fn Tangle.search(self, edit best: List<Step>?, extra_work: Int = 0) {
-  if @try_each(@suspects(), edit best, extra_work) { return }
+fn Tangle.search(self, edit best: List<Step>?, edit spare_work: Int) {
+  if @try_each(@suspects(), edit best, edit spare_work) { return }
 
   Halves { near, border } = @halves()
   for is_near in [true, false] {
-    for part in tangles(@timelines_of(transaction => near.has(transaction) == is_near)) {
+    half = @timelines_of(transaction => near.has(transaction) == is_near)
+    for part in tangles(half, @isolation) {
+      var no_spare_work = 0
+
       // allow(may-not-terminate): a part has at most half of the transactions, rounded up.
-      part.search(edit best)
+      part.search(edit best, edit no_spare_work)
       if is_unbeatable(best) { return }
     }
   }
 
-  _ = @try_each(border, edit best, extra_work)
+  _ = @try_each(border, edit best, edit spare_work)
 }
 
 fn is_unbeatable(best: List<Step>?) -> Bool { best?.size == 2 }
 
 // Looks for a shorter cycle through each of `starts`. Returns false if it runs out of work first.
-fn Tangle.try_each(self, starts: [Int], edit best: List<Step>?, extra_work: Int) -> Bool {
-  var work_left = extra_work + 20 * @event_count
+fn Tangle.try_each(self, starts: [Point], edit best: List<Step>?, edit spare_work: Int) -> Bool {
+  borrowed = min(spare_work, most_borrowed)
+  spare_work -= borrowed
+  var work_left = borrowed + 20 * @event_count
   for start in starts {
     if work_left <= 0 { return false }
     to_beat = best?.size else checker.max_steps + 1
@@ -108,27 +114,33 @@ fn Tangle.try_each(self, starts: [Int], edit best: List<Step>?, extra_work: Int)
     if is_unbeatable(best) { break }
   }
 
+  spare_work += work_left.clamp(0, borrowed)
   true
 }
 
-// `border` is where the steps out of `near` lead, so it's on every cycle that's in both halves.
-data Halves { near: Set<Int>, border: List<Int> }
+// `near` has transactions, and `border` is where the steps out of them lead. So it's on every cycle
+// that's in both halves.
+data Halves { near: Set<Int>, border: List<Point> }
 
 // `near` grows by following steps, so the halves don't depend on the log being in order of time.
 fn Tangle.halves(self) -> Halves {
-  var near = Set<Int>(), waiting = Deque<Int>(), scanned: Scanned = Map(), uncounted_work = 0
+  points = @spots.keys().group_by(point => point.transaction)
+  var near = Set<Int>(), waiting = Deque<Point>(), scanned: Scanned = Map(), uncounted_work = 0
   for start, _ in @spots {
-    if near.size == @spots.size / 2 { break }
+    if near.size == points.size / 2 { break }
     waiting.push_back(start)
-    while near.size < @spots.size / 2 and waiting.pop_front() is some(transaction) {
+    while near.size < points.size / 2 and waiting.pop_front() is some(Point { transaction, .. }) {
       if not near.add(transaction) { continue }
-      for step in @new_steps_from(transaction, edit scanned, edit uncounted_work) {
-        waiting.push_back(step.after.transaction)
+      for point in points.get(transaction) else panic("the search stays inside the tangle") {
+        for link in @new_links_from(point, edit scanned, edit uncounted_work) {
+          waiting.push_back(link.target)
+        }
       }
     }
   }
 
-  Halves { near, border: Set.of(waiting.map(it => it)).difference(near).keys() }
+  waiting.retain(point => not near.has(point.transaction))
+  Halves { near, border: Set.of(waiting.map(it => it)).keys() }
 }
 
 fn Tangle.timelines_of(self, is_kept: fn(Int) -> Bool) -> List<Timeline> {
@@ -138,17 +150,18 @@ fn Tangle.timelines_of(self, is_kept: fn(Int) -> Bool) -> List<Timeline> {
   })
 }
 
-// The transactions that have to precede one that's earlier in the log, as every cycle has one. A
-// log is usually in rough order of time, so those that reach furthest back are likeliest to have
+// The points that have to precede a transaction that's earlier in the log, as every cycle has one.
+// A log is usually in rough order of time, so those that reach furthest back are likeliest to have
 // misbehaved, and they come first.
-fn Tangle.suspects(self) -> List<Int> {
-  var reach = Map<Int, Int>()
+fn Tangle.suspects(self) -> List<Point> {
+  var reach = Map<Point, Int>()
   for timeline in @timelines {
     var earliest = Int.max_value()
     for event in reverse timeline.events {
       transaction = event.place.transaction
       if earliest < transaction {
-        reach[transaction] = max(reach.get(transaction) else 0, transaction - earliest)
+        source = source_of(event, @isolation)
+        reach[source] = max(reach.get(source) else 0, transaction - earliest)
       }
 
       earliest = min(earliest, transaction)
@@ -158,18 +171,26 @@ fn Tangle.suspects(self) -> List<Int> {
   reach.entry_list().sorted_by(entry => -entry.value).map(entry => entry.key)
 }
 
-// A breadth-first search for a cycle of fewer steps than `to_beat`.
-fn Tangle.cycle_through(self, start: Int, to_beat: Int, edit work_left: Int) -> List<Step>? {
-  var reached_by = Map<Int, Step>(), frontier: List<Int> = [start], scanned: Scanned = Map()
+// A step, and the points that it joins.
+data Link { step: Step, source: Point, target: Point }
+
+// A breadth-first search for a cycle of fewer steps than `to_beat`. It takes no step to go on from
+// a point to its transaction's commit.
+fn Tangle.cycle_through(self, start: Point, to_beat: Int, edit work_left: Int) -> List<Step>? {
+  var reached_by = Map<Point, Link>(), frontier: List<Point> = [start], scanned: Scanned = Map()
+  frontier.push_unique(start.commit())
   for length in 1..to_beat {
-    var next = List<Int>()
-    for transaction in frontier {
-      for step in @new_steps_from(transaction, edit scanned, edit work_left) {
-        target = step.after.transaction
-        if target == transaction or reached_by.has(target) { continue }
-        if target == start { return path_to(step, reached_by) }
-        reached_by[target] = step
-        next.push(target)
+    var next = List<Point>()
+    for source in frontier {
+      for link in @new_links_from(source, edit scanned, edit work_left) {
+        if link.target.transaction == source.transaction { continue }
+        for point in [link.target, link.target.commit()] {
+          if point == start { return path_to(link, reached_by) }
+          if point == start.commit() or reached_by.has(point) { break }
+          reached_by[point] = link
+          next.push(point)
+          if point.operation is none { break }
+        }
       }
     }
 
@@ -186,15 +207,15 @@ fn Tangle.cycle_through(self, start: Int, to_beat: Int, edit work_left: Int) -> 
 // For a timeline and a kind of event, the position from which the steps have already been listed.
 type Scanned = Map<(Int, EventKind), Int>
 
-// The steps out of a transaction, apart from those to events that an earlier call had a step to.
-fn Tangle.new_steps_from(
+// The steps out of a point, apart from those to events that an earlier call had a step to.
+fn Tangle.new_links_from(
   self,
-  transaction: Int,
+  source: Point,
   edit scanned: Scanned,
   edit work_left: Int,
-) -> List<Step> {
-  var steps = List<Step>()
-  for spot in @spots.get(transaction) else panic("the search stays inside the tangle") {
+) -> List<Link> {
+  var links = List<Link>()
+  for spot in @spots.get(source) else return links {
     timeline = @timelines[spot.timeline]
     earlier = timeline.events[spot.event]
     edit end = scanned.get_or_insert((spot.timeline, earlier.kind), timeline.events.size)
@@ -202,19 +223,20 @@ fn Tangle.new_steps_from(
     if spot.event >= end { continue }
 
     for later in timeline.events[spot.event + 1..end] {
-      if timeline.step(earlier, later) is some(step) { steps.push(step) }
+      step = timeline.step(earlier, later) else continue
+      links.push(Link { step, source, target: target_of(earlier, later, @isolation) })
     }
 
     work_left -= end - spot.event
     end = spot.event + 1
   }
 
-  steps
+  links
 }
 
-// The start is the one transaction on the way back that wasn't reached by a step.
-fn path_to(last: Step, reached_by: Map<Int, Step>) -> List<Step> {
-  var steps: List<Step> = [last]
-  while reached_by.get(steps[steps.size - 1].before.transaction) is some(step) { steps.push(step) }
-  steps.reversed()
+// Only the start and its commit weren't reached by a step.
+fn path_to(last: Link, reached_by: Map<Point, Link>) -> List<Step> {
+  var links: List<Link> = [last]
+  while reached_by.get(links[links.size - 1].source) is some(link) { links.push(link) }
+  links.reversed().map(link => link.step)
 }

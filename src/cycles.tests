@@ -1,11 +1,13 @@
 import random
 import ./shorthand { parse }
 
-// For each tangle, the transactions in its cycle, which has to pass the checker.
-fn cycles_in(texts: [Text]) -> List<List<Int>?> {
+// For each tangle, the transactions in its cycle, which has to pass the checker at that level.
+fn cycles_in(texts: [Text], isolation: Isolation = :serializable) -> List<List<Int>?> {
   transactions = parse(texts.map(text => text[..]))
-  tangles(timelines.survey(transactions, :serializable).timelines).map(tangle => {
-    cycle = try tangle.short_cycle()
+  var spare_work = shared_work
+  tangles(timelines.survey(transactions, isolation).timelines, isolation).map(tangle => {
+    cycle = try tangle.short_cycle(edit spare_work)
+    expect levels.forbids(isolation, checker.kind_of(transactions, :cycle(cycle)))
     expect checker.flaw(transactions, :cycle(cycle)) is none
     cycle.steps.map(step => step.before.transaction).sorted()
   })
@@ -60,8 +62,38 @@ test "the same, when the log has one client's transactions after another's" {
 }
 
 test "a cycle of more than 100 steps is too long to be an example" {
-  expect cycles_in(ring(100))[0]?.size == 100
-  expect cycles_in(ring(101)) == [none]
+  isolation = each(Isolation.all)
+  expect cycles_in(ring(100), isolation)[0]?.size == 100
+  expect cycles_in(ring(101), isolation) == [none]
+}
+
+// ## Below serializable
+
+test "a cycle that the level allows is no tangle" {
+  expect cycles_in(["x= y+1", "y= x+1"], :snapshot).is_empty()
+  expect cycles_in(["y= y+1", "x= y= x+1", "x= y=1"], :snapshot).is_empty()
+  expect cycles_in(["x+1 y+1", "x=1 y="], :read_committed).is_empty()
+  expect cycles_in(["x= x+1", "x= x+2"], :read_committed).is_empty()
+}
+
+test "a forbidden cycle is found beside a shorter one that's allowed" {
+  expect cycles_in(["x= y+1 p+1", "y= x+1", "p=1 q+1", "q=1 y="], :snapshot) == [[0, 2, 3]]
+  expect cycles_in(["x+1 z+1 y=1", "x=1 z= w+1", "w=1 y+1"], :read_committed) == [[0, 1, 2]]
+}
+
+test "lost updates on one list are one tangle, whichever of their appends were seen" {
+  texts: List<Text> = ["x= x+1", "x= x+2", "x= x+3", each("x=", "x=2", "x=3,1,2")]
+  expect cycles_in(texts, :snapshot).map(cycle => cycle?.size) == [2]
+}
+
+test "the order of appends that nobody read isn't guessed" {
+  expect cycles_in(["x= y+1 z+1", "y= x+1 z+2"], :snapshot).is_empty()
+  expect cycles_in(["x= y+1 z+1", "y= x+1 z+2", "z=1,2"], :snapshot) == [[0, 1]]
+}
+
+test "a transaction's snapshot and its commit can be in different tangles" {
+  texts: List<Text> = ["x+2 y= z+1 w+1", "x+1 y+1", "x=1,2", "z=1 w="]
+  expect cycles_in(texts, :snapshot) == [[0, 3], [0, 1]]
 }
 
 // ## Large logs with a known answer
@@ -122,5 +154,32 @@ test "long cycles don't hide a short one, whatever order the log is in" {
   }
 
   cycles = cycles_in(arrange(edit rng, texts, order))
+  expect cycles.any(cycle => cycle is some(found) and found.size <= short)
+}
+
+test "nor do they at a weaker level, where there are shorter ones that it allows" {
+  set_time_limit(120s)
+  (order, short) = (each(LogOrder.all), each(3, 9, 40))
+  isolation = each(Isolation.read_committed, Isolation.snapshot)
+  var rng = random.new(each(1..=2))
+  var texts = workload(edit rng, 8000)
+
+  // Early transactions see what late ones appended, which every level forbids.
+  for future in 0..[1, 10, 200][rng.below(3)] {
+    texts[rng.below(800)] += " future{future}=1"
+    texts[7999 - rng.below(800)] += " future{future}+1"
+  }
+
+  for pair in 0..400 {
+    texts[20 * pair] += " a{pair}= b{pair}+1"
+    texts.push("b{pair}= a{pair}+1")
+  }
+
+  first = rng.below(8000 - short)
+  for t in 0..short {
+    texts[first + t] += " ring{t}+1 ring{(t + short - 1) % short}=1"
+  }
+
+  cycles = cycles_in(arrange(edit rng, texts, order), isolation)
   expect cycles.any(cycle => cycle is some(found) and found.size <= short)
 }

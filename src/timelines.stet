@@ -38,6 +38,35 @@ pub fn Timeline.step(self, earlier: Event, later: Event) -> Step? {
   }
 }
 
+// A transaction that read a list, and whose append took effect on it later.
+pub data Update { first_read: Event, last_append: Event }
+
+// Pairs of transactions that each missed the other's append. Each that did so is in some pair. The
+// timeline has to be from a level below `serializable`, where no read follows its own appends.
+pub fn Timeline.lost_updates(self) -> List<(Update, Update)> {
+  var first_reads = Map<Int, Event>(), last_appends = Map<Int, Event>()
+  for event in @events {
+    if event.kind is :read {
+      _ = first_reads.get_or_insert(event.place.transaction, event)
+    } else {
+      last_appends[event.place.transaction] = event
+    }
+  }
+
+  var pairs = List<(Update, Update)>(), last_to_end: Update? = none
+  for transaction, first_read in first_reads {
+    update = Update { first_read, last_append: last_appends.get(transaction) else continue }
+    if last_to_end is some(open) {
+      if first_read.rank < open.last_append.rank { pairs.push((open, update)) }
+      if update.last_append.rank <= open.last_append.rank { continue }
+    }
+
+    last_to_end = update
+  }
+
+  pairs
+}
+
 // Reports only what the level forbids. The transactions mustn't append any value twice.
 pub fn survey(transactions: [Transaction], isolation: Isolation) -> Survey {
   var found = Survey {}
