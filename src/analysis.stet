@@ -1,13 +1,14 @@
 // Turns a log into short pieces of evidence. The search only proposes, and the checker decides.
 part faithfulness
 
-import ./checker { AbortedRead, Anomaly, Cycle, Evidence, Example, Step }
+import ./checker { AbortedRead, Anomaly, Cycle, Evidence, Example, Kind, Step, is_violation }
 import ./cycles
 import ./excerpts { is_excerpt, is_rising, is_short_for, is_subsequence }
 import ./history { Append, Operation, Place, Read, Transaction }
+import ./levels { Isolation, forbids }
 import ./timelines
 
-// There's a limit for each way of finding an anomaly, so that a common one can't hide the others.
+// There's a limit for each kind of anomaly, so that a common one can't hide the others.
 const examples_per_kind = 10
 
 pub data Analysis {
@@ -16,47 +17,88 @@ pub data Analysis {
   stray_value_count: Int,
 }
 
-pub spec fn has_anomaly(transactions: [Transaction]) -> Bool {
-  any anomaly: Anomaly { checker.anomaly_flaw(transactions, anomaly) is none }
+pub spec fn has_anomaly(transactions: [Transaction], isolation: Isolation) -> Bool {
+  any anomaly: Anomaly { is_violation(transactions, anomaly, isolation) }
 }
 
-// The transactions mustn't repeat an id or an append.
-pub fn analyze(transactions: [Transaction]) -> Analysis {
+// Finds what the level forbids. The transactions mustn't repeat an id or an append.
+pub fn analyze(transactions: [Transaction], isolation: Isolation = :serializable) -> Analysis {
   claim every evidence in result.evidence {
-    is_excerpt(evidence.example.transactions, transactions)
+    is_excerpt(evidence.example.transactions, transactions) and forbids(isolation, evidence.kind())
   }
 
-  claim if not result.evidence.is_empty() { has_anomaly(transactions) }
+  claim if not result.evidence.is_empty() { has_anomaly(transactions, isolation) }
 
-  survey = timelines.survey(transactions, :serializable)
-  tangles = cycles.tangles(survey.timelines, :serializable)
+  survey = timelines.survey(transactions, isolation)
+  tangles = cycles.tangles(survey.timelines, isolation)
+  var found = cycles.short_cycles(tangles) + survey.contradictions
 
-  var shortest = List<Cycle>(), spare_work = cycles.shared_work
-  for tangle in tangles {
-    if tangle.short_cycle(edit spare_work) is some(cycle) { shortest.push(cycle) }
-    if shortest.size == examples_per_kind { break }
+  // The shortest cycle may be one that a weaker level allows, so each of those has its own search.
+  if not tangles.is_empty() or not survey.contradictions.is_empty() {
+    for weaker in reverse Isolation.all[..Int(isolation)] {
+      found.append(hidden_cycles(transactions, weaker, found))
+    }
   }
 
-  contradictions = survey.contradictions.sorted_by(cycle => cycle.steps.size)
-  shortest.extend(contradictions.first_items(examples_per_kind))
-  shortest.sort_by(cycle => cycle.steps.size)
-
-  anomalies = shortest.map(cycle => Anomaly.cycle(cycle))
-    + survey.aborted_reads.first_items(examples_per_kind).map(found => Anomaly.aborted_read(found))
+  found.sort_by(cycle => cycle.steps.size)
+  anomalies = found.map(cycle => Anomaly.cycle(cycle))
+    + survey.aborted_reads.map(aborted => Anomaly.aborted_read(aborted))
   Analysis {
-    evidence: anomalies.map(anomaly => confirm(transactions, anomaly)),
-    anomaly_count: tangles.size + survey.contradictions.size + survey.aborted_reads.size,
+    evidence: first_of_each_kind(transactions, anomalies)
+      .map(anomaly => confirm(transactions, anomaly, isolation)),
+    anomaly_count: cycles.group_count(survey.timelines, tangles)
+      + survey.contradictions.size
+      + survey.aborted_reads.size,
     stray_value_count: survey.stray_value_count,
   }
 }
 
-// An anomaly is checked against the whole log too, so that shrinking can't invent one.
-fn confirm(transactions: [Transaction], anomaly: Anomaly) -> Evidence {
-  claim is_excerpt(result.example.transactions, transactions)
-  claim checker.anomaly_flaw(transactions, anomaly) is none
+// Cycles that the level forbids, away from the transactions where one is already `known`.
+fn hidden_cycles(transactions: [Transaction], isolation: Isolation, known: [Cycle]) -> List<Cycle> {
+  var covered = Set<Int>()
+  for cycle in known {
+    if forbids(isolation, checker.kind_of(transactions, :cycle(cycle))) {
+      for step in cycle.steps { covered.add(step.before.transaction) }
+    }
+  }
 
-  if checker.anomaly_flaw(transactions, anomaly) is not none { panic("the search is wrong") }
-  checker.verify(shrink(transactions, anomaly)) catch _ { panic("shrinking lost the anomaly") }
+  survey = timelines.survey(transactions, isolation)
+  var tangles = cycles.tangles(survey.timelines, isolation)
+  tangles.retain(tangle => not tangle.has_any(covered))
+  cycles.short_cycles(tangles) + survey.contradictions.filter(
+    cycle => not cycle.steps.any(step => covered.has(step.before.transaction))
+  )
+}
+
+fn first_of_each_kind(transactions: [Transaction], anomalies: [Anomaly]) -> List<Anomaly> {
+  var counts = Map<Kind, Int>(), kept = List<Anomaly>()
+  for anomaly in anomalies {
+    edit count = counts.get_or_insert(checker.kind_of(transactions, anomaly), 0)
+    if count < examples_per_kind {
+      count += 1
+      kept.push(anomaly)
+    }
+  }
+
+  kept
+}
+
+// An anomaly is checked against the whole log too, so that shrinking can't invent one.
+fn confirm(transactions: [Transaction], anomaly: Anomaly, isolation: Isolation) -> Evidence {
+  claim is_excerpt(result.example.transactions, transactions) and forbids(isolation, result.kind())
+  claim is_violation(transactions, anomaly, isolation)
+
+  kind = checker.kind_of(transactions, anomaly)
+  if checker.anomaly_flaw(transactions, anomaly) is not none or not forbids(isolation, kind) {
+    panic("the search is wrong")
+  }
+
+  evidence = checker.verify(shrink(transactions, anomaly)) catch _ {
+    panic("shrinking lost the anomaly")
+  }
+
+  if evidence.kind() != kind { panic("shrinking changed the anomaly") }
+  evidence
 }
 
 // Keeps the operations that the anomaly names, in their own order. A read keeps just the values

@@ -1,5 +1,5 @@
 import random
-import ./shorthand { parse }
+import ./shorthand { parse, parse_all }
 import ./sloppy { Lists, sloppy_history }
 
 test "an example has only the operations and values that it needs" {
@@ -31,6 +31,87 @@ test "many aborted reads don't crowd out a cycle" {
 }
 
 test "an empty log has no anomalies" { expect analyze([]).anomaly_count == 0 }
+
+// ## Levels
+
+fn kinds_in(analysis: Analysis) -> List<Kind> { analysis.evidence.map(evidence => evidence.kind()) }
+
+// The kinds of a log's examples, and its count.
+fn judge(text: Str, isolation: Isolation) -> (List<Kind>, Int) {
+  analysis = analyze(parse_all(text), isolation)
+  (kinds_in(analysis), analysis.anomaly_count)
+}
+
+test "write skew is only an anomaly at serializable" {
+  (text, steps) = each(("x= y+1; y= x+1", 2), ("y= y+1; x= y= x+1; x= y=1", 3))
+  expect judge(text, :serializable) == ([:write_skew], 1)
+  expect analyze(parse_all(text)).evidence[0].example.anomaly is :cycle(cycle)
+    and cycle.steps.size == steps
+  for isolation in Isolation.all[..2] { expect judge(text, isolation) == ([], 0) }
+}
+
+test "read committed allows what only a snapshot rules out" {
+  (kind, text) = each([
+    (Kind.lost_update, "x= x+1; x= x+2"),
+    (:lost_update, "x= x+1; unknown x+2; x=2,1"),
+    (:lost_update, "x+1; x+2 x=2; x=1,2"),
+    (:read_skew, "unknown x+1 y+1; x=1 y="),
+    (:read_skew, "x= x=1; x+1"),
+    (:long_fork, "x+1; y+1; x=1 y=; y=1 x="),
+  ])
+  for isolation in Isolation.all[1..] { expect judge(text, isolation) == ([kind], 1) }
+  expect judge(text, :read_committed) == ([], 0)
+}
+
+test "an unknown transaction that nobody saw loses no update" {
+  expect judge("x= x+1; unknown x= x+2", each(Isolation.all)) == ([], 0)
+}
+
+test "some kinds are anomalies at every level" {
+  (kind, text) = each([
+    (Kind.aborted_read, "failed x+1; x=1"),
+    (:internal, "x+1 x="),
+    (:write_cycle, "x+1 y+1; x+2 y+2; x=1,2; y=2,1"),
+    (:circular_flow, "x+1 y=1; y+1 x=1"),
+    (:torn_read, "x+1 x+2; x=1"),
+    (:torn_read, "x+1; x+2; x=1; x=2"),
+    (:torn_read, "x+1; x+2; x=1 x=2"),
+  ])
+  (kinds, count) = judge(text, each(Isolation.all))
+  expect kinds.count(it => it == kind) == 1 and count == 1
+}
+
+test "a write skew doesn't hide a longer read skew that shares a transaction with it" {
+  text = "x= y+1 p+1; y= x+1; p=1 q+1; q=1 y="
+  expect judge(text, :snapshot) == ([:read_skew], 1)
+  expect judge(text, :serializable) == ([:write_skew, :read_skew], 1)
+}
+
+test "neither of those hides a longer cycle that every level forbids" {
+  text = "x= y+1 p+1 a+1 c=1; y= x+1; p=1 y= a=1 b+1; b=1 c+1"
+  expect judge(text, :read_committed) == ([:circular_flow], 1)
+  expect judge(text, :snapshot) == ([:read_skew, :circular_flow], 1)
+  expect judge(text, :serializable).0.has(:circular_flow)
+}
+
+test "a group counts once, however many forbidden cycles it holds" {
+  text = "a+1 b+1 x= y+1; a=1 b=; c+1 d+1 y= x+1; c=1 d="
+  expect judge(text, :snapshot) == ([:read_skew, :read_skew], 1)
+  expect judge(text, :serializable).1 == 1
+}
+
+test "each kind gets up to 10 examples, and an anomaly gets just one" {
+  copies = each(3, 12)
+  text =
+    List.filled_by(copies, i => "a{i}= b{i}+1; b{i}= a{i}+1; x{i}+1 y{i}+1; x{i}=1 y{i}=").join(";")
+  (kinds, count) = judge(text, :serializable)
+  shown = min(copies, 10)
+  expect kinds.count(kind => kind is :write_skew) == shown
+    and kinds.count(kind => kind is :read_skew) == shown
+  expect kinds.size == 2 * shown and count == 2 * copies
+  expect judge(text, :snapshot) == (List.filled(shown, Kind.read_skew), copies)
+  expect judge(text, :read_committed) == ([], 0)
+}
 
 // ## Against a model that tries every serial order
 

@@ -61,6 +61,15 @@ pub spec fn passes(example: Example, isolation: Isolation) -> Bool {
     and forbids(isolation, kind_of(example.transactions, example.anomaly))
 }
 
+// The same, for transactions that are already known to append no value twice.
+pub spec fn is_violation(
+  transactions: [Transaction],
+  anomaly: Anomaly,
+  isolation: Isolation,
+) -> Bool {
+  anomaly_flaw(transactions, anomaly) is none and forbids(isolation, kind_of(transactions, anomaly))
+}
+
 // Returns why `anomaly` shows nothing about these transactions, or none if it holds.
 pub fn flaw(transactions: [Transaction], anomaly: Anomaly) -> Flaw? {
   claim (result is none)

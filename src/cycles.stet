@@ -43,6 +43,20 @@ pub fn tangles(timelines: [Timeline], isolation: Isolation) -> List<Tangle> {
   found.values().sorted_by(tangle => tangle.spots.size)
 }
 
+// How many groups of transactions that all have to precede each other hold any of these tangles.
+// Below `serializable` one group may hold several.
+pub fn group_count(timelines: [Timeline], found: [Tangle]) -> Int {
+  if found.size < 2 or found[0].isolation is :serializable { return found.size }
+  groups = precedence.knots(timelines, :serializable)
+  Set.of(
+    found.map(tangle => groups.label(point_of(tangle.timelines[0].events[0], :serializable)))
+  ).size
+}
+
+pub fn Tangle.has_any(self, transactions: Set<Int>) -> Bool {
+  @spots.any((point, _) => transactions.has(point.transaction))
+}
+
 fn Tangle.add(edit self, take timeline: Timeline) {
   for position, event in timeline.events {
     spot = Spot { timeline: @timelines.size, event: position }
@@ -55,12 +69,17 @@ fn Tangle.add(edit self, take timeline: Timeline) {
 
 // Each tangle may do work in proportion to its size. They share this much more, and one try can
 // borrow only a part of it.
-pub const shared_work = 20_000_000
+const shared_work = 20_000_000
 const most_borrowed = 1_000_000
+
+pub fn short_cycles(found: [Tangle]) -> List<Cycle> {
+  var spare_work = shared_work
+  found.filter_map(tangle => tangle.short_cycle(edit spare_work))
+}
 
 // The shortest forbidden cycle that could be found, or none if no cycle was short enough to be an
 // example. `spare_work` is what's left of `shared_work`.
-pub fn Tangle.short_cycle(self, edit spare_work: Int) -> Cycle? {
+fn Tangle.short_cycle(self, edit spare_work: Int) -> Cycle? {
   var best = @lost_update()
   if best is none { @search(edit best, edit spare_work) }
   Cycle { steps: try best }

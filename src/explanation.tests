@@ -1,7 +1,7 @@
 import random
 import ./analysis
 import ./history { Append, Read }
-import ./shorthand { parse }
+import ./shorthand { parse, parse_all }
 import ./sloppy { sloppy_history }
 
 fn explain(texts: [Str]) -> List<Text> {
@@ -37,7 +37,7 @@ test "a weaker level has the same facts, and ends with the promise that they bre
     ("x+1 y+1; x=1 y=", "the missed append's commit before the snapshot"),
     ("x+1; y+1; x=1 y=; y=1 x=", "disagree about the order of the commits"),
   ])
-  evidence = analysis.analyze(parse(texts.split(';').list())).evidence[0]
+  evidence = analysis.analyze(parse_all(texts)).evidence[0]
   if not levels.forbids(isolation, evidence.kind()) { return }
 
   (lines, serial) = (sentences(evidence, isolation), sentences(evidence, :serializable))

@@ -20,6 +20,9 @@ pub fn parse(texts: [Str]) -> List<Transaction> {
   })
 }
 
+// The same, with a semicolon between transactions.
+pub fn parse_all(text: Str) -> List<Transaction> { parse(text.split(';').list()) }
+
 fn parse_operation(word: Str) -> Operation {
   if word.cut('+') is (list, some(value)) { return :append(Append { list, value: number(value) }) }
   (list, some(values)) = word.cut('=') else panic("an operation has a + or an =")
