@@ -1,6 +1,7 @@
 import random
+import ./models { could_happen, holds_evidence }
 import ./shorthand { parse, parse_all }
-import ./sloppy { Lists, sloppy_history }
+import ./sloppy { Lists, correct_history, mixed_history, sloppy_history }
 
 test "an example has only the operations and values that it needs" {
   analysis = analyze(parse(["x+1 x+2 y+1", "z+1 x=1,2 z=1 y+2", "y=1 w+1 x+3", "x=1,2,3"]))
@@ -186,4 +187,73 @@ test "the same, on enough logs of both kinds to mean something" {
   }
 
   expect 4_000 < anomalous < 16_000
+}
+
+// ## Against models of the levels
+
+// Returns the kinds of the examples.
+fn compare_at(transactions: [Transaction], isolation: Isolation) -> List<Kind> {
+  analysis = analyze(transactions, isolation)
+  kinds = kinds_in(analysis)
+  expect kinds.is_empty() == (analysis.anomaly_count == 0)
+  for level in Isolation.all[..=Int(isolation)] {
+    expect kinds.any(kind => forbids(level, kind)) == holds_evidence(transactions, level)
+  }
+
+  // Only a snapshot can be broken in a way that no evidence shows.
+  is_possible = could_happen(transactions, isolation)
+  if isolation is not :snapshot or is_possible { expect kinds.is_empty() == is_possible }
+  for evidence in analysis.evidence {
+    expect forbids(isolation, evidence.kind())
+    for level in Isolation.all.filter(it => forbids(it, evidence.kind())) {
+      expect not could_happen(evidence.example.transactions, level)
+    }
+  }
+
+  kinds
+}
+
+test "each level's evidence is found, and no database that keeps it is accused" (seed: Int) {
+  var rng = random.new(seed)
+  transactions = mixed_history(edit rng)
+  for isolation in Isolation.all { _ = compare_at(transactions, isolation) }
+}
+
+test "the same, on enough logs to meet every kind that the level forbids" {
+  set_time_limit(120s)
+  isolation = each(Isolation.all)
+  var rng = random.new(1), kinds = Set<Kind>(), clean = 0
+  for _ in 0..10_000 {
+    found = compare_at(mixed_history(edit rng), isolation)
+    kinds.extend(found)
+    if found.is_empty() { clean += 1 }
+  }
+
+  expect kinds == Set.of(Kind.all.filter(kind => forbids(isolation, kind))) and clean > 2_000
+}
+
+test "a correct database's long log is clean at its own level, and not at the next" {
+  isolation = each(Isolation.all)
+  var rng = random.new(1)
+  transactions = correct_history(edit rng, isolation, 20_000)
+  for level in Isolation.all {
+    expect (analyze(transactions, level).anomaly_count == 0) == (Int(level) <= Int(isolation))
+  }
+}
+
+test "one read skew in a correct snapshot database's log is always among the examples" {
+  set_time_limit(120s)
+  var rng = random.new(each(1..=20))
+  var transactions = correct_history(edit rng, :snapshot, 20_000)
+  planted = parse(["p+1 q+1", "p=1 q="])
+  var position = rng.below(19_000)
+  for extra in planted {
+    position += 1 + rng.below(3)
+    while transactions[position].outcome != :committed { position += 1 }
+    transactions[position].operations.extend(extra.operations)
+  }
+
+  for isolation in Isolation.all[1..] {
+    expect kinds_in(analyze(transactions, isolation)).has(:read_skew)
+  }
 }
