@@ -893,6 +893,123 @@ test "whatever fails as an upload races with invalidation, a log's runs all stan
   })
 }
 
+// ## Levels
+
+const level_names: [Str] = ["read_committed", "snapshot", "serializable"]
+
+fn upload_at(tess: TestClient, level: Str, texts: [Str]) -> Reply {
+  tess.post("/runs?isolation={level}", shorthand.log(texts))
+}
+
+test "a run is judged at the level that it names, or else as serializable" {
+  with_server(() => {
+    (tess, texts) = (tester(), ["x= y+1", "y= x+1"])
+    run = tess.post("/runs", shorthand.log(texts))
+    expect run.text_at("isolation") == "serializable" and run.int_at("anomaly_count") == 1
+    examples = tess.get("/runs/{run.text_at("id")}/examples")
+    expect examples.int_at("examples.size") == 1
+      and examples.text_at("examples.0.kind") == "write_skew"
+
+    for level in level_names[..2] {
+      weak = upload_at(tess, level, texts)
+      expect weak.status() == 201 and weak.text_at("isolation") == level
+      expect weak.int_at("anomaly_count") == 0 and weak.int_at("example_count") == 0
+      expect tess.get("/runs").json_at("items.0") == weak.body
+    }
+
+    for level in unknown_levels { expect upload_at(tess, level, texts).status() == 400 }
+    expect tess.get("/runs").int_at("items.size") == 3
+  })
+}
+
+test "an example of a kind that every level forbids passes at each, with that level's explanation" {
+  with_server(() => {
+    tess = tester()
+    for (kind, text) in [
+      ("aborted_read", "failed x+1; x=1"),
+      ("internal", "x+1 x="),
+      ("write_cycle", "x+1 y+1; x+2 y+2; x=1,2; y=2,1"),
+      ("circular_flow", "x+1 y=1; y+1 x=1"),
+      ("torn_read", "x+1 x+2; x=1"),
+      ("torn_read", "x+1; x+2; x=1; x=2"),
+      ("torn_read", "x+1; x+2; x=1 x=2"),
+    ] {
+      for level in level_names {
+        run = upload_at(tess, level, text.split(';').list())
+        examples = tess.get("/runs/{run.text_at("id")}/examples")
+        last = "examples.{run.int_at("example_count") - 1}"
+        expect examples.text_at("{last}.kind") == kind
+        for other in level_names {
+          verdict =
+            anonymous().post("/check?isolation={other}", examples.json_at("{last}.evidence"))
+          expect verdict.json_at("passes") == "true" and verdict.text_at("kind") == kind
+          if other == level {
+            expect verdict.json_at("explanation") == examples.json_at("{last}.explanation")
+          }
+        }
+      }
+    }
+  })
+}
+
+test "an idempotency key doesn't pass off one level's run as another's" {
+  with_server(() => {
+    tess = tester().with_header("idempotency-key", "key")
+    first = upload_at(tess, "snapshot", ["x+1"])
+    expect upload_at(tess, "snapshot", ["x+1"]).body == first.body
+    expect_conflict(upload_at(tess, "serializable", ["x+1"]), "key_reused")
+  })
+}
+
+test "another level costs a whole new period, and invalidation covers every level" {
+  restarts = each(false, true)
+  with_server(() => {
+    (texts, acme) = (["x+1 y+1", "x=1 y="], join("acme"))
+    (first, second) =
+      (upload_at(tester(), "serializable", texts), upload_at(tester(), "snapshot", texts))
+    expect first.text_at("log_sha256") == second.text_at("log_sha256")
+    id = preview(tester(), acme, first.text_at("id"))
+    expect acme.client.get("/findings/{id}").text_at("isolation") == "serializable"
+
+    pass_time(13 * day, restarts)
+    revised = tester().put("/findings/{id}", wording(second.text_at("id")))
+    pass_time(13 * day, restarts)
+    vendor = enter("/login", "acme")
+    (list, report) = (vendor.get("/findings"), vendor.get("/findings/{id}"))
+    for (shown, path) in [(revised, ""), (list, "items.0."), (report, "")] {
+      expect shown.int_at("{path}revision") == 2
+      expect shown.text_at("{path}isolation") == "snapshot"
+        and shown.text_at("{path}kind") == "read_skew"
+    }
+
+    expect report.int_at("explanation.size") == 3
+    expect report.text_at("explanation.2").starts_with("This breaks snapshot isolation, because ")
+    expect_conflict(publish(tester(), id), "reply_period_open")
+    pass_time(day, restarts)
+    expect publish(tester(), id).status() == 200
+
+    expect invalidate(tester(), first.text_at("id")).status() == 200
+    pass_time(1s, restarts)
+    for (shown, path) in [
+      (anonymous().get("/publications"), "items.0."),
+      (anonymous().get("/publications/{id}"), ""),
+    ] {
+      expect ["status", "isolation", "kind"].map(field => shown.text_at("{path}{field}"))
+        == ["retracted", "snapshot", "read_skew"]
+    }
+
+    expect_conflict(upload_at(tester(), "read_committed", texts), "run_invalidated")
+  })
+}
+
+fn pass_time(duration: Duration, restarts: Bool) {
+  wait(duration)
+  if restarts {
+    power_loss()
+    start([])
+  }
+}
+
 // ## Against a model
 //
 // The proofs stop short of the routes and their JSON. So this takes random steps on the server and

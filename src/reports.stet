@@ -4,6 +4,7 @@ import json { Json }
 import server/store
 import ./checker { Example, Kind }
 import ./explanation
+import ./levels { Isolation }
 import ./lifecycle { reply_period, Stage, VendorReply }
 import ./paging { Page }
 import ./state { Dossier, Invalidation, ReplyKey, State, Viewer }
@@ -24,6 +25,7 @@ pub data Heading is Json {
   title: Text,
   vendor: Text,
   database: Text,
+  isolation: Isolation,
   kind: Kind,
   revision: Int,
   reply_by: Moment?,
@@ -38,6 +40,7 @@ spec fn is_heading_of(shown: Heading, dossier: Dossier) -> Bool {
     and shown.vendor == finding.vendor.name
     and shown.revision == finding.revision
     and shown.database == run.database
+    and shown.isolation == run.isolation
     and shown.kind == finding.content.evidence.kind()
     and shown.invalidation == run.invalidation
     and match finding.stage {
@@ -73,6 +76,7 @@ pub fn heading(dossier: Dossier) -> Heading {
     title: finding.content.title,
     vendor: finding.vendor.name,
     database: run.database,
+    isolation: run.isolation,
     kind: finding.content.evidence.kind(),
     revision: finding.revision,
     reply_by,
@@ -125,8 +129,10 @@ pub fn report(state: State, viewer: Viewer, id: Str) -> Report {
   claim if succeeds { is_report_of(result, state.dossier(viewer, id)) }
   claim if succeeds { shows_replies(result, state.replies_to(viewer, id)) }
   claim if succeeds {
-    result.explanation
-      == explanation.sentences(state.dossier(viewer, id).finding.content.evidence, :serializable)
+    result.explanation == explanation.sentences(
+      state.dossier(viewer, id).finding.content.evidence,
+      state.dossier(viewer, id).run.isolation,
+    )
   }
 
   // Nobody is shown evidence that the checker would refuse.
@@ -146,7 +152,7 @@ pub fn report(state: State, viewer: Viewer, id: Str) -> Report {
       transaction_count: dossier.run.transaction_count,
     },
     evidence: content.evidence.example,
-    explanation: explanation.sentences(content.evidence, :serializable),
+    explanation: explanation.sentences(content.evidence, dossier.run.isolation),
     replies: state.replies_to(viewer, id).map((((_, revision, _), reply)) => ShownReply {
       revision,
       text: reply.text,

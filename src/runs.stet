@@ -5,6 +5,7 @@ import server/http { Created, Reply, Request, Response, Staff }
 import server/verbs { Verbs }
 import ./checker { Example, Kind }
 import ./explanation
+import ./levels { Isolation, Promised }
 import ./lifecycle { Prose }
 import ./paging { Page, Wanted }
 import ./state { database, Invalidation, Run, State }
@@ -30,6 +31,7 @@ pub fn add_routes(edit router: http.Router<Text>) {
 data RunView is Json {
   id: Text,
   database: Text,
+  isolation: Isolation,
   uploaded_at: Moment,
   log_sha256: Text,
   transaction_count: Int,
@@ -43,6 +45,7 @@ fn view(state: State, id: Str, run: Run) -> RunView {
   RunView {
     id,
     database: run.database,
+    isolation: run.isolation,
     uploaded_at: run.uploaded_at,
     log_sha256: run.log_sha256,
     transaction_count: run.transaction_count,
@@ -56,10 +59,11 @@ fn view(state: State, id: Str, run: Run) -> RunView {
 fn upload(
   tester: Staff<Text>,
   request: Request,
+  promised: Promised,
   body: http.Body,
   log: http.Later<uploads.Log>,
 ) -> Response {
-  analyzed = request.compute(() => uploads.analyze(body.bytes, log))
+  analyzed = request.compute(() => uploads.analyze(body.bytes, log, promised.isolation))
   database.write(request, tester, (state, tx) => {
     id = state.add_run(edit tx, analyzed)
     Created(view(state, id, error.found(state.runs.get(id)))).respond()
@@ -91,7 +95,7 @@ data Examples is Json { examples: List<ExampleView> }
 
 fn list_examples(_: Staff<Text>, request: Request, id: Str) -> Examples {
   database.read(request, state => {
-    if not state.runs.has(id) { fail error.not_found() }
+    isolation = error.found(state.runs.get(id)).isolation
     Examples {
       examples: state.examples.all()
         .under(id)
@@ -100,7 +104,7 @@ fn list_examples(_: Staff<Text>, request: Request, id: Str) -> Examples {
           number,
           kind: evidence.kind(),
           evidence: evidence.example,
-          explanation: explanation.sentences(evidence, :serializable),
+          explanation: explanation.sentences(evidence, isolation),
         }),
     }
   })

@@ -7,6 +7,7 @@ import server/http
 import server/saved_state { Tx }
 import server/store
 import ./checker { Evidence }
+import ./levels { Isolation }
 import ./lifecycle { Content, Finding, Prose, Refusal, Stage, Title, Vendor, VendorReply }
 import ./paging { Wanted }
 import ./reports
@@ -28,6 +29,7 @@ pub data Run {
   anomaly_count: Int,
   stray_value_count: Int,
   invalidation: Invalidation? = none,
+  isolation: Isolation = :serializable,  // the default is for runs from before there were levels
 }
 
 data RunIndexes { log_sha256: store.Index<Text> }

@@ -165,6 +165,11 @@ test "a run only changes by being invalidated, which is final" {
   expect allows(state, "tess", after => set_invalidation(edit after, invalidation))
   expect not allows(state, "acme", after => set_invalidation(edit after, invalidation))
   expect not allows(state, "tess", after => after.runs.remove("run"))
+  expect not allows(
+    state,
+    "tess",
+    after => _ = after.runs.update("run", run => run.isolation = :snapshot),
+  )
   expect not allows(state, "tess", after => after.examples.remove(("run", 2)))
   expect not allows(state, "tess", after => after.logs.put(("run", 0), []))
 

@@ -8,6 +8,7 @@ import ./analysis { Analysis }
 import ./checker { Evidence }
 import ./excerpts
 import ./history { Transaction }
+import ./levels { Isolation }
 import ./lifecycle { Title }
 import ./serial
 
@@ -41,6 +42,7 @@ pub type Upload {
   pub readonly sha256: Text,
   pub readonly database: Title,
   pub readonly transaction_count: Size,
+  pub readonly isolation: Isolation,
   pub readonly found: Analysis,
   pub readonly log: ProofOnly<Log>,
 }
@@ -49,12 +51,13 @@ pub type Upload {
   claim every evidence in @found.evidence { @log.bears_out(evidence) }
 
 // `sent` is the same body as `bytes`.
-pub fn analyze(bytes: [u8], sent: http.Later<Log>) -> Upload {
+pub fn analyze(bytes: [u8], sent: http.Later<Log>, isolation: Isolation) -> Upload {
   claim if succeeds { result.pieces.flat_map(piece => piece) == bytes }
+  claim if succeeds { result.isolation == isolation }
 
   log = parse(bytes, sent)
   refuse_repeats(log.transactions)
-  found = analysis.analyze(log.transactions)
+  found = analysis.analyze(log.transactions, isolation)
   prove every order: List<Int> {
     if not found.evidence.is_empty() { not serial.explains(log.transactions, order) }
   } by {
@@ -72,6 +75,7 @@ pub fn analyze(bytes: [u8], sent: http.Later<Log>) -> Upload {
     sha256: codec.hex(sha256.sha256(bytes)),
     database: log.database,
     transaction_count: log.transactions.size,
+    isolation,
     found,
     log: proof_only(log),
   }

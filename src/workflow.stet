@@ -29,6 +29,7 @@ pub fn State.add_run(edit self, edit tx: Tx, upload: Upload) -> Text {
     transaction_count: upload.transaction_count,
     anomaly_count: upload.found.anomaly_count,
     stray_value_count: upload.found.stray_value_count,
+    isolation: upload.isolation,
   })
 
   for position, piece in upload.pieces {
