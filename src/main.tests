@@ -1002,6 +1002,58 @@ test "another level costs a whole new period, and invalidation covers every leve
   })
 }
 
+// The last release before levels wrote this in a scene, apart from the zeros that it kept as room.
+// It has a run of write skew, a publication with a reply, and a preview at its second revision.
+const before_levels = embed "../test/before_levels/"
+
+const older_evidence = `
+  {"transactions":[
+    {"id":"T1","outcome":"committed","operations":[
+      {"type":"read","list":"y","values":[]},{"type":"append","list":"x","value":1}]},
+    {"id":"T0","outcome":"committed","operations":[
+      {"type":"read","list":"x","values":[]},{"type":"append","list":"y","value":1}]}],
+   "anomaly":{"type":"cycle","steps":[
+    {"before":{"transaction":0,"operation":0},"after":{"transaction":1,"operation":1}},
+    {"before":{"transaction":1,"operation":0},"after":{"transaction":0,"operation":1}}]}}
+  `
+
+test "older runs and findings are serializable, and keep their evidence, revisions and dates" {
+  scenarios.run(main, autostart: false, settings: tester_settings, () => {
+    wait(15 * day)
+    for (name, bytes) in before_levels { scenarios.write_file("data/{name}", bytes) }
+    start([])
+
+    tess = tester()
+    ([run], [previewed, published]) =
+      (listed(tess, "/runs"), listed(tess, "/findings")) else panic("something was lost")
+    expect tess.get("/runs/{run}").text_at("isolation") == "serializable"
+    evidence = older_evidence.words().list().join("")
+    examples = tess.get("/runs/{run}/examples")
+    expect examples.int_at("examples.size") == 1
+      and examples.json_at("examples.0.evidence") == evidence
+    expect examples.text_at("examples.0.kind") == "write_skew"
+
+    for (id, revision, reply_by) in [
+      (published, 1, "2027-03-15T09:00:00.123Z"),
+      (previewed, 2, "2027-03-29T09:00:00.160Z"),
+    ] {
+      report = tess.get("/findings/{id}")
+      expect ["isolation", "kind", "reply_by"].map(field => report.text_at(field))
+        == ["serializable", "write_skew", reply_by]
+      expect report.int_at("revision") == revision and report.json_at("evidence") == evidence
+    }
+
+    publication = anonymous().get("/publications/{published}")
+    expect publication.text_at("published_at") == "2027-03-15T09:00:00.138Z"
+    expect replies_in(publication) == [(1, "We can confirm it.")]
+
+    wait(13 * day - 1m)
+    expect_conflict(publish(tess, previewed), "reply_period_open")
+    wait(2m)
+    expect publish(tess, previewed).text_at("status") == "published"
+  })
+}
+
 fn pass_time(duration: Duration, restarts: Bool) {
   wait(duration)
   if restarts {
