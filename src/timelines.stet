@@ -112,9 +112,11 @@ fn Survey.add_list(edit self, transactions: [Transaction], list: ListLog, isolat
   if isolation is not :serializable { reads = @split_off_own_appends(list, reads) }
 
   longest = reads.max_by(seen => seen.values.size) else return
-  var events = append_events(transactions, list, longest)
+  var in_longest = Set.of(longest.values)
+  var events = append_events(transactions, list, longest, in_longest)
+  in_longest.extend(longest.own)
   for seen in reads {
-    if disagreement(list, seen, longest) is some(steps) {
+    if disagreement(list, seen, longest, in_longest) is some(steps) {
       @contradictions.push(tighten(steps, cycle => {
         forbids(isolation, checker.kind_of(transactions, :cycle(cycle)))
       }))
@@ -212,7 +214,12 @@ fn wrong_ending(reader: Place, ending: [Place], earlier: [Place]) -> List<Step>?
 }
 
 // A read of n values has rank 2n, so the appends go in between, and the unseen ones at the end.
-fn append_events(transactions: [Transaction], list: ListLog, longest: Sighting) -> List<Event> {
+fn append_events(
+  transactions: [Transaction],
+  list: ListLog,
+  longest: Sighting,
+  seen: Set<Int>,
+) -> List<Event> {
   var events = List.filled_by(longest.values.size, position => {
     Event {
       place: list.append_of(longest.values[position]),
@@ -221,7 +228,6 @@ fn append_events(transactions: [Transaction], list: ListLog, longest: Sighting) 
     }
   })
 
-  seen = Set.of(longest.values)
   for value, place in list.appends {
     if not seen.has(value) and transactions[place.transaction].outcome != :failed {
       events.push(Event { place, kind: :unseen_append, rank: 2 * seen.size + 1 })
@@ -232,22 +238,33 @@ fn append_events(transactions: [Transaction], list: ListLog, longest: Sighting) 
 }
 
 // If two reads have different values at some position, each puts its own value's append first.
-fn disagreement(list: ListLog, shorter: Sighting, longest: Sighting) -> List<Step>? {
+fn disagreement(
+  list: ListLog,
+  shorter: Sighting,
+  longest: Sighting,
+  in_longest: Set<Int>,
+) -> List<Step>? {
   for position, mine in shorter.values {
     theirs = longest.values[position]
     if mine != theirs {
-      return puts_first(list, shorter, mine, theirs) + puts_first(list, longest, theirs, mine)
+      has_both = shorter.values.has(theirs) or shorter.own.has(theirs)
+      return puts_first(list, shorter, mine, theirs, has_both)
+        + puts_first(list, longest, theirs, mine, in_longest.has(mine))
     }
   }
 
   none
 }
 
-fn puts_first(list: ListLog, seen: Sighting, first: Int, second: Int) -> List<Step> {
+fn puts_first(
+  list: ListLog,
+  seen: Sighting,
+  first: Int,
+  second: Int,
+  has_both: Bool,
+) -> List<Step> {
   (before, after) = (list.append_of(first), list.append_of(second))
-  if seen.values.has(second) or seen.own.has(second) {
-    return [Step { before, after, seen_by: seen.place }]
-  }
+  if has_both { return [Step { before, after, seen_by: seen.place }] }
 
   [Step { before, after: seen.place }, Step { before: seen.place, after }]
 }

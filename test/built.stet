@@ -1,4 +1,4 @@
-// Starts the built server for a script, and signs in to it.
+// Starts the built server for a script, signs in to it, and writes the operations of its logs.
 import exec
 import json { Json }
 import settings
@@ -40,3 +40,11 @@ fn enter(path: Url, login: Login) -> Account {
 pub fn tester_client() -> web.Client { enter("/login", tester).api }
 
 pub fn join(name: Str) -> Account { enter("/join", Login { name, password: "another password" }) }
+
+pub fn append(list: Str, value: Int) -> Text {
+  json.object().put("type", "append").put("list", list).put("value", value).finish()
+}
+
+pub fn read_of(list: Str, values: List<Int>) -> Text {
+  json.object().put("type", "read").put("list", list).put("values", values).finish()
+}

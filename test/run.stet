@@ -2,20 +2,12 @@
 import exec
 import json { Json }
 import web
-import ./built { start }
+import ./built { append, read_of, start }
 
 data Run is Json { id: Text, transaction_count: Int, example_count: Int }
 data Verdict is Json { passes: Bool }
 
 const largest_log = 32 << 20
-
-fn append(list: Str, value: Int) -> Text {
-  json.object().put("type", "append").put("list", list).put("value", value).finish()
-}
-
-fn read_of(list: Str, values: List<Int>) -> Text {
-  json.object().put("type", "read").put("list", list).put("values", values).finish()
-}
 
 fn committed(id: Str, first: Str, second: Str) -> Text {
   `{"id":` + json.quote(id) + `,"outcome":"committed","operations":[` + "{first},{second}]\}"

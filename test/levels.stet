@@ -1,0 +1,74 @@
+// Tries the built server, with its real limits, on large logs that are hard to search.
+import exec
+import json { Json }
+import web
+import ./built { append, read_of }
+
+data Run is Json { id: Text, anomaly_count: Int }
+
+fn committed(id: Str, operations: [Text]) -> Text {
+  `{"id":` + json.quote(id) + `,"outcome":"committed","operations":[` + operations.join(",") + "]\}"
+}
+
+// Each transaction makes a write skew with the one before it, so they're all in one group.
+fn chain(has_read_skew: Bool) -> List<Text> {
+  var transactions = List<Text>()
+  for i in 1..=100_000 {
+    var operations: List<Text> = [
+      read_of("k{i - 1}", []),
+      read_of("k{i + 1}", []),
+      append("k{i}", 1),
+    ]
+    if has_read_skew and i == 50_000 { operations.push(append("p", 1)) }
+    transactions.push(committed("T{i}", operations))
+  }
+
+  if has_read_skew {
+    transactions.push(committed("A", [read_of("p", [1]), append("q", 1)]))
+    transactions.push(committed("B", [read_of("q", [1]), read_of("k50000", [])]))
+  }
+
+  transactions
+}
+
+// One very long read, and as many short ones that disagree with it.
+fn disagreeing_reads() -> List<Text> {
+  size = 300_000
+  [
+    committed("W", List.filled_by(size + 1, value => append("x", value))),
+    committed("A", [read_of("x", List.filled_by(size, value => value))]),
+    committed("B", List.filled(size, read_of("x", [size]))),
+  ]
+}
+
+// Returns the run's count, and each example's kind followed by the ids of its transactions.
+fn judge(api: web.Client, transactions: [Text], level: Str) -> (Int, List<Text>) {
+  log = `{"database":"ExampleDB","transactions":[` + transactions.join(",") + "]\}"
+  run = api.post("/runs?isolation={level}", :bytes("application/json", log.bytes)).parse_json<Run>()
+  examples = api.get("/runs/{run.id}/examples").json()
+  shown = examples.at("examples").items().map(example => {
+    ids = example.at("evidence").at("transactions").items().map(it => copy it.at("id").text())
+    "{example.at("kind").text()} {ids.sorted().join(" ")}"
+  })
+
+  (run.anomaly_count, shown)
+}
+
+fn main() {
+  var server = built.start()
+  api = built.tester_client()
+  if judge(api, chain(false), "snapshot") != (0, []) { panic("write skew was held against it") }
+
+  for level in ["snapshot", "serializable"] {
+    (count, examples) = judge(api, chain(true), level)
+    if count != 1 or not examples.has("read_skew A B T50000") { panic("the read skew was hidden") }
+  }
+
+  // This took a minute when each short read was looked up in the long one.
+  started = Clock.monotonic()
+  (_, examples) = judge(api, disagreeing_reads(), "serializable")
+  if not examples.has("torn_read B W") { panic("the torn read was missed") }
+  if Clock.monotonic() - started > 30s { panic("the search was slow") }
+
+  if exec.stop(server, :term, 10s) is not :exited(0) { panic("the server didn't stop cleanly") }
+}
