@@ -101,6 +101,10 @@ test "a group counts once, however many forbidden cycles it holds" {
   expect judge(text, :serializable).1 == 1
 }
 
+test "reads that all miss their own transaction's append count once, at every level" {
+  expect judge("x+1 x= x= x=", each(Isolation.all)) == ([:internal], 1)
+}
+
 test "each kind gets up to 10 examples, and an anomaly gets just one" {
   copies = each(3, 12)
   text =

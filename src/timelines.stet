@@ -166,14 +166,15 @@ fn Survey.screen(
   Sighting { place: seen.place, values: kept.keys() }
 }
 
-// Leaves out the reads that don't end with just their transaction's earlier appends.
+// Leaves out the reads that don't end with just their transaction's earlier appends, and reports
+// the first of each transaction's.
 fn Survey.split_off_own_appends(
   edit self,
   list: ListLog,
   take reads: List<Sighting>,
 ) -> List<Sighting> {
   appends = list.appends.values()
-  var kept = List<Sighting>()
+  var kept = List<Sighting>(), reported = Set<Int>()
   for edit seen in reads {
     Place { transaction, operation } = seen.place
     start = seen.values.find_where(value => list.append_of(value).transaction == transaction)
@@ -183,7 +184,7 @@ fn Survey.split_off_own_appends(
     to = appends.partition_point(it => (it.transaction, it.operation) < (transaction, operation))
     if wrong_ending(seen.place, seen.own.map(value => list.append_of(value)), appends[from..to])
         is some(steps) {
-      @contradictions.push(Cycle { steps })
+      if reported.add(transaction) { @contradictions.push(Cycle { steps }) }
     } else {
       kept.push(seen)
     }
