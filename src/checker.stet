@@ -1,11 +1,12 @@
 // The checker decides whether an example shows that no serial order explains its transactions. It
 // looks at nothing but the example, and shares no reasoning with the search that proposes one.
-part kinds, soundness
+part kinds, soundness, weak_soundness
 
 import json { Json }
 import server/store
 import ./history { Append, Place, Read, Transaction, operation_at }
 import ./levels { Isolation, forbids }
+import ./promises { explains_at, reads_committed }
 import ./serial { Instant, appended, contents, explains, is_earlier }
 
 // Says that one operation ran before another on the same list. There are three ways to know that:
@@ -57,8 +58,9 @@ pub fn verify(take example: Example) -> Evidence {
 
 // What `verify` accepts passes at `serializable`. A weaker level may allow its kind.
 pub spec fn passes(example: Example, isolation: Isolation) -> Bool {
-  flaw(example.transactions, example.anomaly) is none
-    and forbids(isolation, kind_of(example.transactions, example.anomaly))
+  history.ids_are_unique(example.transactions)
+    and history.appends_are_unique(example.transactions)
+    and is_violation(example.transactions, example.anomaly, isolation)
 }
 
 // The same, for transactions that are already known to append no value twice.

@@ -56,16 +56,20 @@ fn end_on_one_list(transactions: [Transaction], first: Step, second: Step) -> Bo
     and one.list == other.list
 }
 
-// Whether `fits` holds for each miss and the step before it. The first step follows the last.
+// Whether `fits` holds for each miss and the step before it.
 fn each_miss_follows(
   transactions: [Transaction],
   steps: [Step],
   fits: fn(Step, Step) -> Bool,
 ) -> Bool {
   for i, step in steps {
-    previous = steps[if i == 0 { steps.size - 1 } else { i - 1 }]
-    if is_miss(transactions, step) and not fits(previous, step) { return false }
+    if is_miss(transactions, step) and not fits(step_before(steps, i), step) { return false }
   }
 
   true
+}
+
+// A cycle's first step follows its last.
+fn step_before(steps: [Step], position: Int) -> Step {
+  steps[if position == 0 { steps.size - 1 } else { position - 1 }]
 }
