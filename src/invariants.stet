@@ -2,7 +2,9 @@
 part of state
 
 // What's true of a new store, and what every change keeps true.
-spec fn State.is_valid(self) -> Bool { @has_no_early_reply() and @has_no_stray_rows() }
+spec fn State.is_valid(self) -> Bool {
+  @has_no_early_reply() and @has_no_stray_rows() and @has_only_violations()
+}
 
 pub proof fn a_new_store_is_valid() { claim State {}.is_valid() }
 
@@ -21,6 +23,34 @@ spec fn State.has_no_early_reply(self) -> Bool {
 spec fn State.has_no_stray_rows(self) -> Bool {
   every key: (Text, Int) {
     if @runs.row(key.0) is none { @logs.row(key) is none and @examples.row(key) is none }
+  }
+}
+
+// The evidence of each example and each finding is of a kind that its run's level forbids.
+pub spec fn State.has_only_violations(self) -> Bool {
+  (every key: (Text, Int) {
+    if @examples.row(key) is some(evidence) { @run_forbids(key.0, evidence) }
+  })
+    and every id: Text {
+      if @findings.row(id) is some(finding) {
+        @run_forbids(finding.content.run, finding.content.evidence)
+      }
+    }
+}
+
+spec fn State.run_forbids(self, id: Text, evidence: Evidence) -> Bool {
+  @runs.row(id) is some(run) and forbids(run.isolation, evidence.kind())
+}
+
+// The level that a finding is shown with only changes in a draft, or as a new reply period begins.
+spec fn State.gives_period_for_level(self, before: State, now: Moment) -> Bool {
+  every id: Text {
+    if before.findings.row(id) is some(was)
+        and @findings.row(id) is some(finding)
+        and before.runs.row(was.content.run)?.isolation
+          != @runs.row(finding.content.run)?.isolation {
+      finding.stage is :draft or finding.stage == :preview(now)
+    }
   }
 }
 
@@ -93,6 +123,6 @@ spec fn State.run_matches(self, id: Text, pieces: [List<u8>], log: Log) -> Bool 
     and run.database == log.database
     and run.transaction_count == log.transactions.size
     and every number: Int {
-      if @examples.row((id, number)) is some(evidence) { log.bears_out(evidence) }
+      if @examples.row((id, number)) is some(evidence) { log.bears_out(evidence, run.isolation) }
     }
 }

@@ -135,9 +135,13 @@ pub fn report(state: State, viewer: Viewer, id: Str) -> Report {
     )
   }
 
-  // Nobody is shown evidence that the checker would refuse.
+  // Nobody is shown evidence that the checker would refuse, even at the level that it's shown with.
   claim if succeeds {
     checker.flaw(result.evidence.transactions, result.evidence.anomaly) is none
+  }
+
+  claim if succeeds and state.has_only_violations() {
+    checker.passes(result.evidence, result.heading.value.isolation)
   }
 
   dossier = state.dossier(viewer, id)

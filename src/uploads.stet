@@ -8,9 +8,9 @@ import ./analysis { Analysis }
 import ./checker { Evidence }
 import ./excerpts
 import ./history { Transaction }
-import ./levels { Isolation }
+import ./levels { Isolation, forbids }
 import ./lifecycle { Title }
-import ./serial
+import ./promises { explains_at }
 
 // A log is stored in pieces, since the store blocks everything else while it writes a large row.
 const piece_size = 512 << 10
@@ -30,11 +30,13 @@ spec fn is_json_of(log: Log, bytes: [u8]) -> Bool {
   json.means_strictly(json.unmarked(bytes), log) or json.means(json.unmarked(bytes), log)
 }
 
-// The evidence is a true excerpt of the log, and no serial order explains the whole log either.
-pub spec fn Log.bears_out(self, evidence: Evidence) -> Bool {
+// The evidence is a true excerpt of the log, and no database that keeps the level could have given
+// the whole log either.
+pub spec fn Log.bears_out(self, evidence: Evidence, isolation: Isolation) -> Bool {
   opaque
-  excerpts.is_excerpt(evidence.example.transactions, @transactions)
-    and every order: List<Int> { not serial.explains(@transactions, order) }
+  excerpts.is_excerpt(evidence.example.transactions, @transactions) and every order: List<Int> {
+    every moments: List<List<Int>> { not explains_at(isolation, @transactions, order, moments) }
+  }
 }
 
 pub type Upload {
@@ -48,7 +50,8 @@ pub type Upload {
 }
   claim is_saved_as(@log, @pieces, @sha256)
   claim @database == @log.database and @transaction_count == @log.transactions.size
-  claim every evidence in @found.evidence { @log.bears_out(evidence) }
+  claim every evidence in @found.evidence { @log.bears_out(evidence, @isolation) }
+  claim every evidence in @found.evidence { forbids(@isolation, evidence.kind()) }
 
 // `sent` is the same body as `bytes`.
 pub fn analyze(bytes: [u8], sent: http.Later<Log>, isolation: Isolation) -> Upload {
@@ -59,14 +62,18 @@ pub fn analyze(bytes: [u8], sent: http.Later<Log>, isolation: Isolation) -> Uplo
   refuse_repeats(log.transactions)
   found = analysis.analyze(log.transactions, isolation)
   prove every order: List<Int> {
-    if not found.evidence.is_empty() { not serial.explains(log.transactions, order) }
+    every moments: List<List<Int>> {
+      if not found.evidence.is_empty() {
+        not explains_at(isolation, log.transactions, order, moments)
+      }
+    }
   } by {
     prove every anomaly: checker.Anomaly {
-      if checker.anomaly_flaw(log.transactions, anomaly) is none {
-        not serial.explains(log.transactions, order)
+      if checker.is_violation(log.transactions, anomaly, isolation) {
+        not explains_at(isolation, log.transactions, order, moments)
       }
     } by {
-      checker.no_order_explains(log.transactions, anomaly, order)
+      checker.no_database_gives(log.transactions, anomaly, isolation, order, moments)
     }
   }
 

@@ -19,6 +19,8 @@ pub fn State.add_run(edit self, edit tx: Tx, upload: Upload) -> Text {
     @has_pieces(result, upload.pieces) and @run_matches(result, upload.pieces, upload.log)
   }
 
+  claim if succeeds { @runs.row(result)?.isolation == upload.isolation }
+
   if tx.role < tester_role { fail error.forbidden() }
   for earlier_id in @runs_of(upload.sha256) { @check_run(earlier_id) }
   id = tx.new_id()
