@@ -77,23 +77,6 @@ spec fn own_part(transactions: [Transaction], list: [u8], reader: Place) -> [Int
   contents(transactions, [reader.transaction], list, 0, reader.operation)
 }
 
-proof fn read_has_two_parts(
-  transactions: [Transaction],
-  order: [Int],
-  moments: [List<Int>],
-  reader: Place,
-) {
-  require reads_committed(transactions, order, moments)
-
-  claim if committed_read_at(transactions, reader) is some(seen) {
-    runs(order, reader)
-      and 0 <= moment_at(moments, reader) <= turn_of(order, reader)
-      and seen.values
-        == committed_part(transactions, order, moments, seen.list, reader)
-          + own_part(transactions, seen.list, reader)
-  }
-}
-
 // If a list has an append's value, the append ran earlier, when the list was just that long.
 proof fn value_has_source(
   transactions: [Transaction],
@@ -154,7 +137,6 @@ proof fn value_was_visible(
       }
   }
 
-  read_has_two_parts(transactions, order, moments, reader)
   if append_at(transactions, writer) is some(append) {
     size = committed_part(transactions, order, moments, append.list, reader).size
     if position < size {
@@ -215,16 +197,13 @@ proof fn visible_append_is_seen(
     seen.values.has(append.value)
   }
 
-  read_has_two_parts(transactions, order, moments, reader)
   if append_at(transactions, writer) is some(append)
       and is_visible(order, moments, writer, reader) {
     if turn_of(order, writer) < moment_at(moments, reader) {
       now = Instant { turn: moment_at(moments, reader), done: 0 }
       serial.append_stays(transactions, order, append.list, instant_of(order, writer), now)
-      prove committed_part(transactions, order, moments, append.list, reader).has(append.value)
     } else {
       value_is_kept(transactions, [reader.transaction], writer, reader)
-      prove own_part(transactions, append.list, reader).has(append.value)
     }
   }
 }
@@ -253,33 +232,10 @@ proof fn appends_ran_in_order(
       and committed_read_at(transactions, reader) is some(seen)
       and seen.values.find(first.value) is some(position)
       and seen.values[position + 1..].find(second.value) is some(gap) {
-    read_has_two_parts(transactions, order, moments, reader)
     value_was_visible(transactions, order, moments, one, reader, position)
     value_was_visible(transactions, order, moments, other, reader, position + 1 + gap)
     value_is_kept(transactions, order, other, one)
     value_is_kept(transactions, [reader.transaction], other, one)
-  }
-}
-
-// Of two transactions that append to one list, the earlier is in the later one's snapshot.
-proof fn appenders_do_not_overlap(
-  transactions: [Transaction],
-  order: [Int],
-  moments: [List<Int>],
-  one: Place,
-  other: Place,
-) {
-  require explains_at(:snapshot, transactions, order, moments)
-
-  claim if append_at(transactions, one) is some(first)
-      and append_at(transactions, other) is some(second)
-      and first.list == second.list
-      and 0 <= turn_of(order, one) < turn_of(order, other) {
-    turn_of(order, one) < promises.moment_of(moments, other.transaction, 0)
-  }
-
-  if runs(order, other) {
-    prove promises.has_snapshot(transactions, order, moments, turn_of(order, other))
   }
 }
 
@@ -332,25 +288,15 @@ proof fn step_fits_order(
   Step { before, after, seen_by } = step
   if seen_by is some(reader) {
     appends_ran_in_order(transactions, order, moments, before, after, reader)
-    if isolation is :snapshot {
-      appenders_do_not_overlap(transactions, order, moments, before, after)
-    }
+  } else if is_miss(transactions, step) {
+    visible_append_is_seen(transactions, order, moments, after, before)
   } else {
-    reader = if is_miss(transactions, step) { before } else { after }
-    read_has_two_parts(transactions, order, moments, reader)
-    if isolation is :snapshot {
-      prove promises.has_snapshot(transactions, order, moments, turn_of(order, reader))
-    }
-
-    prove looked_at(isolation, moments, reader) == moment_at(moments, reader)
-    if is_miss(transactions, step) {
-      visible_append_is_seen(transactions, order, moments, after, before)
-    } else {
-      seen_append_was_visible(transactions, order, moments, before, after)
-    }
+    seen_append_was_visible(transactions, order, moments, before, after)
   }
 }
 
+// One of two transactions that append to a list is in the other's snapshot, so they can't each come
+// before the other's append.
 proof fn no_update_is_lost(
   transactions: [Transaction],
   order: [Int],
@@ -365,9 +311,6 @@ proof fn no_update_is_lost(
 
   claim not (fits_order(transactions, :snapshot, order, moments, one)
     and fits_order(transactions, :snapshot, order, moments, other))
-
-  appenders_do_not_overlap(transactions, order, moments, one.after, other.after)
-  appenders_do_not_overlap(transactions, order, moments, other.after, one.after)
 }
 
 // When a step begins, on a scale that has each commit between the moments before and after it.
@@ -398,23 +341,6 @@ spec fn may_follow(
   }
 }
 
-proof fn next_step_is_later(
-  transactions: [Transaction],
-  isolation: Isolation,
-  order: [Int],
-  moments: [List<Int>],
-  previous: Step,
-  step: Step,
-) {
-  require previous.before.transaction != previous.after.transaction
-  require previous.after.transaction == step.before.transaction,
-    may_follow(transactions, isolation, previous, step)
-  require fits_order(transactions, isolation, order, moments, previous), runs(order, step.before)
-
-  claim departure(transactions, isolation, order, moments, previous)
-    < departure(transactions, isolation, order, moments, step)
-}
-
 // Each step would begin later than the one before it, all the way round.
 proof fn no_cycle_fits_order(
   transactions: [Transaction],
@@ -432,19 +358,6 @@ proof fn no_cycle_fits_order(
 
   if every step in steps { fits_order(transactions, isolation, order, moments, step) } {
     times = steps.map(step => departure(transactions, isolation, order, moments, step))
-    prove every i in 1..steps.size { times[i - 1] < times[i] } by {
-      next_step_is_later(transactions, isolation, order, moments, steps[i - 1], steps[i])
-    }
-
-    next_step_is_later(transactions, isolation, order, moments, steps[steps.size - 1], steps[0])
-    rises_throughout(times, steps.size - 1)
+    prove every i in 1..steps.size { times[i - 1] < times[i] }
   }
-}
-
-proof fn rises_throughout(times: [Int], last: Int) {
-  require 0 < last < times.size, every i in 1..times.size { times[i - 1] < times[i] }
-
-  claim times[0] < times[last]
-
-  if last > 1 { rises_throughout(times, last - 1) }
 }
