@@ -102,11 +102,17 @@ pub fn correct_history(
   transactions
 }
 
-// A small history from any of those databases.
+// A small history from any of those databases. A correct one's reads may be garbled afterward.
 pub fn mixed_history(edit rng: random.Rng) -> List<Transaction> {
   if rng.below(3) == 0 { return sloppy_history(edit rng) }
   (isolation, size) = (Isolation.all[rng.below(2)], 3 + rng.below(5))
   var transactions = correct_history(edit rng, isolation, size)
+  for edit transaction in transactions[..rng.below(size)] {
+    for edit operation in transaction.operations {
+      if edit operation is :read(seen) { seen.values = garble(edit rng, seen.values) }
+    }
+  }
+
   rng.shuffle(edit transactions)
   transactions
 }
