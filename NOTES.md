@@ -61,6 +61,8 @@ None.
   that all have to precede each other, including those that got no example. A group counts once, if it
   holds a cycle that the level forbids. It may give several examples, so there can be more examples
   than the count.
+- Below `serializable`, a read's own appends are set aside before it's compared with other reads. So
+  where reads disagree, a weaker level may count them differently, and even get a higher count.
 - Older runs and findings are `serializable`. Their logs aren't searched again, so they keep their
   examples.
 - An aborted read is evidence, as a cycle is. A value that a committed read has and nothing appended
