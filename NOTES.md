@@ -1,7 +1,10 @@
 # Notes
 
 ## Open questions
-None.
+- Should a rename ever reach a finding that's already published? The ticket on renaming says that findings
+  take the corrected name, but rules 4 and 5 say that a publication is what its vendor had time to
+  answer, and never changes. So for now a publication keeps its name. To publish under the corrected
+  one, the tester drafts another finding from the same run.
 
 ## What must always hold
 1. No database is accused wrongly. Evidence passes at a level only if no database that keeps that
@@ -10,9 +13,9 @@ None.
 2. A transaction with an unknown outcome is never assumed to have failed, or shown as failed.
 3. Until a finding is published, only the tester and, once its preview opens, its own vendor can
    see it.
-4. A vendor gets the whole reply period for exactly what's published, including its level. Changed
-   evidence restarts it. Their list has each of their previews, and the dates that are shown are the
-   true ones.
+4. A vendor gets the whole reply period for exactly what's published, including its level and its
+   database's name. Changed evidence restarts it. Their list has each of their previews, and the dates
+   that are shown are the true ones.
 5. A finding is published with its evidence and every reply, and none of them changes afterward.
    A reply is shown with the revision that it answered, and new content always gets a new number.
 6. No finding stands on an invalidated run. It can't be published, and if it already was, it's
@@ -26,6 +29,9 @@ None.
 11. Milder anomalies don't hide worse ones. For the run's level and each weaker one, if the log holds
     evidence of a kind that's forbidden there, so do the examples, as far as the search's limited work
     allows. The order of appends that no other transaction read is never guessed.
+12. Only the tester can rename a run.
+13. Renaming never changes a run's log, which still downloads byte for byte, or its SHA-256, upload time,
+    level, counts or examples. It changes no other run.
 
 ## Other rules that a user would notice
 - There's one tester: whoever `TESTER_NAME` last named. An earlier one is shut out until she's named
@@ -36,9 +42,10 @@ None.
 - A finding needs a vendor's account, and a vendor's password can't be reset.
 - A finding's vendor can't be changed, and once its preview opens it can't be withdrawn or deleted.
   The tester can leave it unpublished.
-- The reply period is 14 days, and nobody can shorten it. A new title or summary restarts it, as new
-  evidence does.
-- A finding's id shows when it was drafted, and `revision` counts the changes to its draft too.
+- The reply period is 14 days, and nobody can shorten it. A new title, summary or name for the
+  database restarts it, as new evidence does.
+- A finding's id shows when it was drafted, and `revision` counts the changes to its draft too, including
+  each new name that its run is given.
 - Nothing is published automatically, and nobody is notified of a preview or a change. The tester
   tells the vendor.
 - Replies are taken until publication, even after the 14 days. Those to earlier revisions are
