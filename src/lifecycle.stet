@@ -5,7 +5,14 @@ pub type Title = Text where not it.is_blank() and it.char_count() <= 200
 pub type Prose = Text where not it.is_blank() and it.char_count() <= 20_000
 
 // What a finding says. Its evidence is the example of that number from that run.
-pub data Content { title: Title, summary: Prose, run: Text, example: Int, evidence: Evidence }
+pub data Content {
+  title: Title,
+  summary: Prose,
+  run: Text,
+  example: Int,
+  evidence: Evidence,
+  corrected_name: Title? = none,  // a copy of the run's, so that a publication keeps the one it had
+}
 
 pub data Vendor { id: Text, name: Text }
 

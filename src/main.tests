@@ -1062,6 +1062,122 @@ fn pass_time(duration: Duration, restarts: Bool) {
   }
 }
 
+// ## Renaming
+
+fn mistyped_log() -> Text { shorthand.log(["x= y+1", "y= x+1"], "AcmeBD 1.0") }
+
+fn upload_mistyped(tess: TestClient) -> Text { tess.post("/runs", mistyped_log()).text_at("id") }
+
+fn rename(tess: TestClient, run: Str, name: Str = "AcmeDB 1.0") -> Reply {
+  tess.post("/runs/{run}/rename", json.object().put("database", name).finish())
+}
+
+fn database_at(client: TestClient, path: Str) -> Text { client.get(path).text_at("database") }
+
+test "renaming a run changes its name and nothing else, and outlasts a power failure" {
+  restarts = each(false, true)
+  with_server(() => {
+    tess = tester()
+    uploaded = tess.post("/runs", mistyped_log())
+    run = uploaded.text_at("id")
+    examples = tess.get("/runs/{run}/examples")
+    renamed = rename(tess, run)
+    expect renamed.status() == 200 and renamed.body == uploaded.body.replace("AcmeBD", "AcmeDB")
+
+    pass_time(1s, restarts)
+    expect tess.get("/runs/{run}").body == renamed.body
+    expect tess.get("/runs").json_at("items.0") == renamed.body
+    expect tess.get("/runs/{run}/examples").body == examples.body
+    expect tess.get("/runs/{run}/log").body == mistyped_log()
+
+    expect rename(tess, run, "AcmeBD 1.0").body == uploaded.body
+  })
+}
+
+test "other runs of a renamed run's log keep their names, and still fall with it" {
+  with_server(() => {
+    tess = tester()
+    first = tess.post("/runs?isolation=serializable", mistyped_log()).text_at("id")
+    second = tess.post("/runs?isolation=snapshot", mistyped_log())
+    expect rename(tess, first).text_at("log_sha256") == second.text_at("log_sha256")
+    expect tess.get("/runs/{second.text_at("id")}").body == second.body
+    third = tess.post("/runs", mistyped_log())
+    expect third.text_at("database") == "AcmeBD 1.0"
+    expect third.text_at("log_sha256") == second.text_at("log_sha256")
+
+    expect invalidate(tess, second.text_at("id")).status() == 200
+    for name in ["AcmeDB 1.0", "AcmeDB 1.1"] {
+      expect_conflict(rename(tess, first, name), "run_invalidated")
+    }
+
+    expect tess.get("/runs/{first}").contains("invalidation")
+    expect database_at(tess, "/runs/{first}") == "AcmeDB 1.0"
+  })
+}
+
+test "a run's new name isn't blank, and has up to 200 characters" {
+  with_server(() => {
+    tess = tester()
+    (run, longest) = (upload_mistyped(tess), "é".repeat(200))
+    expect rename(tess, run, longest).status() == 200
+    for refused in [
+      rename(tess, run, "é".repeat(201)),
+      rename(tess, run, ""),
+      rename(tess, run, "   "),
+      tess.post("/runs/{run}/rename", `{}`),
+    ] {
+      expect refused.status() == 400 and refused.text_at("field") == "database"
+    }
+
+    expect database_at(tess, "/runs/{run}") == longest
+  })
+}
+
+test "only the tester renames a run, and the name that it has changes nothing" {
+  with_server(() => {
+    tess = tester()
+    uploaded = tess.post("/runs", mistyped_log())
+    run = uploaded.text_at("id")
+    expect rename(join("acme").client, run).status() == 403
+    expect rename(anonymous(), run).status() == 401
+    expect rename(tess, "nope").status() == 404
+    expect rename(tess, run, "AcmeBD 1.0").status() == 200
+    expect tess.get("/runs/{run}").body == uploaded.body
+  })
+}
+
+test "a finding that cites a run after it's renamed has the new name" {
+  with_server(() => {
+    (tess, acme) = (tester(), join("acme"))
+    (run, other) = (upload_mistyped(tess), upload(tess))
+    moved = draft(tess, acme, other)
+    _ = rename(tess, run)
+    expect database_at(tess, "/findings/{draft(tess, acme, run)}") == "AcmeDB 1.0"
+    expect tess.put("/findings/{moved}", wording(run)).text_at("database") == "AcmeDB 1.0"
+    expect tess.put("/findings/{moved}", wording(other)).text_at("database") == "ExampleDB 1.0"
+  })
+}
+
+test "renaming a run doesn't change what was published from it" {
+  with_server(() => {
+    (tess, acme) = (tester(), join("acme"))
+    run = upload_mistyped(tess)
+    id = preview(tess, acme, run)
+    _ = reply(acme.client, id)
+    wait(14 * day)
+    expect publish(tess, id).text_at("database") == "AcmeBD 1.0"
+    (list, report) = (anonymous().get("/publications"), anonymous().get("/publications/{id}"))
+
+    expect rename(tess, run).text_at("database") == "AcmeDB 1.0"
+    expect anonymous().get("/publications").body == list.body
+    expect anonymous().get("/publications/{id}").body == report.body
+    expect tess.get("/findings/{id}").body == report.body
+
+    _ = invalidate(tess, run)
+    expect database_at(anonymous(), "/publications/{id}") == "AcmeBD 1.0"
+  })
+}
+
 // ## Against a model
 //
 // The proofs stop short of the routes and their JSON. So this takes random steps on the server and
@@ -1295,7 +1411,8 @@ fn set_up_vendor(name: Str) -> Customer {
 
   vendor = Account { client: enter("/login", name), id: joined.text_at("id") }
   (tess, spare) = (tester(), enter("/login", name))
-  run = upload(tess, "{name}DB")
+  run = upload(tess, "{name}BD")
+  _ = rename(tess, run, "{name}DB")
   id = preview(tess, vendor, run, "Skew in {name}")
   _ = draft(tess, vendor, run, "A draft on {name}")
   _ = tess.put("/findings/{id}", wording(run, 2, "Dirt in {name}"))

@@ -39,7 +39,7 @@ spec fn is_heading_of(shown: Heading, dossier: Dossier) -> Bool {
     and shown.title == finding.content.title
     and shown.vendor == finding.vendor.name
     and shown.revision == finding.revision
-    and shown.database == run.database
+    and shown.database == (finding.content.corrected_name else run.database)
     and shown.isolation == run.isolation
     and shown.kind == finding.content.evidence.kind()
     and shown.invalidation == run.invalidation
@@ -75,7 +75,7 @@ pub fn heading(dossier: Dossier) -> Heading {
     status: status(finding.stage, run.invalidation is not none),
     title: finding.content.title,
     vendor: finding.vendor.name,
-    database: run.database,
+    database: finding.content.corrected_name else run.database,
     isolation: run.isolation,
     kind: finding.content.evidence.kind(),
     revision: finding.revision,

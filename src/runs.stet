@@ -6,7 +6,7 @@ import server/verbs { Verbs }
 import ./checker { Example, Kind }
 import ./explanation
 import ./levels { Isolation, Promised }
-import ./lifecycle { Prose }
+import ./lifecycle { Prose, Title }
 import ./paging { Page, Wanted }
 import ./state { database, Invalidation, Run, State }
 import ./uploads
@@ -21,6 +21,7 @@ pub fn add_routes(edit router: http.Router<Text>) {
   router.read("GET /runs", list)
   router.read("GET /runs/:id", show)
   router.read("GET /runs/:id/examples", list_examples)
+  router.write("POST /runs/:id/rename", rename)
   router.write("POST /runs/:id/invalidate", invalidate)
   router.with(large_log, group => {
     group.write("POST /runs", upload)
@@ -44,7 +45,7 @@ data RunView is Json {
 fn view(state: State, id: Str, run: Run) -> RunView {
   RunView {
     id,
-    database: run.database,
+    database: run.database_name(),
     isolation: run.isolation,
     uploaded_at: run.uploaded_at,
     log_sha256: run.log_sha256,
@@ -107,6 +108,15 @@ fn list_examples(_: Staff<Text>, request: Request, id: Str) -> Examples {
           explanation: explanation.sentences(evidence, isolation),
         }),
     }
+  })
+}
+
+data NewName is Json { database: Title }
+
+fn rename(tester: Staff<Text>, request: Request, id: Str, new: NewName) -> Response {
+  database.write(request, tester, (state, tx) => {
+    state.rename(tx, id, new.database)
+    http.json_of(200, view(state, id, error.found(state.runs.get(id))))
   })
 }
 

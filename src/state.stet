@@ -22,7 +22,7 @@ pub data Invalidation is Json { reason: Prose, at: Moment }
 
 // One uploaded log.
 pub data Run {
-  database: Title,
+  database: Title,  // as the log has it
   uploaded_at: Moment,
   log_sha256: Text,
   transaction_count: Size,
@@ -30,7 +30,10 @@ pub data Run {
   stray_value_count: Int,
   invalidation: Invalidation? = none,
   isolation: Isolation = :serializable,  // the default is for runs from before there were levels
+  corrected_name: Title? = none,  // the tester's name for the database, if it isn't the log's
 }
+
+pub fn Run.database_name(self) -> Title { @corrected_name else @database }
 
 data RunIndexes { log_sha256: store.Index<Text> }
 
@@ -82,10 +85,10 @@ pub State is saved_state.Stored {
       tx.keeps_rule("a log and its examples come with their run, and never change", fixed)
     proved require kept_fixed
 
-    only_invalidated = runs.all_changes(before.runs, (_, was, now) => is_only_invalidated(was, now))
-    kept_only_invalidated =
-      tx.keeps_rule("a run is kept as it is, apart from being invalidated once", only_invalidated)
-    proved require kept_only_invalidated
+    intact = runs.all_changes(before.runs, (_, was, now) => is_renamed_or_invalidated(was, now))
+    kept_intact =
+      tx.keeps_rule("a run only changes by being renamed, until it's invalidated", intact)
+    proved require kept_intact
 
     on_valid_run = findings.all_changes(before.findings, (_, _, finding) => {
       if finding is some(changed) { after.is_valid_run(changed.content.run) } else { true }
@@ -177,9 +180,12 @@ fn State.is_valid_run(self, id: Str) -> Bool {
   @runs.get(id) is some(run) and run.invalidation is none
 }
 
-fn is_only_invalidated(before: Run?, after: Run?) -> Bool {
+fn is_renamed_or_invalidated(before: Run?, after: Run?) -> Bool {
   was = before else return true
-  after is some(now) and Run { ..now, invalidation: none } == was
+  now = after else return false
+  was.invalidation is none
+    and (now == Run { ..was, corrected_name: now.corrected_name }
+      or now == Run { ..was, invalidation: now.invalidation })
 }
 
 fn stays_with_vendor(before: Finding?, after: Finding?) -> Bool {

@@ -61,6 +61,10 @@ fn set_invalidation(edit state: State, invalidation: Invalidation?) {
   _ = state.runs.update("run", run => run.invalidation = invalidation)
 }
 
+fn correct_name(edit state: State) {
+  _ = state.runs.update("run", run => run.corrected_name = "ExampleDB 2")
+}
+
 test "only the tester publishes, after 14 days, and just what the vendor saw" {
   (due, published) = (state_at(:preview(opened)), Stage.published(opened, today))
   expect may_edit(due, finding => finding.stage = published)
@@ -159,12 +163,24 @@ test "a finding in older data keeps its many replies, and its vendor can still a
   expect reports.report(state, writer(tx), "finding").replies.size == 152
 }
 
-test "a run only changes by being invalidated, which is final" {
+test "a run only changes by being renamed, or invalidated, which is final" {
   var state = state_at(:preview(opened))
   invalidation = Invalidation { reason: "A bad client.", at: today }
   expect allows(state, "tess", after => set_invalidation(edit after, invalidation))
   expect not allows(state, "acme", after => set_invalidation(edit after, invalidation))
+  expect allows(state, "tess", after => correct_name(edit after))
+  expect not allows(state, "acme", after => correct_name(edit after))
   expect not allows(state, "tess", after => after.runs.remove("run"))
+  expect not allows(
+    state,
+    "tess",
+    after => _ = after.runs.update("run", run => run.database = "DB"),
+  )
+  expect not allows(state, "tess", after => {
+    correct_name(edit after)
+    _ = after.runs.update("run", run => run.anomaly_count = 3)
+  })
+
   expect not allows(
     state,
     "tess",
@@ -175,5 +191,6 @@ test "a run only changes by being invalidated, which is final" {
 
   set_invalidation(edit state, invalidation)
   expect not allows(state, "tess", after => set_invalidation(edit after, none))
+  expect not allows(state, "tess", after => correct_name(edit after))
   expect not may_edit(state, finding => finding.stage = :published(opened, today))
 }

@@ -58,10 +58,10 @@ pub data Wording is Json { title: Title, summary: Prose, run: Text, example: Int
 
 fn State.content_for(self, wording: Wording) -> Content {
   Wording { title, summary, run, example } = wording
-  _ = error.check_field("run", @runs.get(run), "isn't a run's id")
+  corrected_name = error.check_field("run", @runs.get(run), "isn't a run's id").corrected_name
   @check_run(run)
   evidence = error.check_field("example", @examples.get((run, example)), "isn't one of that run's")
-  Content { title, summary, run, example, evidence }
+  Content { title, summary, run, example, evidence, corrected_name }
 }
 
 fn State.check_run(self, id: Str) {
@@ -232,6 +232,16 @@ pub fn State.publish(edit self, tx: Tx, id: Str) {
   @check_run(finding.content.run)
   finding.publish(tx.now) catch refusal { fail conflict(refusal) }
   @findings.put(id, finding)
+}
+
+pub fn State.rename(edit self, tx: Tx, run_id: Str, name: Title) {
+  if tx.role < tester_role { fail error.forbidden() }
+  run = error.found(@runs.get(run_id))
+  @check_run(run_id)
+  if name == run.database_name() { return }
+
+  corrected_name: Title? = if name == run.database { none } else { name }
+  @runs.put(run_id, Run { ..run, corrected_name })
 }
 
 // What becomes of a run when that log is invalidated. An earlier invalidation is kept.
