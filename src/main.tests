@@ -1158,6 +1158,97 @@ test "a finding that cites a run after it's renamed has the new name" {
   })
 }
 
+test "a draft takes each new name of its run, and is previewed and published with the last" {
+  with_server(() => {
+    (tess, acme) = (tester(), join("acme"))
+    run = upload_mistyped(tess)
+    id = draft(tess, acme, run)
+    drafted = tess.get("/findings/{id}")
+    for name in ["AcmeDB 1.0", "AcmeDB 1.1"] { expect rename(tess, run, name).status() == 200 }
+
+    (list, report) = (tess.get("/findings"), tess.get("/findings/{id}"))
+    for (shown, path) in [(list, "items.0."), (report, "")] {
+      expect ["status", "database", "title"].map(field => shown.text_at("{path}{field}"))
+        == ["draft", "AcmeDB 1.1", "Write skew"]
+    }
+
+    for field in ["summary", "evidence"] { expect report.json_at(field) == drafted.json_at(field) }
+    expect acme.client.get("/findings/{id}").status() == 404
+
+    _ = tess.post("/findings/{id}/preview", "")
+    expect database_at(acme.client, "/findings/{id}") == "AcmeDB 1.1"
+    wait(14 * day)
+    expect publish(tess, id).status() == 200
+    expect database_at(anonymous(), "/publications/{id}") == "AcmeDB 1.1"
+  })
+}
+
+test "a new name gives a preview a new revision, and a whole new period" {
+  restarts = each(false, true)
+  with_server(() => {
+    (tess, acme) = (tester(), join("acme"))
+    run = upload_mistyped(tess)
+    id = preview(tess, acme, run)
+    _ = reply(acme.client, id, 1, "We never made that.")
+    wait(14 * day)
+    _ = rename(tess, run)
+    pass_time(14 * day - 1m, restarts)
+
+    vendor = enter("/login", "acme")
+    report = vendor.get("/findings/{id}")
+    expect report.text_at("database") == "AcmeDB 1.0" and report.int_at("revision") == 2
+    expect report.text_at("reply_by").starts_with("2027-03-29")
+    expect_conflict(reply(vendor, id, 1), "finding_changed")
+    expect reply(vendor, id, 2).status() == 201
+    expect_conflict(publish(tester(), id), "reply_period_open")
+
+    wait(1m)
+    expect publish(tester(), id).text_at("database") == "AcmeDB 1.0"
+    expect replies_in(anonymous().get("/publications/{id}"))
+      == [(1, "We never made that."), (2, "We can confirm it.")]
+  })
+}
+
+test "a preview's period isn't restarted by the name that it has, or by renaming another run" {
+  with_server(() => {
+    tess = tester()
+    (run, other) = (upload_mistyped(tess), upload_mistyped(tess))
+    id = preview(tess, join("acme"), run)
+    for name in ["AcmeBD 1.0", "AcmeDB 1.0"] {
+      _ = rename(tess, run, name)
+      report = tess.get("/findings/{id}")
+      wait(day)
+      expect rename(tess, run, name).status() == 200
+      expect rename(tess, other, "Another {name}").status() == 200
+      expect tess.put("/findings/{id}", wording(run)).status() == 200
+      expect tess.get("/findings/{id}").body == report.body
+    }
+  })
+}
+
+test "whatever fails as a rename races with publication and a reply, no name is slipped in" {
+  with_server(() => {
+    (tess, acme) = (tester(), join("acme"))
+    run = upload_mistyped(tess)
+    id = preview(tess, acme, run)
+    wait(14 * day)
+    sent = simulate(() => tasks.map_index(3, which => match which {
+      0 => publish(tess, id)
+      1 => rename(tess, run)
+      else => reply(acme.client, id)
+    }))
+
+    is_renamed = database_at(tess, "/runs/{run}") == "AcmeDB 1.0"
+    report = tess.get("/findings/{id}")
+    is_published = report.text_at("status") == "published"
+    if sent[0].end is :status(200) { expect is_published }
+    if sent[1].end is :status(200) { expect is_renamed }
+    if sent[2].end is :status(201) { expect replies_in(report) == [(1, "We can confirm it.")] }
+    expect (report.text_at("database"), report.int_at("revision"))
+      == if is_renamed and not is_published { ("AcmeDB 1.0", 2) } else { ("AcmeBD 1.0", 1) }
+  })
+}
+
 test "renaming a run doesn't change what was published from it" {
   with_server(() => {
     (tess, acme) = (tester(), join("acme"))

@@ -41,12 +41,20 @@ RunIndexes is store.Indexes<Text, Run> {
   fn add_keys(edit self, _id: Text, run: Run) { @log_sha256.add(run.log_sha256) }
 }
 
-data FindingIndexes { shown_to: store.Index<Text>, published_at: store.Index<Moment> }
+data FindingIndexes {
+  shown_to: store.Index<Text>,
+  published_at: store.Index<Moment>,
+  unpublished_on_run: store.Index<Text>,
+}
 
 FindingIndexes is store.Indexes<Text, Finding> {
   fn add_keys(edit self, _id: Text, finding: Finding) {
     if finding.stage is not :draft { @shown_to.add(finding.vendor.id) }
-    if finding.stage is :published(_, at) { @published_at.add(at) }
+    if finding.stage is :published(_, at) {
+      @published_at.add(at)
+    } else {
+      @unpublished_on_run.add(finding.content.run)
+    }
   }
 }
 

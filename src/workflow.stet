@@ -234,6 +234,8 @@ pub fn State.publish(edit self, tx: Tx, id: Str) {
   @findings.put(id, finding)
 }
 
+// To the drafts and previews that cite the run, a new name is a revision like any other. What's
+// published never changes, so it keeps the name that its vendor was shown.
 pub fn State.rename(edit self, tx: Tx, run_id: Str, name: Title) {
   if tx.role < tester_role { fail error.forbidden() }
   run = error.found(@runs.get(run_id))
@@ -242,6 +244,14 @@ pub fn State.rename(edit self, tx: Tx, run_id: Str, name: Title) {
 
   corrected_name: Title? = if name == run.database { none } else { name }
   @runs.put(run_id, Run { ..run, corrected_name })
+  for id in @findings.all_with_key(it => it.unpublished_on_run, run_id).keys() {
+    var finding = @findings.get(id) else panic("it's in the index")
+    finding.revise(Content { ..finding.content, corrected_name }, tx.now) catch _ {
+      panic("it isn't published")
+    }
+
+    @findings.put(id, finding)
+  }
 }
 
 // What becomes of a run when that log is invalidated. An earlier invalidation is kept.
