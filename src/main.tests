@@ -1269,6 +1269,59 @@ test "renaming a run doesn't change what was published from it" {
   })
 }
 
+// The last release before renames wrote this, apart from the files and zeros that it kept as room.
+// It has one run of `mistyped_log`, and no finding.
+const before_renames = embed "../test/before_renames/"
+
+test "an older run can be renamed, and then cited by that name" {
+  scenarios.run(main, autostart: false, settings: tester_settings, () => {
+    for (name, bytes) in before_renames { scenarios.write_file("data/{name}", bytes) }
+    start_with_tester("tina")  // A scene can't check a password that the built server hashed.
+
+    tina = enter("/login", "tina")
+    [run] = listed(tina, "/runs") else panic("something was lost")
+    older = tina.get("/runs/{run}")
+    expect older.text_at("database") == "AcmeBD 1.0"
+    expect rename(tina, run).body == older.body.replace("AcmeBD", "AcmeDB")
+    pass_time(1s, restarts: true)
+    expect database_at(tina, "/findings/{draft(tina, join("acme"), run)}") == "AcmeDB 1.0"
+    expect tina.get("/runs/{run}/log").body == mistyped_log()
+  })
+}
+
+test "renaming an older run revises its preview, and leaves its publication" {
+  scenarios.run(main, autostart: false, settings: tester_settings, () => {
+    wait(15 * day)
+    for (name, bytes) in before_levels { scenarios.write_file("data/{name}", bytes) }
+    start([])
+
+    tess = tester()
+    ([run], [previewed, published]) =
+      (listed(tess, "/runs"), listed(tess, "/findings")) else panic("something was lost")
+    publication = anonymous().get("/publications/{published}")
+    expect rename(tess, run).status() == 200
+    pass_time(1s, restarts: true)
+
+    expect anonymous().get("/publications/{published}").body == publication.body
+    report = tess.get("/findings/{previewed}")
+    expect report.text_at("database") == "AcmeDB 1.0" and report.int_at("revision") == 3
+    expect report.text_at("reply_by").starts_with("2027-03-30")
+  })
+}
+
+test "in older data, a valid run beside an invalidated one can be renamed" {
+  scenarios.run(either_release, settings: tester_settings, () => {
+    tess = tester()
+    (first, second) = (upload_mistyped(tess), upload_mistyped(tess))
+    start(["RELEASE=older"])
+    expect tess.post("/runs/{first}/invalidate", "").status() == 204
+    start(["RELEASE=current"])
+
+    expect_conflict(rename(tess, first), "run_invalidated")
+    expect rename(tess, second).text_at("database") == "AcmeDB 1.0"
+  })
+}
+
 // ## Against a model
 //
 // The proofs stop short of the routes and their JSON. So this takes random steps on the server and
