@@ -62,6 +62,8 @@
   of another valid run of the log. The earlier invalidation keeps its reason and time.
 - An invalidation saves its reason with each run of the log, and one change may write 64 MiB. So with
   hundreds of uploads of one log, the longest reasons may be refused. A shorter one then works.
+- A rename saves each of the run's drafts and previews again, within the same 64 MiB. So it gets 413, and
+  changes nothing, if the run has over about 800 of them with the longest summaries.
 - A run gets up to 10 examples of each kind: cycles from the shortest up, and then aborted reads. A
   cycle of over 100 steps isn't one.
 - `anomaly_count` counts aborted reads, cycles that one list shows by itself, and groups of transactions

@@ -1327,8 +1327,9 @@ test "in older data, a valid run beside an invalidated one can be renamed" {
 // The proofs stop short of the routes and their JSON. So this takes random steps on the server and
 // on a plain list, and compares what each caller is sent. Time passes a week at a time.
 
-data ModelRun { id: Text, log: Int, is_valid: Bool = true }  // Equal logs have equal numbers.
-data ModelContent { run: Int, example: Int, title: Text }
+// Equal logs have equal numbers.
+data ModelRun { id: Text, log: Int, database: Text, is_valid: Bool = true }
+data ModelContent { run: Int, example: Int, title: Text, database: Text }
 
 data ModelFinding {
   id: Text,
@@ -1359,10 +1360,16 @@ fn is_taken(response: Reply, is_allowed: Bool, success: Int = 200, refusal: Int 
 
 fn Model.take_step(edit self, edit rng: random.Rng) {
   run = max(@runs.size - 1 - rng.below(6), 0)  // the latest three logs, with two runs each
-  content = ModelContent { run, example: 1 + rng.below(2), title: "Title {rng.below(2)}" }
+  content = ModelContent {
+    run,
+    example: 1 + rng.below(2),
+    title: "Title {rng.below(2)}",
+    database: @runs[run].database,
+  }
+
   words = wording(@runs[run].id, content.example, content.title)
   vendor = rng.below(2)
-  match rng.below(24) {
+  match rng.below(25) {
     0 => {
       @invalidate_run(run)
       @upload_log(@runs[run].log)
@@ -1381,6 +1388,10 @@ fn Model.take_step(edit self, edit rng: random.Rng) {
         @findings.push(ModelFinding { id: response.text_at("id"), vendor, content })
       }
     }
+    5 => @rename_run(
+      run,
+      if rng.below(2) == 0 { "DB {@runs[run].log}" } else { "New {rng.below(2)}" },
+    )
     else => if not @findings.is_empty() { @change_finding(edit rng, content, words, vendor) }
   }
 }
@@ -1388,7 +1399,19 @@ fn Model.take_step(edit self, edit rng: random.Rng) {
 fn Model.upload_log(edit self, log: Int) {
   response = @tess.post("/runs", sample_log("DB {log}"))
   if is_taken(response, @runs.all(run => run.log != log or run.is_valid), 201) {
-    @runs.push(ModelRun { id: response.text_at("id"), log })
+    @runs.push(ModelRun { id: response.text_at("id"), log, database: "DB {log}" })
+  }
+}
+
+fn Model.rename_run(edit self, run: Int, name: Str) {
+  if not is_taken(rename(@tess, @runs[run].id, name), @runs[run].is_valid) { return }
+  @runs[run].database = name
+  for edit finding in @findings {
+    if finding.content.run != run or finding.published_week is not none { continue }
+    if finding.content.database == name { continue }
+    finding.content.database = name
+    finding.revision += 1
+    if finding.shown_week is not none { finding.shown_week = @week }
   }
 }
 
@@ -1468,7 +1491,7 @@ fn expect_date(report: Reply, field: Str, week: Int?) {
 }
 
 fn Model.compare_report(edit self, finding: ModelFinding) {
-  ModelContent { run, example, title } = finding.content
+  ModelContent { run, example, title, database: name } = finding.content
   report = @tess.get("/findings/{finding.id}")
   status = match (finding.shown_week, finding.published_week) {
     (none, _) => "draft"
@@ -1478,7 +1501,7 @@ fn Model.compare_report(edit self, finding: ModelFinding) {
 
   if not finding.replies.is_empty() { @statuses_with_replies.add(status) }
   expect ["status", "title", "vendor", "database", "source.run"].map(field => report.text_at(field))
-    == [status, title, vendor_names[finding.vendor], "DB {@runs[run].log}", @runs[run].id]
+    == [status, title, vendor_names[finding.vendor], name, @runs[run].id]
   expect report.int_at("revision") == finding.revision
     and report.int_at("source.example") == example
   expect report.contains("invalidation") == not @runs[run].is_valid
@@ -1508,7 +1531,9 @@ fn Model.compare(edit self) {
 
   expect listed_in_pages(@tess, "/runs", 5) == @runs.reversed().map(it => it.id)
   for run in @runs {
-    expect @tess.get("/runs/{run.id}").contains("invalidation") == not run.is_valid
+    shown = @tess.get("/runs/{run.id}")
+    expect shown.contains("invalidation") == not run.is_valid
+    expect shown.text_at("database") == run.database
   }
 
   newest_first = @findings.reversed()

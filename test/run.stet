@@ -4,7 +4,7 @@ import json { Json }
 import web
 import ./built { append, read_of, start }
 
-data Run is Json { id: Text, transaction_count: Int, example_count: Int }
+data Run is Json { id: Text, database: Text, transaction_count: Int, example_count: Int }
 data Verdict is Json { passes: Bool }
 
 const largest_log = 32 << 20
@@ -36,9 +36,15 @@ fn main() {
   run = api.post("/runs", :bytes("application/json", copy log.bytes)).parse_json<Run>()
   if run.transaction_count < 100_000 or run.example_count != 1 { panic("the counts are wrong") }
 
-  // The log and its evidence are really on the disk.
+  _ = api.post_json<Run>("/runs/{run.id}/rename", `{"database":"RenamedDB"}`)
+
+  // The log, its evidence and the new name are really on the disk.
   _ = exec.stop(server, :kill, 0s)
   server = start()
+  if api.get("/runs/{run.id}").parse_json<Run>().database != "RenamedDB" {
+    panic("the name was lost")
+  }
+
   saved = api.request("/runs/{run.id}/log", web.Request { max_body: largest_log })
   if saved.text() != log { panic("the log has changed") }
 
