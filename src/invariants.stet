@@ -3,7 +3,7 @@ part of state
 
 // What's true of a new store, and what every change keeps true.
 spec fn State.is_valid(self) -> Bool {
-  @has_no_early_reply() and @has_no_stray_rows() and @has_only_violations()
+  @has_no_early_reply() and @has_no_stray_rows() and @has_only_violations() and @has_current_names()
 }
 
 pub proof fn a_new_store_is_valid() { claim State {}.is_valid() }
@@ -54,6 +54,34 @@ spec fn State.gives_period_for_level(self, before: State, now: Moment) -> Bool {
   }
 }
 
+// Each draft and preview has the name that its run has now.
+spec fn State.has_current_names(self) -> Bool {
+  every id: Text {
+    if @findings.row(id) is some(finding) and finding.stage is not :published(_, _) {
+      @runs.row(finding.content.run) is some(run)
+        and finding.content.corrected_name == run.corrected_name
+    }
+  }
+}
+
+spec fn State.shown_name(self, finding: Finding) -> Title? {
+  finding.content.corrected_name else @runs.row(finding.content.run)?.database
+}
+
+// No database is named in public that its vendor had no time to answer for. The name that a finding
+// is shown with only changes before publication, with a new number and a new reply period.
+spec fn State.gives_period_for_name(self, before: State, now: Moment) -> Bool {
+  every id: Text {
+    if before.findings.row(id) is some(was)
+        and @findings.row(id) is some(finding)
+        and before.shown_name(was) != @shown_name(finding) {
+      was.stage is not :published(_, _)
+        and finding.revision > was.revision
+        and (finding.stage is :draft or finding.stage == :preview(now))
+    }
+  }
+}
+
 // An old reply never comes to look like an answer to other evidence, or to other wording.
 spec fn State.keeps_what_was_answered(self, before: State) -> Bool {
   every key: ReplyKey {
@@ -96,13 +124,16 @@ spec fn State.leaves_no_run_on_a_disowned_log(self, before: State) -> Bool {
           and @runs.row(bad_id) is some(bad)
           and bad.invalidation is not none
           and valid.log_sha256 == bad.log_sha256 {
-        before.runs.row(valid_id) == some(valid) and before.runs.row(bad_id) == some(bad)
+        before.runs.row(valid_id) is some(was)
+          and valid == Run { ..was, corrected_name: valid.corrected_name }
+          and before.runs.row(bad_id) == some(bad)
       }
     }
   }
 }
 
-// A run, its log and its examples never change afterward, so this goes on being true of them.
+// A run starts with its log's name. Apart from a correction to that, what this says of the run, its
+// log and its examples never changes afterward.
 spec fn State.new_runs_match_their_logs(self, before: State) -> Bool {
   every id: Text {
     if before.runs.row(id) is none and @runs.row(id) is not none {
@@ -121,6 +152,7 @@ spec fn State.run_matches(self, id: Text, pieces: [List<u8>], log: Log) -> Bool 
   @runs.row(id) is some(run)
     and uploads.is_saved_as(log, pieces, run.log_sha256)
     and run.database == log.database
+    and run.corrected_name is none
     and run.transaction_count == log.transactions.size
     and every number: Int {
       if @examples.row((id, number)) is some(evidence) { log.bears_out(evidence, run.isolation) }

@@ -174,6 +174,7 @@ pub State is saved_state.Stored {
       proved require if before.is_valid() { after.keeps_what_was_answered(before) }
       proved require if before.is_valid() { after.new_runs_match_their_logs(before) }
       proved require if before.is_valid() { after.gives_period_for_level(before, tx.now) }
+      proved require if before.is_valid() { after.gives_period_for_name(before, tx.now) }
       proved require after.leaves_no_run_on_a_disowned_log(before)
       proved require after.keeps_reports_small(before)
     }

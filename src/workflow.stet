@@ -234,9 +234,57 @@ pub fn State.publish(edit self, tx: Tx, id: Str) {
   @findings.put(id, finding)
 }
 
+// What becomes of a finding when that run is given another name.
+spec fn after_renaming(
+  before: Finding?,
+  run_id: Text,
+  corrected_name: Title?,
+  now: Moment,
+) -> Finding? {
+  finding = try before
+  if finding.content.run != run_id
+      or finding.stage is :published(_, _)
+      or finding.content.corrected_name == corrected_name {
+    return finding
+  }
+
+  Finding {
+    ..finding,
+    content: Content { ..finding.content, corrected_name },
+    revision: finding.revision + 1,
+    stage: if finding.stage is :draft { :draft } else { :preview(now) },
+  }
+}
+
 // To the drafts and previews that cite the run, a new name is a revision like any other. What's
 // published never changes, so it keeps the name that its vendor was shown.
 pub fn State.rename(edit self, tx: Tx, run_id: Str, name: Title) {
+  claim succeeds == (tx.role >= 1 and (old self).has_valid_run(run_id))
+
+  // The run has that name, and nothing else about it or any other run has changed.
+  claim if succeeds {
+    old @runs.row(run_id) is some(was)
+      and @runs.row(run_id) is some(now)
+      and (now.corrected_name else now.database) == name
+      and now == Run { ..was, corrected_name: now.corrected_name }
+      and @runs.differs_only_at(old @runs, run_id)
+  }
+
+  claim every key: (Text, Int) {
+    @logs.row(key) == old @logs.row(key) and @examples.row(key) == old @examples.row(key)
+  }
+
+  claim if succeeds and old @runs.row(run_id) is some(was) and @runs.row(run_id) is some(now) {
+    if name == (was.corrected_name else was.database) {
+      now == was and every id: Text { @findings.row(id) == old @findings.row(id) }
+    } else {
+      every id: Text {
+        @findings.row(id)
+          == after_renaming(old @findings.row(id), run_id, now.corrected_name, tx.now)
+      }
+    }
+  }
+
   if tx.role < tester_role { fail error.forbidden() }
   run = error.found(@runs.get(run_id))
   @check_run(run_id)
@@ -244,11 +292,24 @@ pub fn State.rename(edit self, tx: Tx, run_id: Str, name: Title) {
 
   corrected_name: Title? = if name == run.database { none } else { name }
   @runs.put(run_id, Run { ..run, corrected_name })
-  for id in @findings.all_with_key(it => it.unpublished_on_run, run_id).keys() {
-    var finding = @findings.get(id) else panic("it's in the index")
-    finding.revise(Content { ..finding.content, corrected_name }, tx.now) catch _ {
-      panic("it isn't published")
+  ids = @findings.all_with_key(it => it.unpublished_on_run, run_id).keys()
+  for done, id in ids {
+    invariant every other: Text {
+      @findings.row(other)
+        == if ids[..done].has(other) {
+          after_renaming(old @findings.row(other), run_id, corrected_name, tx.now)
+        } else {
+          old @findings.row(other)
+        }
     }
+
+    var finding = @findings.get(id) else panic("it's in the index")
+    content = Content { ..finding.content, corrected_name }
+    if @examples.get((run_id, content.example)) != some(content.evidence) {
+      panic("a finding's evidence is its run's")
+    }
+
+    finding.revise(content, tx.now) catch _ { panic("it isn't published") }
 
     @findings.put(id, finding)
   }
