@@ -1233,17 +1233,17 @@ test "whatever fails as a rename races with publication and a reply, no name is 
     id = preview(tess, acme, run)
     wait(14 * day)
     sent = simulate(() => tasks.map_index(3, which => match which {
-      0 => publish(tess, id)
+      0 => reply(acme.client, id)
       1 => rename(tess, run)
-      else => reply(acme.client, id)
+      else => publish(tess, id)
     }))
 
     is_renamed = database_at(tess, "/runs/{run}") == "AcmeDB 1.0"
     report = tess.get("/findings/{id}")
     is_published = report.text_at("status") == "published"
-    if sent[0].end is :status(200) { expect is_published }
+    if sent[0].end is :status(201) { expect replies_in(report) == [(1, "We can confirm it.")] }
     if sent[1].end is :status(200) { expect is_renamed }
-    if sent[2].end is :status(201) { expect replies_in(report) == [(1, "We can confirm it.")] }
+    if sent[2].end is :status(200) { expect is_published }
     expect (report.text_at("database"), report.int_at("revision"))
       == if is_renamed and not is_published { ("AcmeDB 1.0", 2) } else { ("AcmeBD 1.0", 1) }
   })
