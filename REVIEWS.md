@@ -56,3 +56,56 @@ log[0]["operations"].insert(0, saw(4 * w))  # closes the cycle 0, 300, 600, 900,
 r.shuffle(log)
 print(json.dumps({"database": "D", "transactions": log}))
 ```
+
+## 2027-01-09, at cc58473
+**One small bug was found:** a late retry is done twice. This review looked where the last one didn't.
+
+### What was tried
+All of it was against the built server. To pass days, that process alone was given a shifted clock.
+- Retries over time and across callers, the end of the 14 days, and a clock that's set back or forward.
+- A full disk (as injected write errors) and full memory. Writes were refused, and worked again without a
+  restart once the disk had room.
+- Each data file removed, and the journal's end and each table cut short or changed by one bit. The server
+  refused to start, gave 500 for the damaged log alone, or lost nothing. The exception is a last write
+  that's cut after a kill, which is dropped with a line in the log. Also a linked folder, and a second server.
+- Up to 32 of the largest uploads at once, under five memory limits, and then a kill. Each one that was
+  acknowledged downloaded byte for byte, and a vendor's reads took at most 0.3 s meanwhile.
+- 20 serial logs of 135,000 transactions with one stale read planted, each in time order, by client and
+  shuffled, against a separate search. At `serializable`, each that had a cycle of up to 100 steps got an example.
+- Cycles of 99, 100 and 101 steps, 47 MB of examples, and renaming 600 drafts with the largest evidence.
+- A tester named by an email address or in another case, starts with bad settings, content types, and
+  values or names that might be read as equal when they aren't.
+
+### The bug
+1. **A write that repeats an `Idempotency-Key` after a day is done twice.** As a preview's vendor, send
+   `POST /findings/:id/replies` with `Idempotency-Key: k` and `{"revision": 1, "text": "once"}`. Send the
+   same request 25 hours later.
+   - There should be one reply. README.md says that such a write "isn't done twice", and gives no time limit.
+   - It got 201 and made a second reply, and both were published, for good. After 23 hours there was still one.
+   - A repeated upload or draft made a second one too. A repeated rename undid a later rename, and gave
+     the run's preview a new revision.
+
+   It's minor, since few clients retry that late, and the owner may be content with a day if README.md says so.
+
+### For the owner to decide
+Each of these was seen, and README.md or NOTES.md allows for it. The worst come first.
+
+1. **Should the 14 days run while replies are refused?** With `STET_MEMORY=250M`, open a preview and then fill
+   the store, which took about 8,100 of the longest drafts. The vendor's short reply got 507 on days 1 and 13,
+   but publishing got 200 after day 14. Rule 8 in NOTES.md says that a vendor can always answer, while
+   README.md says that any request may lack memory.
+2. **Should a wrong clock be able to skip the reply period?** Open a preview while the clock is 15 days slow,
+   and then correct it. Publishing gets 200 at once, and the publication's dates say that the vendor had
+   their 14 days.
+3. **Should a very stale read give evidence?** In a serial log with 10 lists in use at a time, one read is
+   60,000 transactions out of date. Its shortest cycle has 296 steps, so the run gets `anomaly_count` 1 and
+   nothing to cite. At 20,000 there's an example at `serializable` (99 steps), and none at `snapshot` (102).
+   So a staler read is harder to report, and the run doesn't say which transaction to look at.
+4. **Should the tester be able to see which account a draft is for?** She names it by id, but her report shows
+   only the account's name. So she can't compare ids before opening a preview, which can't be undone.
+5. **Should a vendor's open previews come first?** Their list is in order of drafting. A preview that had just
+   opened on an old draft wasn't on the first page, which had 50 publications, and nobody is notified.
+6. **Should a reason be correctable?** Invalidating again with a mended `reason` gets 409, so a mistake in one,
+   or something private, stays on every retraction from that log.
+7. **Should README.md say how much memory an upload needs?** With `STET_MEMORY=256M` an ordinary log of 32 MiB
+   gets 500. With `1G` so did one of three at once, and with `2G` five of twelve.
