@@ -11,18 +11,15 @@ pub data Account { id: Text, api: web.Client }
 
 const tester = Login { name: "tess", password: "a long password" }
 
-// Starts the server, and waits until it says that it's ready.
-pub fn start() -> exec.Child {
+// Starts the server, and waits until it says that it's ready. `memory` is its limit, as in "250M".
+pub fn start(memory: Str? = none) -> exec.Child {
   program = settings.program("PROGRAM") else panic("PROGRAM isn't set")
-  options = exec.Start {
-    output: :pipe,
-    error: :inherit,
-    overrides: exec.any_environment(),
-    env: [
-      exec.Variable { name: "TESTER_NAME", value: tester.name },
-      exec.Variable { name: "TESTER_PASSWORD", value: tester.password },
-    ],
-  }
+  var env: List<exec.Variable> = [
+    exec.Variable { name: "TESTER_NAME", value: tester.name },
+    exec.Variable { name: "TESTER_PASSWORD", value: tester.password },
+  ]
+  if memory is some(limit) { env.push(exec.Variable { name: "STET_MEMORY", value: limit }) }
+  options = exec.Start { output: :pipe, error: :inherit, overrides: exec.any_environment(), env }
 
   :started(server) = exec.start(program, options) else panic("the server didn't start")
   if Exec.stream(server, :output)?.next() is none { panic("the server didn't start") }
@@ -40,6 +37,16 @@ fn enter(path: Url, login: Login) -> Account {
 pub fn tester_client() -> web.Client { enter("/login", tester).api }
 
 pub fn join(name: Str) -> Account { enter("/join", Login { name, password: "another password" }) }
+
+pub fn log_in(name: Str) -> Account { enter("/login", Login { name, password: "another password" }) }
+
+pub const write_skew = `
+  {"database": "ExampleDB", "transactions": [
+    {"id": "A", "outcome": "committed", "operations": [
+      {"type": "read", "list": "x", "values": []}, {"type": "append", "list": "y", "value": 1}]},
+    {"id": "B", "outcome": "committed", "operations": [
+      {"type": "read", "list": "y", "values": []}, {"type": "append", "list": "x", "value": 1}]}]}
+  `
 
 pub fn append(list: Str, value: Int) -> Text {
   json.object().put("type", "append").put("list", list).put("value", value).finish()

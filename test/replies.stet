@@ -3,17 +3,9 @@ import exec
 import json { Json }
 import tasks
 import web
-import ./built
+import ./built { write_skew }
 
 data Identified is Json { id: Text }
-
-const write_skew = `
-  {"database": "ExampleDB", "transactions": [
-    {"id": "A", "outcome": "committed", "operations": [
-      {"type": "read", "list": "x", "values": []}, {"type": "append", "list": "y", "value": 1}]},
-    {"id": "B", "outcome": "committed", "operations": [
-      {"type": "read", "list": "y", "values": []}, {"type": "append", "list": "x", "value": 1}]}]}
-  `
 
 // No reply takes more room in a report, since JSON takes six bytes for each U+0001.
 const longest_reply = "a" + "\u{1}".repeat(19_999)
