@@ -2,6 +2,7 @@
 import codec
 import json
 import random
+import runtime
 import sha256
 import tasks
 import time
@@ -612,6 +613,56 @@ test "whatever fails, an acknowledged reply is kept, and a retry doesn't save it
 
 fn keyed_reply(vendor: Account, id: Str, number: Int) -> Reply {
   reply(vendor.client.with_header("idempotency-key", "key-{number}"), id, 1, "reply {number}")
+}
+
+// Makes drafts until the disk has no room for one.
+fn fill_disk(tess: TestClient, vendor: Account, run: Str) {
+  scenarios.main_host().edit_disk(disk => { disk.free_bytes = 0 })
+  body = new_finding(vendor.id, wording(run).replace("It", "a".repeat(19_000)))
+  for _ in 0..500 {
+    if tess.post("/findings", body).status() == 507 { return }
+  }
+
+  panic("the disk never filled up")
+}
+
+type Shortage = memory | disk
+
+test "a revision's first two replies are taken when the store is full, whatever came before" {
+  // A full disk only has a reserve for short ones.
+  (shortage, text) = each([
+    (Shortage.memory, Text("No.")),
+    (Shortage.memory, "\u{1}a".repeat(10_000)),
+    (Shortage.memory, "😀".repeat(20_000)),
+    (Shortage.disk, "a".repeat(1000)),
+  ])
+  (earlier_revisions, is_keyed) = (each(0, 2), each(false, true))
+  with_server(() => {
+    (tess, acme, bolt) = (tester(), join("acme"), join("bolt"))
+    run = upload(tess)
+    id = preview(tess, acme, run, "Title 1")
+    for earlier in 1..=earlier_revisions {
+      _ = fill_revision(tess, acme, id, run, earlier, 50, _ => "No.")
+    }
+
+    revision = earlier_revisions + 1
+    _ = tess.put("/findings/{id}", wording(run, 1, "Title {revision}"))
+
+    match shortage {
+      :memory => runtime.simulate_memory_shortage(true)
+      :disk => fill_disk(tess, acme, run)
+    }
+
+    expect reply(bolt.client, id, revision, text).status() == 404
+    for key in ["first", "second"] {
+      vendor = acme.client.with_header("idempotency-key", if is_keyed { key } else { "" })
+      expect reply(vendor, id, revision, text).status() == 201
+    }
+
+    pass_time(1s, restarts: true)
+    replies = replies_in(acme.client.get("/findings/{id}"))
+    expect replies[50 * earlier_revisions..] == List.filled(2, (revision, text))
+  })
 }
 
 // ## Publication

@@ -18,7 +18,10 @@ pub fn start(memory: Str? = none) -> exec.Child {
     exec.Variable { name: "TESTER_NAME", value: tester.name },
     exec.Variable { name: "TESTER_PASSWORD", value: tester.password },
   ]
-  if memory is some(limit) { env.push(exec.Variable { name: "STET_MEMORY", value: limit }) }
+  if memory is some(limit) {
+    env.push(exec.Variable { name: "STET_MEMORY", value: limit })
+  }
+
   options = exec.Start { output: :pipe, error: :inherit, overrides: exec.any_environment(), env }
 
   :started(server) = exec.start(program, options) else panic("the server didn't start")
@@ -38,7 +41,9 @@ pub fn tester_client() -> web.Client { enter("/login", tester).api }
 
 pub fn join(name: Str) -> Account { enter("/join", Login { name, password: "another password" }) }
 
-pub fn log_in(name: Str) -> Account { enter("/login", Login { name, password: "another password" }) }
+pub fn log_in(name: Str) -> Account {
+  enter("/login", Login { name, password: "another password" })
+}
 
 pub const write_skew = `
   {"database": "ExampleDB", "transactions": [

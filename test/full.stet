@@ -1,4 +1,5 @@
-// Fills the built server's memory, and checks that a vendor can still answer a preview.
+// Fills the built server's memory in one way after another, and checks each time that a vendor can
+// still log in and answer a preview.
 import exec
 import json { Json }
 import web
@@ -9,9 +10,16 @@ data Identified is Json { id: Text }
 const memory = "250M"
 const longest = "a".repeat(20_000)
 
+// The last two take the most room in a request, and in the store.
+const texts: List<Text> = ["No.", longest, "a" + "\u{1}".repeat(19_999), "😀".repeat(20_000)]
+
 fn post(api: web.Client, path: Url, body: Str, key: Str? = none) -> web.Response {
+  send(api, "POST", path, body, key)
+}
+
+fn send(api: web.Client, method: Str, path: Url, body: Str, key: Str? = none) -> web.Response {
   headers: List<(Str, Str)> = if key is some(sent) { [("idempotency-key", sent)] } else { [] }
-  request = web.Request { method: "POST", headers, body: :bytes("application/json", body.bytes) }
+  request = web.Request { method, headers, body: :bytes("application/json", body.bytes) }
   :response(response) = api.send(path, request) else panic("a request got no response")
   response
 }
@@ -19,14 +27,12 @@ fn post(api: web.Client, path: Url, body: Str, key: Str? = none) -> web.Response
 // The tester, and the run that her findings cite.
 data Desk { api: web.Client, run: Text }
 
+fn Desk.wording(self, summary: Str) -> json.Writer {
+  json.object().put("title", "Skew").put("summary", summary).put("run", @run).put("example", 1)
+}
+
 fn Desk.draft(self, vendor: Account, summary: Str) -> web.Response {
-  finding = json.object()
-    .put("vendor", vendor.id)
-    .put("title", "Write skew")
-    .put("summary", summary)
-    .put("run", @run)
-    .put("example", 1)
-  post(@api, "/findings", finding.finish())
+  post(@api, "/findings", @wording(summary).put("vendor", vendor.id).finish())
 }
 
 // Returns the finding's id.
@@ -36,10 +42,15 @@ fn Desk.open_preview(self, vendor: Account) -> Text {
   id
 }
 
-// Sends requests until one finds no room.
-fn until_full(send: fn() -> web.Response) {
-  for _ in 0..50_000 {
-    status = send().status
+// Gives that finding a longer summary.
+fn Desk.lengthen(self, id: Str) -> web.Response {
+  send(@api, "PUT", "/findings/{id}", @wording("a".repeat(3000)).finish())
+}
+
+// Sends requests until one finds no room. Each is given its number.
+fn until_full(write: fn(Int) -> web.Response) {
+  for number in 0..50_000 {
+    status = write(number).status
     if status == 507 { return }
     if status >= 300 { panic("a write got {status}") }
   }
@@ -59,23 +70,50 @@ fn answer_twice(vendor: Account, id: Str, text: Str) {
 
 fn expect_two_replies(vendor: Account, id: Str, text: Str) {
   report = vendor.api.get("/findings/{id}").json()
-  texts = report.at("replies").items().map(it => copy it.at("text").text())
-  if texts != [text, text] { panic("the report hasn't just those two replies") }
+  saved = report.at("replies").items().map(it => copy it.at("text").text())
+  if saved != [text, text] { panic("the report hasn't just those two replies") }
+}
+
+// Acme's previews that have yet to be answered, and what each of the others was told.
+data Previews { open: List<Text>, answered: Map<Text, Text> = Map() }
+
+// Acme logs in, and sends each kind of reply twice.
+fn Previews.answer_some(edit self) {
+  acme = built.log_in("acme")
+  for text in texts {
+    id = @open.pop() else panic("there are enough previews")
+    answer_twice(acme, id, text)
+    @answered[id] = text
+  }
 }
 
 fn main() {
   var server = built.start(memory)
   (tess, acme, bolt) = (built.tester_client(), built.join("acme"), built.join("bolt"))
-  desk = Desk { api: tess, run: post(tess, "/runs", write_skew).parse_json<Identified>().id }
-  id = desk.open_preview(acme)
+  run = post(tess, "/runs", write_skew).parse_json<Identified>().id
+  desk = Desk { api: tess, run }
+  var previews = Previews { open: List.filled_by(6 * texts.size, _ => desk.open_preview(acme)) }
+  others = List.filled_by(2000, _ => desk.open_preview(bolt))
 
-  until_full(() => desk.draft(acme, longest))
-  answer_twice(built.log_in("acme"), id, longest)
+  // A small write may still find room after a large one hasn't.
+  until_full(_ => desk.draft(acme, longest))
+  previews.answer_some()
+  until_full(_ => desk.draft(acme, "a".repeat(3000)))
+  previews.answer_some()
+  until_full(number => desk.lengthen(others[number]))
+  previews.answer_some()
+  until_full(_ => post(desk.api, "/runs", write_skew))
+  previews.answer_some()
+  for id in others[1900..] { answer_twice(bolt, id, "😀".repeat(20_000)) }
+  previews.answer_some()
 
   _ = exec.stop(server, :kill, 0s)
   server = built.start(memory)
-  expect_two_replies(acme, id, longest)
-  if reply(bolt, id, longest) != 404 { panic("another vendor's reply didn't get 404") }
+  previews.answer_some()
+  for id, text in previews.answered {
+    expect_two_replies(acme, id, text)
+    if reply(bolt, id, longest) != 404 { panic("another vendor's reply didn't get 404") }
+  }
 
   if exec.stop(server, :term, 10s) is not :exited(0) { panic("the server didn't stop cleanly") }
 }
