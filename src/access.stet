@@ -83,21 +83,22 @@ pub spec fn State.are_replies_to(self, id: Str, rows: [(ReplyKey, VendorReply)])
     and every i in 1..rows.size { rows[i - 1].0 < rows[i].0 }
 }
 
+// What `replies_to` reads from the disk, which a claim can't do.
+pub spec fn State.stored_replies(self, id: Str) -> List<(ReplyKey, VendorReply)> {
+  @replies.entries().filter(((key, _)) => key.0 == id)
+}
+
 // The replies to a finding that the viewer may see.
 pub fn State.replies_to(self, viewer: Viewer, id: Str) -> List<(ReplyKey, VendorReply)> {
   claim succeeds == @may_read(viewer, id)
-  claim if succeeds { @are_replies_to(id, result) }
+  claim if succeeds {
+    @are_replies_to(id, result) and identical(result, @stored_replies(id))
+  }
 
   _ = @dossier(viewer, id)
-  replies_under(@replies, id)
-}
-
-// This is given no other table, so that a proof can see that it depends on no finding.
-fn replies_under(
-  replies: store.Table<ReplyKey, VendorReply>,
-  id: Str,
-) -> List<(ReplyKey, VendorReply)> {
-  replies.all().under(id).to_list()
+  rows = @replies.all().under(id).to_list()
+  proof same_members_sorted(rows, @stored_replies(id), (a, b) => a.0 < b.0)
+  rows
 }
 
 // The tester's list has every finding, a vendor's has all that they've been shown, and the public's

@@ -30,7 +30,7 @@ pub const max_replies_per_revision = 50
 
 // Once a finding has this many replies in all, a revision only takes the few that it's assured of.
 const many_replies = 100
-const assured_replies_per_revision = 2
+pub const assured_replies_per_revision = 2
 
 pub type Refusal =
   | not_a_draft

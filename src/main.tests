@@ -1283,6 +1283,10 @@ test "whatever fails as a rename races with publication and a reply, no name is 
     run = upload_mistyped(tess)
     id = preview(tess, acme, run)
     wait(14 * day)
+
+    // This caches what a reply reads from the disk. The store answers a file that it can't read
+    // with a 500, but does that by a panic, which a simulation takes for a bug.
+    expect replies_in(tess.get("/findings/{id}")).is_empty()
     sent = simulate(() => tasks.map_index(3, which => match which {
       0 => reply(acme.client, id)
       1 => rename(tess, run)

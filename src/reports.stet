@@ -1,4 +1,5 @@
 // What clients are sent about a finding.
+import error
 import format
 import json { Json }
 import server/store
@@ -127,7 +128,8 @@ spec fn shows_replies(shown: Report, rows: [(ReplyKey, VendorReply)]) -> Bool {
 pub fn report(state: State, viewer: Viewer, id: Str) -> Report {
   claim succeeds == state.may_read(viewer, id)
   claim if succeeds { is_report_of(result, state.dossier(viewer, id)) }
-  claim if succeeds { shows_replies(result, state.replies_to(viewer, id)) }
+  claim if succeeds { state.are_replies_to(id, state.stored_replies(id)) }
+  claim if succeeds { shows_replies(result, state.stored_replies(id)) }
   claim if succeeds {
     result.explanation == explanation.sentences(
       state.dossier(viewer, id).finding.content.evidence,
@@ -144,7 +146,17 @@ pub fn report(state: State, viewer: Viewer, id: Str) -> Report {
     checker.passes(result.evidence, result.heading.value.isolation)
   }
 
-  dossier = state.dossier(viewer, id)
+  // It depends on nothing else, and a refusal doesn't say why. The embargo's proof rests on these.
+  claim if succeeds {
+    identical(result, write_up(state.dossier(viewer, id), state.stored_replies(id)))
+  } else {
+    fails refusal and identical(refusal, error.not_found())
+  }
+
+  write_up(state.dossier(viewer, id), state.replies_to(viewer, id))
+}
+
+fn write_up(dossier: Dossier, replies: [(ReplyKey, VendorReply)]) -> Report {
   content = dossier.finding.content
   Report {
     heading: format.Flat { value: heading(dossier) },
@@ -157,7 +169,7 @@ pub fn report(state: State, viewer: Viewer, id: Str) -> Report {
     },
     evidence: content.evidence.example,
     explanation: explanation.sentences(content.evidence, dossier.run.isolation),
-    replies: state.replies_to(viewer, id).map((((_, revision, _), reply)) => ShownReply {
+    replies: replies.map((((_, revision, _), reply)) => ShownReply {
       revision,
       text: reply.text,
       sent_at: reply.sent_at,

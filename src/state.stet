@@ -67,7 +67,9 @@ pub type State {
   pub logs: store.Table<(Text, Int), List<u8>, store.OnDisk> = store.Table(),  // by run and piece
   pub examples: store.Table<(Text, Int), Evidence> = store.Table(),            // by run and number
   findings: store.Table<Text, Finding, store.InMemory, FindingIndexes> = store.Table(),
-  replies: store.Table<ReplyKey, VendorReply> = store.Table(),
+
+  // On disk, since the store refuses to add a row to memory that others have filled.
+  replies: store.Table<ReplyKey, VendorReply, store.OnDisk> = store.Table(),
 }
 
 pub State is store.Tables

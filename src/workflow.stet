@@ -212,6 +212,7 @@ pub fn State.reply(edit self, edit tx: Tx, id: Str, revision: Int, take text: Pr
   (to_revision, to_finding) = (@replies.count_under((id, revision)), @replies.count_under(id))
   finding.check_reply(revision, to_revision, to_finding) catch refusal { fail conflict(refusal) }
 
+  if to_revision < lifecycle.assured_replies_per_revision { tx.allow_when_full() }
   @replies.insert((id, revision, tx.new_id()), VendorReply { text, sent_at: tx.now })
 }
 
