@@ -1,6 +1,8 @@
 // The routes for findings.
+import codec
 import format
 import json { Json }
+import sha256
 import server/http { Anyone, Created, Reply, Request, Response, SignedIn, Staff }
 import server/saved_state { Tx }
 import server/verbs { Verbs }
@@ -77,8 +79,20 @@ fn open_preview(tester: Staff<Text>, request: Request, id: Str) -> Response {
 
 data NewReply is Json { revision: Int, text: Prose }
 
-fn reply(caller: SignedIn<Text>, request: Request, id: Str, new: NewReply) -> Response {
-  database.write(request, caller, (state, tx) => {
+fn reply(
+  caller: SignedIn<Text>,
+  request: Request,
+  id: Str,
+  body: http.Body,
+  sent: http.Later<NewReply>,
+) -> Response {
+  new = sent.read()
+
+  // While memory is just short of full, the store gives 503 to a request with a large body. It only
+  // needs the body to tell a repeat from another request, and a digest does as well for that.
+  digest = codec.hex(sha256.sha256(body.bytes))
+  brief = if body.bytes.size > 32 << 10 { request.with_body(digest) } else { request }
+  database.write(brief, caller, (state, tx) => {
     state.reply(edit tx, id, new.revision, new.text)
     Created(heading_after(state, tx, id)).respond()
   })

@@ -615,6 +615,17 @@ fn keyed_reply(vendor: Account, id: Str, number: Int) -> Reply {
   reply(vendor.client.with_header("idempotency-key", "key-{number}"), id, 1, "reply {number}")
 }
 
+test "a long reply is told from another that has its key, even by its last character" {
+  with_server(() => {
+    (tess, acme) = (tester(), join("acme"))
+    id = preview(tess, acme, upload(tess))
+    (keyed, most) = (acme.client.with_header("idempotency-key", "k"), "😀".repeat(19_999))
+    for _ in 0..2 { expect reply(keyed, id, 1, most + "a").status() == 201 }
+    expect_conflict(reply(keyed, id, 1, most + "b"), "key_reused")
+    expect replies_in(tess.get("/findings/{id}")) == [(1, most + "a")]
+  })
+}
+
 // Makes drafts until the disk has no room for one.
 fn fill_disk(tess: TestClient, vendor: Account, run: Str) {
   scenarios.main_host().edit_disk(disk => { disk.free_bytes = 0 })
