@@ -22,8 +22,8 @@
    shown as retracted.
 7. When the tester invalidates a run, every published finding from the same log is retracted at once,
    whatever its level, and nothing more is published from it. Runs of other logs are untouched.
-8. A vendor can always answer the revision that would be published, and no reply that was taken is
-   lost.
+8. A vendor can always answer the revision that would be published, twice, however full others have
+   made the store. No reply that was taken is lost. README.md lists what can still stop one.
 9. Replies alone can't make a report unreadable, for a finding of up to 200 revisions.
 10. A run's level never changes, and its examples and `anomaly_count` have only what that level forbids.
 11. Milder anomalies don't hide worse ones. For the run's level and each weaker one, if the log holds

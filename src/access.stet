@@ -159,6 +159,10 @@ pub fn State.dossiers(self, viewer: Viewer, wanted: Wanted) -> store.Page<Dossie
   @page_for(viewer, @findings.all_with_key(it => it.shown_to, vendor_id).reversed(), wanted)
 }
 
+pub fn State.has_shown_findings_to(self, vendor_id: Str) -> Bool {
+  @findings.count_by(it => it.shown_to, vendor_id) > 0
+}
+
 // The latest to be published come first.
 pub fn State.publications(self, wanted: Wanted) -> store.Page<Dossier> {
   claim every shown in result.items {

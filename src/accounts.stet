@@ -1,12 +1,15 @@
 // Signing up and logging in. Anyone may join, and an account sees nothing private until the tester
 // opens a preview for it. Accounts aren't deleted, since findings and replies name them.
+import error
 import json { Json }
 import settings
 import server/account { Password }
 import server/http { Anyone, NoLimit, Request, Response, SignedIn }
 import server/members
 import server/rules
+import server/saved_state { Draft }
 import server/verbs { Verbs }
+import ./room
 import ./state { database, tester_role }
 
 // The tester comes from the settings, or a stranger could take over a new server by joining. Naming
@@ -50,7 +53,19 @@ fn join(_: Anyone<NoLimit>, request: Request) -> Response {
 }
 
 fn log_in(_: Anyone<NoLimit>, request: Request) -> Response {
-  members.log_in_by_name(request, database)
+  name = account.text_in(request, "name") catch _ {
+    fail error.with_field(error.bad_request(code: "bad_name"), "name")
+  }
+
+  login = members.Login(name, account.password_in(request))
+  memory = room.measure()
+  members.log_in(request, login, database, (Draft { state, .. }, member) => {
+    if member.role < tester_role and not state.has_shown_findings_to(member.id) {
+      memory.check_spare()
+    }
+
+    member.to_response()
+  })
 }
 
 fn log_out(caller: SignedIn<Text>, request: Request) -> Response {

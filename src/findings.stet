@@ -9,6 +9,7 @@ import server/verbs { Verbs }
 import ./lifecycle { Prose }
 import ./paging { Page, Wanted }
 import ./reports { Heading }
+import ./room
 import ./state { database, signed_in, State, the_public, Viewer, Wording, writer }
 
 // In older data each of 200 revisions can have 50 long replies, which is 1.2 GB of JSON.
@@ -50,15 +51,19 @@ fn heading_after(state: State, tx: Tx, id: Str) -> Heading {
 data NewFinding is Json { vendor: Text, wording: format.Flat<Wording> }
 
 fn draft(tester: Staff<Text>, request: Request, new: NewFinding) -> Response {
+  memory = room.measure()
   database.write(request, tester, (state, tx) => {
     id = state.draft(edit tx, new.vendor, new.wording.value)
+    memory.check_spare()
     Created(heading_after(state, tx, id)).respond()
   })
 }
 
 fn revise(tester: Staff<Text>, request: Request, id: Str, wording: Wording) -> Response {
+  memory = room.measure()
   database.write(request, tester, (state, tx) => {
     state.revise(tx, id, wording)
+    memory.check_spare()
     http.json_of(200, heading_after(state, tx, id))
   })
 }
@@ -71,8 +76,10 @@ fn discard(tester: Staff<Text>, request: Request, id: Str) -> Response {
 }
 
 fn open_preview(tester: Staff<Text>, request: Request, id: Str) -> Response {
+  memory = room.measure()
   database.write(request, tester, (state, tx) => {
     state.open_preview(tx, id)
+    memory.check_spare()
     http.json_of(200, heading_after(state, tx, id))
   })
 }

@@ -8,6 +8,7 @@ import ./explanation
 import ./levels { Isolation, Promised }
 import ./lifecycle { Prose, Title }
 import ./paging { Page, Wanted }
+import ./room
 import ./state { database, Invalidation, Run, State }
 import ./uploads
 
@@ -65,8 +66,10 @@ fn upload(
   log: http.Later<uploads.Log>,
 ) -> Response {
   analyzed = request.compute(() => uploads.analyze(body.bytes, log, promised.isolation))
+  memory = room.measure()
   database.write(request, tester, (state, tx) => {
     id = state.add_run(edit tx, analyzed)
+    memory.check_spare()
     Created(view(state, id, error.found(state.runs.get(id)))).respond()
   })
 }
@@ -114,8 +117,10 @@ fn list_examples(_: Staff<Text>, request: Request, id: Str) -> Examples {
 data NewName is Json { database: Title }
 
 fn rename(tester: Staff<Text>, request: Request, id: Str, new: NewName) -> Response {
+  memory = room.measure()
   database.write(request, tester, (state, tx) => {
     state.rename(tx, id, new.database)
+    memory.check_spare()
     http.json_of(200, view(state, id, error.found(state.runs.get(id))))
   })
 }

@@ -90,9 +90,10 @@ fn Previews.answer_some(edit self) {
 fn main() {
   var server = built.start(memory)
   (tess, acme, bolt) = (built.tester_client(), built.join("acme"), built.join("bolt"))
+  _ = built.join("stranger")
   run = post(tess, "/runs", write_skew).parse_json<Identified>().id
   desk = Desk { api: tess, run }
-  var previews = Previews { open: List.filled_by(6 * texts.size, _ => desk.open_preview(acme)) }
+  var previews = Previews { open: List.filled_by(7 * texts.size, _ => desk.open_preview(acme)) }
   others = List.filled_by(2000, _ => desk.open_preview(bolt))
 
   // A small write may still find room after a large one hasn't.
@@ -103,6 +104,12 @@ fn main() {
   until_full(number => desk.lengthen(others[number]))
   previews.answer_some()
   until_full(_ => post(desk.api, "/runs", write_skew))
+  previews.answer_some()
+  until_full(_ => {
+    _ = desk.draft(acme, "Skew")
+    post(desk.api, "/login", `{"name": "stranger", "password": "another password"}`)
+  })
+
   previews.answer_some()
   for id in others[1900..] { answer_twice(bolt, id, "😀".repeat(20_000)) }
   previews.answer_some()
