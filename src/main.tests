@@ -984,6 +984,39 @@ test "a run is judged at the level that it names, or else as serializable" {
   })
 }
 
+test "a misspelled level is refused, and nothing is judged at another" {
+  with_server(() => {
+    (tess, acme, log) = (tester(), join("acme"), shorthand.log(["x= y+1", "y= x+1"]))
+    misspelled = [
+      ("isolaton=snapshot", "isolaton"),
+      ("Isolation=snapshot", "Isolation"),
+      ("level=snapshot", "level"),
+      ("isolation=snapshot&x=1", "x"),
+    ]
+    for (query, name) in misspelled {
+      expect_bad_field(tess.post("/runs?{query}", log), name)
+      expect anonymous().post("/runs?{query}", log).status() == 401
+      expect acme.client.post("/runs?{query}", log).status() == 403
+    }
+
+    expect listed(tess, "/runs").is_empty()
+
+    run = tess.post("/runs", log)
+    expect run.text_at("isolation") == "serializable" and run.int_at("example_count") == 1
+    evidence = tess.get("/runs/{run.text_at("id")}/examples").json_at("examples.0.evidence")
+    for (query, name) in misspelled {
+      expect_bad_field(anonymous().post("/check?{query}", evidence), name)
+    }
+
+    expect anonymous().post("/check", evidence).json_at("passes") == "true"
+    expect anonymous().post("/check?isolation=snapshot", evidence).text_at("flaw") == "allowed_kind"
+  })
+}
+
+fn expect_bad_field(reply: Reply, field: Str) {
+  expect reply.status() == 400 and reply.text_at("field") == field
+}
+
 test "an example of a kind that every level forbids passes at each, with that level's explanation" {
   with_server(() => {
     tess = tester()
