@@ -1017,6 +1017,46 @@ fn expect_bad_field(reply: Reply, field: Str) {
   expect reply.status() == 400 and reply.text_at("field") == field
 }
 
+// A parameter's name as it's sent, and as it's meant. Some are `isolation`, and most are near it.
+fn draw_name(edit rng: random.Rng) -> (Text, Text) {
+  var name = "isolation".char_list().map(letter => "{letter}")
+  others = ["I", "_", "[]", " ", "é", "=", "&", "?", ";", "%", ""]
+  if rng.below(2) == 0 { name[rng.below(name.size)] = others[rng.below(others.size)] }
+  if rng.below(8) == 0 { name.truncate(rng.below(name.size)) }
+  sent = name.map(part => if rng.below(10) == 0 { escape_all(part) } else { part.percent_encode() })
+  (sent.join(""), name.join(""))
+}
+
+fn escape_all(text: Str) -> Text { text.bytes.map(byte => "%{Int(byte).hex(2)}").join("") }
+
+test "whatever the query, a request is judged at the level that it gives, or told what's wrong" {
+  with_server(() => {
+    (tess, log) = (tester(), shorthand.log(["x= y+1", "y= x+1"]))
+    var rng = random.new(1), stored = 0
+    for _ in 0..300 {
+      names = List.filled_by(1 + rng.below(2), _ => draw_name(edit rng))
+      level = level_names[rng.below(3)]
+      query = names.map(((sent, _)) => "{sent}={level}").join(["&", "&&"][rng.below(2)])
+      (run, verdict) = (tess.post("/runs?{query}", log), tess.post("/check?{query}", write_skew))
+      if names is [(_, "isolation")] {
+        stored += 1
+        expect run.text_at("isolation") == level
+        expect verdict.json_at("passes") == "{level == "serializable"}"
+      } else {
+        wrong = names.first_where(((_, meant)) => meant != "isolation")?.1 else "isolation"
+        for refused in [run, verdict] { expect_bad_field(refused, wrong) }
+      }
+    }
+
+    expect stored > 30 and listed_in_pages(tess, "/runs", 200).size == stored
+    for query in ["snapshot", "snapshot="] {
+      expect_bad_field(tess.post("/runs?{query}", log), "snapshot")
+    }
+
+    expect tess.post("/runs?", log).text_at("isolation") == "serializable"
+  })
+}
+
 test "an example of a kind that every level forbids passes at each, with that level's explanation" {
   with_server(() => {
     tess = tester()
