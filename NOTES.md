@@ -77,4 +77,5 @@
 - An aborted read is evidence, as a cycle is. A value that a committed read has and nothing appended
   isn't, since evidence has to pass on its own. It's counted in `stray_value_count`.
 - No level judges the order of a log, or of each client's transactions.
+- A query parameter with no name, as in `/check?=snapshot`, gets a 400 that has no `field`.
 - `POST /check` takes up to 2 MiB, and its answer is 200 whether or not the evidence passes.

@@ -1014,7 +1014,12 @@ test "a misspelled level is refused, and nothing is judged at another" {
 }
 
 fn expect_bad_field(reply: Reply, field: Str) {
-  expect reply.status() == 400 and reply.text_at("field") == field
+  expect reply.status() == 400
+  if field == "" {
+    expect not reply.contains("field")
+  } else {
+    expect reply.text_at("field") == field
+  }
 }
 
 // A parameter's name as it's sent, and as it's meant. Some are `isolation`, and most are near it.
