@@ -984,6 +984,25 @@ test "a run is judged at the level that it names, or else as serializable" {
   })
 }
 
+test "identical examples don't crowd out others" {
+  with_server(() => {
+    (tess, rest) = (tester(), ["failed y+1", "y=1"])
+    for level in level_names {
+      run = upload_at(tess, level, ["failed x+1", "x=1 ".repeat(10)[..]] + rest)
+      expect run.int_at("anomaly_count") == 11 and run.int_at("example_count") == 2
+      examples = tess.get("/runs/{run.text_at("id")}/examples")
+      for position, reader in ["T1", "T3"] {
+        expect examples.int_at("examples.{position}.number") == position + 1
+        expect examples.text_at("examples.{position}.evidence.transactions.1.id") == reader
+      }
+
+      many_readers = upload_at(tess, level, ["failed x+1"] + List.filled(10, "x=1"[..]) + rest)
+      expect many_readers.int_at("anomaly_count") == 11
+        and many_readers.int_at("example_count") == 10
+    }
+  })
+}
+
 test "a misspelled level is refused, and nothing is judged at another" {
   with_server(() => {
     (tess, acme, log) = (tester(), join("acme"), shorthand.log(["x= y+1", "y= x+1"]))
