@@ -21,12 +21,19 @@ pub spec fn has_anomaly(transactions: [Transaction], isolation: Isolation) -> Bo
   any anomaly: Anomaly { is_violation(transactions, anomaly, isolation) }
 }
 
+pub spec fn has_no_repeat(evidence: [Evidence]) -> Bool {
+  every later in 0..evidence.size {
+    every earlier in 0..later { evidence[earlier].example != evidence[later].example }
+  }
+}
+
 // Finds what the level forbids. The transactions mustn't repeat an id or an append.
 pub fn analyze(transactions: [Transaction], isolation: Isolation = :serializable) -> Analysis {
   claim every evidence in result.evidence {
     is_excerpt(evidence.example.transactions, transactions) and forbids(isolation, evidence.kind())
   }
 
+  claim has_no_repeat(result.evidence)
   claim if not result.evidence.is_empty() { has_anomaly(transactions, isolation) }
 
   survey = timelines.survey(transactions, isolation)

@@ -236,6 +236,29 @@ test "the same, on enough logs to meet every kind that the level forbids" {
   expect kinds == Set.of(Kind.all.filter(kind => forbids(isolation, kind))) and clean > 2_000
 }
 
+// Makes each read 12 times in a row, which is enough to fill any kind's places.
+fn stutter(transaction: Transaction) -> Transaction {
+  operations =
+    transaction.operations.flat_map(it => List.filled(if it is :read(_) { 12 } else { 1 }, it))
+  Transaction { ..transaction, operations }
+}
+
+test "reads that are repeated give no example twice, and hide no kind or aborted read" {
+  set_time_limit(120s)
+  isolation = each(Isolation.all)
+  var rng = random.new(1)
+  for _ in 0..2000 {
+    once = mixed_history(edit rng)
+    (plain, repeated) = (analyze(once, isolation), analyze(once.map(stutter), isolation))
+    examples = repeated.evidence.map(evidence => evidence.example)
+    expect examples.all(example => examples.count(other => other == example) == 1)
+    for evidence in plain.evidence {
+      expect kinds_in(repeated).has(evidence.kind())
+      if evidence.kind() is :aborted_read { expect examples.has(evidence.example) }
+    }
+  }
+}
+
 test "a correct database's long log is clean at its own level, and not at the next" {
   isolation = each(Isolation.all)
   var rng = random.new(1)

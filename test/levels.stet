@@ -41,6 +41,15 @@ fn disagreeing_reads() -> List<Text> {
   ]
 }
 
+// One aborted read as often as a log has room for, and then another.
+fn repeated_aborted_reads() -> List<Text> {
+  [
+    committed("F", [append("x", 1)]).replace("committed", "failed"),
+    committed("P", List.filled(800_000, read_of("x", [1]))),
+    committed("Q", [read_of("x", [1])]),
+  ]
+}
+
 // Returns the run's count, and each example's kind followed by the ids of its transactions.
 fn judge(api: web.Client, transactions: [Text], level: Str) -> (Int, List<Text>) {
   log = `{"database":"ExampleDB","transactions":[` + transactions.join(",") + "]\}"
@@ -68,6 +77,11 @@ fn main() {
   started = Clock.monotonic()
   (_, examples) = judge(api, disagreeing_reads(), "serializable")
   if not examples.has("torn_read B W") { panic("the torn read was missed") }
+  if judge(api, repeated_aborted_reads(), "serializable")
+      != (800_001, ["aborted_read F P", "aborted_read F Q"]) {
+    panic("an example was repeated or lost")
+  }
+
   if Clock.monotonic() - started > 30s { panic("the search was slow") }
 
   if exec.stop(server, :term, 10s) is not :exited(0) { panic("the server didn't stop cleanly") }
