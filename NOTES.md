@@ -32,6 +32,8 @@
 12. Only the tester can rename a run.
 13. Renaming never changes a run's log, which still downloads byte for byte, or its SHA-256, upload time,
     level, counts or examples. It changes no other run.
+14. A run never has the same evidence twice, unless it's from older data. Leaving out a repeat never
+    costs a kind its only example.
 
 ## Other rules that a user would notice
 - There's one tester: whoever `TESTER_NAME` last named. An earlier one is shut out until she's named
@@ -65,7 +67,8 @@
 - A rename saves each of the run's drafts and previews again, within the same 64 MiB. So it gets 413, and
   changes nothing, if the run has over about 800 of them with the longest summaries.
 - A run gets up to 10 examples of each kind: cycles from the shortest up, and then aborted reads. A
-  cycle of over 100 steps isn't one.
+  cycle of over 100 steps isn't one. Evidence is only a repeat if its JSON is the same, so one cycle
+  that's told from two starting points is two examples.
 - `anomaly_count` counts aborted reads, cycles that one list shows by itself, and groups of transactions
   that all have to precede each other, including those that got no example. A group counts once, if it
   holds a cycle that the level forbids. It may give several examples, so there can be more examples

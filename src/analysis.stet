@@ -51,8 +51,7 @@ pub fn analyze(transactions: [Transaction], isolation: Isolation = :serializable
   anomalies = found.map(cycle => Anomaly.cycle(cycle))
     + survey.aborted_reads.map(aborted => Anomaly.aborted_read(aborted))
   Analysis {
-    evidence: first_of_each_kind(transactions, anomalies)
-      .map(anomaly => confirm(transactions, anomaly, isolation)),
+    evidence: first_of_each_kind(transactions, anomalies, isolation),
     anomaly_count: cycles.group_count(survey.timelines, tangles)
       + survey.contradictions.size
       + survey.aborted_reads.size,
@@ -77,22 +76,38 @@ fn hidden_cycles(transactions: [Transaction], isolation: Isolation, known: [Cycl
   )
 }
 
-fn first_of_each_kind(transactions: [Transaction], anomalies: [Anomaly]) -> List<Anomaly> {
-  var counts = Map<Kind, Int>(), kept = List<Anomaly>()
+// A repeat takes no place. Anomalies that differ in the log may shrink to the same example.
+fn first_of_each_kind(
+  transactions: [Transaction],
+  anomalies: [Anomaly],
+  isolation: Isolation,
+) -> List<Evidence> {
+  claim has_no_repeat(result) and are_borne_out(result, transactions, isolation)
+
+  var counts = Map<Kind, Int>(), kept = List<Evidence>(), long_reads: LongReads = Map()
   for anomaly in anomalies {
+    invariant has_no_repeat(kept) and are_borne_out(kept, transactions, isolation)
+    invariant is_true_to(long_reads, transactions)
+
     edit count = counts.get_or_insert(checker.kind_of(transactions, anomaly), 0)
-    if count < examples_per_kind {
-      count += 1
-      kept.push(anomaly)
-    }
+    if count == examples_per_kind { continue }
+    example = shrink(transactions, anomaly, edit long_reads)
+    if kept.any(earlier => earlier.example == example) { continue }
+    count += 1
+    kept.push(confirm(transactions, anomaly, example, isolation))
   }
 
   kept
 }
 
 // An anomaly is checked against the whole log too, so that shrinking can't invent one.
-fn confirm(transactions: [Transaction], anomaly: Anomaly, isolation: Isolation) -> Evidence {
-  claim is_excerpt(result.example.transactions, transactions) and forbids(isolation, result.kind())
+fn confirm(
+  transactions: [Transaction],
+  anomaly: Anomaly,
+  shrunk: Example,
+  isolation: Isolation,
+) -> Evidence {
+  claim result.example == shrunk and forbids(isolation, result.kind())
   claim is_violation(transactions, anomaly, isolation)
 
   kind = checker.kind_of(transactions, anomaly)
@@ -100,22 +115,38 @@ fn confirm(transactions: [Transaction], anomaly: Anomaly, isolation: Isolation) 
     panic("the search is wrong")
   }
 
-  evidence = checker.verify(shrink(transactions, anomaly)) catch _ {
-    panic("shrinking lost the anomaly")
-  }
-
+  evidence = checker.verify(shrunk) catch _ { panic("shrinking lost the anomaly") }
   if evidence.kind() != kind { panic("shrinking changed the anomaly") }
   evidence
 }
 
+// What each long read was shortened to, for the appends that an example kept. One read can be in
+// any number of repeats, and mustn't be gone through for each.
+type LongReads = Map<(Place, List<Append>), Operation>
+
 // Keeps the operations that the anomaly names, in their own order. A read keeps just the values
 // whose appends are kept.
-fn shrink(transactions: [Transaction], anomaly: Anomaly) -> Example {
-  claim is_excerpt(result.transactions, transactions)
+fn shrink(transactions: [Transaction], anomaly: Anomaly, edit long_reads: LongReads) -> Example {
+  proved require is_true_to(long_reads, transactions)
+  claim is_excerpt(result.transactions, transactions) and is_true_to(long_reads, transactions)
 
   kept = operations_named(anomaly)
   appends = appends_in(transactions, kept)
-  shown = kept.map((t, positions) => cut(transactions[t], positions, appends))
+  for t, positions in kept {
+    invariant is_true_to(long_reads, transactions)
+
+    for o in positions {
+      invariant is_true_to(long_reads, transactions)
+
+      operation = transactions[t].operations[o]
+      if operation is :read(seen) and seen.values.size > 100 {
+        key = (Place { transaction: t, operation: o }, appends)
+        if not long_reads.has(key) { long_reads[key] = shorten(operation, appends) }
+      }
+    }
+  }
+
+  shown = kept.map((t, positions) => cut(transactions, t, positions, appends, long_reads))
 
   spec entries = kept.entry_list()
   prove every i, entry in entries {
@@ -127,12 +158,12 @@ fn shrink(transactions: [Transaction], anomaly: Anomaly) -> Example {
   Example { transactions: shown, anomaly: renumber(anomaly, kept) }
 }
 
-fn appends_in(transactions: [Transaction], kept: Selection) -> Set<Append> {
+fn appends_in(transactions: [Transaction], kept: Selection) -> List<Append> {
   claim every t, positions in kept {
     if 0 <= t < transactions.size { has_appends(result, transactions[t], positions) }
   }
 
-  var appends = Set<Append>()
+  var appends = List<Append>()
   for t, positions in kept {
     spec earlier = appends
     for at, o in positions {
@@ -141,20 +172,31 @@ fn appends_in(transactions: [Transaction], kept: Selection) -> Set<Append> {
         has_appends(appends, transactions[t], positions[..at])
       }
 
-      if transactions[t].operations[o] is :append(append) { appends.add(append) }
+      if transactions[t].operations[o] is :append(append) { appends.push(append) }
     }
   }
 
   appends
 }
 
-fn cut(transaction: Transaction, positions: [Int], appends: Set<Append>) -> Transaction {
-  claim is_cut_at(result, transaction, positions, appends)
+fn cut(
+  transactions: [Transaction],
+  t: Int,
+  positions: [Int],
+  appends: List<Append>,
+  long_reads: LongReads,
+) -> Transaction {
+  proved require is_true_to(long_reads, transactions)
+  claim is_cut_at(result, transactions[t], positions, appends)
 
+  transaction = transactions[t]
   Transaction {
     id: transaction.id,
     outcome: transaction.outcome,
-    operations: positions.map(o => shorten(transaction.operations[o], appends)),
+    operations: positions.map(o => {
+      long_reads.get((Place { transaction: t, operation: o }, appends))
+        else shorten(transaction.operations[o], appends)
+    }),
   }
 }
 
@@ -183,7 +225,7 @@ fn operations_named(anomaly: Anomaly) -> Selection {
   kept
 }
 
-fn shorten(operation: Operation, appends: Set<Append>) -> Operation {
+fn shorten(operation: Operation, appends: [Append]) -> Operation {
   claim is_short_for(result, operation)
   claim keeps_values(result, operation, appends)
 

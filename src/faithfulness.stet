@@ -1,20 +1,20 @@
 // The terms and the lemma by which shrinking is proved to give a true excerpt. `appends` is always
-// the set of those that the excerpt keeps.
+// those that the excerpt keeps.
 part of analysis
 
-spec fn has_appends(appends: Set<Append>, transaction: Transaction, positions: [Int]) -> Bool {
+spec fn has_appends(appends: [Append], transaction: Transaction, positions: [Int]) -> Bool {
   every o in positions {
     if transaction.operations.get(o) is some(:append(append)) { appends.has(append) }
   }
 }
 
-spec fn has_only(transaction: Transaction, appends: Set<Append>) -> Bool {
+spec fn has_only(transaction: Transaction, appends: [Append]) -> Bool {
   every operation in transaction.operations {
     if operation is :append(append) { appends.has(append) }
   }
 }
 
-spec fn keeps_values(shown: Operation, whole: Operation, appends: Set<Append>) -> Bool {
+spec fn keeps_values(shown: Operation, whole: Operation, appends: [Append]) -> Bool {
   every append in appends {
     if whole is :read(seen) and seen.list == append.list and seen.values.has(append.value) {
       shown is :read(few) and few.values.has(append.value)
@@ -22,11 +22,25 @@ spec fn keeps_values(shown: Operation, whole: Operation, appends: Set<Append>) -
   }
 }
 
+spec fn is_true_to(long_reads: LongReads, transactions: [Transaction]) -> Bool {
+  every (place, appends), shown in long_reads {
+    history.operation_at(transactions, place) is some(whole)
+      and is_short_for(shown, whole)
+      and keeps_values(shown, whole, appends)
+  }
+}
+
+spec fn are_borne_out(kept: [Evidence], transactions: [Transaction], isolation: Isolation) -> Bool {
+  (kept.is_empty() or has_anomaly(transactions, isolation)) and every evidence in kept {
+    is_excerpt(evidence.example.transactions, transactions) and forbids(isolation, evidence.kind())
+  }
+}
+
 spec fn is_cut_at(
   shown: Transaction,
   original: Transaction,
   positions: [Int],
-  appends: Set<Append>,
+  appends: [Append],
 ) -> Bool {
   shown.id == original.id
     and shown.outcome == original.outcome
@@ -42,7 +56,7 @@ proof fn cut_is_true(
   shown: Transaction,
   original: Transaction,
   positions: List<Int>,
-  appends: Set<Append>,
+  appends: [Append],
   example: [Transaction],
 ) {
   require is_cut_at(shown, original, positions, appends), is_rising(positions)

@@ -154,7 +154,18 @@ spec fn State.run_matches(self, id: Text, pieces: [List<u8>], log: Log) -> Bool 
     and run.database == log.database
     and run.corrected_name is none
     and run.transaction_count == log.transactions.size
+    and @has_no_repeated_example(id)
     and every number: Int {
       if @examples.row((id, number)) is some(evidence) { log.bears_out(evidence, run.isolation) }
     }
+}
+
+spec fn State.has_no_repeated_example(self, id: Text) -> Bool {
+  every number: Int {
+    every other: Int {
+      if number < other and @examples.row((id, number)) is some(evidence) {
+        @examples.row((id, other))?.example != some(evidence.example)
+      }
+    }
+  }
 }

@@ -52,6 +52,7 @@ pub type Upload {
   claim @database == @log.database and @transaction_count == @log.transactions.size
   claim every evidence in @found.evidence { @log.bears_out(evidence, @isolation) }
   claim every evidence in @found.evidence { forbids(@isolation, evidence.kind()) }
+  claim analysis.has_no_repeat(@found.evidence)
 
 // `sent` is the same body as `bytes`.
 pub fn analyze(bytes: [u8], sent: http.Later<Log>, isolation: Isolation) -> Upload {

@@ -47,8 +47,20 @@ pub fn State.add_run(edit self, edit tx: Tx, upload: Upload) -> Text {
     @logs.insert((id, position), piece)
   }
 
-  for position, evidence in upload.found.evidence { @examples.insert((id, position + 1), evidence) }
+  for position, evidence in upload.found.evidence {
+    invariant every key: (Text, Int) {
+      @examples.row(key)
+        == if key.0 == id and 1 <= key.1 <= position {
+          some(upload.found.evidence[key.1 - 1])
+        } else {
+          old @examples.row(key)
+        }
+    }
 
+    @examples.insert((id, position + 1), evidence)
+  }
+
+  prove if (old self).has_no_stray_rows() { @has_no_repeated_example(id) }
   prove if (old self).has_no_stray_rows() { @run_matches(id, upload.pieces, upload.log) }
   id
 }
