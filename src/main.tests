@@ -1485,6 +1485,37 @@ test "in older data, a valid run beside an invalidated one can be renamed" {
   })
 }
 
+// ## Late retries
+
+test "a reply that's sent again after 25 hours, or after 13 days and a restart, is saved once" {
+  with_server(() => {
+    (tess, acme) = (tester(), join("acme"))
+    id = preview(tess, acme, upload(tess))
+    keyed = acme.client.with_header("idempotency-key", "k")
+    for (delay, restarts) in [(0s, false), (25h, false), (13 * day - 25h, true)] {
+      pass_time(delay, restarts)
+      expect reply(keyed, id).status() == 201
+    }
+
+    expect tess.get("/findings/{id}").int_at("replies.size") == 1
+  })
+}
+
+test "a rename that's sent again two days later doesn't undo a later one" {
+  with_server(() => {
+    tess = tester()
+    run = upload_mistyped(tess)
+    id = preview(tess, join("acme"), run)
+    keyed = tess.with_header("idempotency-key", "r")
+    expect rename(keyed, run, "AcmeDB 1.0").status() == 200
+    expect rename(tess, run, "AcmeDB 1.1").status() == 200
+    wait(2 * day)
+    expect rename(keyed, run, "AcmeDB 1.0").status() == 200
+    expect database_at(tess, "/runs/{run}") == "AcmeDB 1.1"
+    expect tess.get("/findings/{id}").int_at("revision") == 3
+  })
+}
+
 // ## Against a model
 //
 // The proofs stop short of the routes and their JSON. So this takes random steps on the server and
