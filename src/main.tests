@@ -1516,6 +1516,57 @@ test "a rename that's sent again two days later doesn't undo a later one" {
   })
 }
 
+// The writes that have never kept a key, and the one POST that saves nothing.
+const unkeyed_paths: List<Text> = ["/join", "/login", "/logout", "/password", "/check"]
+
+test "on every route that keeps keys, a repeat within 14 days gets the first answer and does nothing" {
+  (delay, restarts) = (each(25h, 7 * day, 14 * day), each(false, true))
+  with_server(() => {
+    (tess, acme) = (tester(), join("acme"))
+    (run, doomed) = (upload(tess), upload_other_log(tess))
+    (due, open) = (preview(tess, acme, run), preview(tess, acme, run))
+    (drafted, discarded) = (draft(tess, acme, run), draft(tess, acme, run))
+    wait(14 * day)
+    writes: List<(Text, Text, Text, Text)> = [
+      ("POST", "/findings/:id/replies", open, `{"revision":1,"text":"No."}`),
+      ("POST", "/findings/:id/publish", due, ""),
+      ("POST", "/findings/:id/preview", drafted, ""),
+      ("POST", "/findings", "", new_finding(acme.id, wording(run))),
+      ("PUT", "/findings/:id", open, wording(run, 2)),
+      ("DELETE", "/findings/:id", discarded, ""),
+      ("POST", "/runs", "", sample_log()),
+      ("POST", "/runs/:id/rename", run, `{"database":"First"}`),
+      ("POST", "/runs/:id/invalidate", doomed, `{"reason":"A bad client."}`),
+    ]
+    served = scenarios.served_routes()
+      .filter(((method, route)) => method != "GET" and not unkeyed_paths.has(route))
+    expect served.sorted() == writes.map(((method, route, _, _)) => (method, route)).sorted()
+
+    calls = writes.map(((method, route, id, body)) => {
+      client = if route.ends_with("replies") { acme.client } else { tess }
+      client.with_header("idempotency-key", "{method}{route}")
+        .new_request(method, route.replace(":id", id), body)
+    })
+
+    answers = calls.map(call => call.send())
+    expect answers.all(answer => answer.status() < 300)
+
+    // A repeat that was done again would undo these.
+    expect tess.put("/findings/{open}", wording(run)).status() == 200
+    expect rename(tess, run, "Second").status() == 200
+    paths: List<Text> = ["/runs", "/findings", "/findings/{open}"]
+    shown = paths.map(path => tess.get(path).body)
+
+    pass_time(delay, restarts)
+    for position, call in calls {
+      (repeat, first) = (call.send(), answers[position])
+      expect repeat.status() == first.status() and repeat.body == first.body
+    }
+
+    expect paths.map(path => tess.get(path).body) == shown
+  })
+}
+
 // ## Against a model
 //
 // The proofs stop short of the routes and their JSON. So this takes random steps on the server and
