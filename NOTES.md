@@ -54,6 +54,7 @@
   published too, with their revision's number. The earlier revisions themselves aren't published or
   kept, since they may say things that the tester has taken back.
 - Replies that were stored before a finding had a limit of 100 all stay, and count toward it.
+- An `Idempotency-Key` that an older release stored is still forgotten after a day.
 - A reply, a summary or a reason has up to 20,000 characters, a title or a database's name up to 200,
   and a list's name or a transaction's id up to 200 bytes.
 - A whole log is never shown to a vendor or the public, who get its SHA-256 and the excerpt.

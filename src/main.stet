@@ -16,6 +16,14 @@ import ./findings
 import ./runs
 import ./state { database, tester_role }
 
+const store_options = saved_state.Options {
+  // The extra hour is for a repeat that's sent just as the 14 days end.
+  idempotency_key_ttl: 14 * 24h + 1h,
+
+  // This counts all the keys that are kept, so it has to allow the usual 100,000 for each day.
+  max_idempotency_keys_per_caller: 15 * 100_000,
+}
+
 fn add_routes(edit router: http.Router<Text>) {
   accounts.add_routes(edit router)
   checks.add_routes(edit router)
@@ -36,7 +44,7 @@ fn main() {
 
   // Check the settings first, since opening the data may upgrade it, and that can't be undone.
   http_config.validate(host)
-  with saved_state.Store = saved_state_disk.open(database) {
+  with saved_state.Store = saved_state_disk.open(database, store_options) {
     accounts.appoint_tester()
     cores.each(config.core_count(port), _ => {
       http.serve(
