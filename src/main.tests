@@ -1191,6 +1191,7 @@ test "older runs and findings are serializable, and keep their evidence, revisio
     expect examples.int_at("examples.size") == 1
       and examples.json_at("examples.0.evidence") == evidence
     expect examples.text_at("examples.0.kind") == "write_skew"
+    expect not examples.contains("leads")
 
     for (id, revision, reply_by) in [
       (published, 1, "2027-03-15T09:00:00.123Z"),
@@ -1482,6 +1483,80 @@ test "in older data, a valid run beside an invalidated one can be renamed" {
 
     expect_conflict(rename(tess, first), "run_invalidated")
     expect rename(tess, second).text_at("database") == "AcmeDB 1.0"
+  })
+}
+
+// ## Leads
+
+// Uploads those transactions, and returns the run and its examples.
+fn examine(tess: TestClient, texts: [Text], level: Str = "serializable") -> (Reply, Reply) {
+  run = upload_at(tess, level, texts.map(text => text[..]))
+  (run, tess.get("/runs/{run.text_at("id")}/examples"))
+}
+
+test "a group whose cycle is too long to be an example is a lead" {
+  with_server(() => {
+    tess = tester()
+    for level in level_names[1..] {
+      (run, examples) = examine(tess, shorthand.stale_chain(150), level)
+      expect run.int_at("anomaly_count") == 1
+      expect examples.body
+        == `{"examples":[],"leads":[{"type":"group","transaction_count":150,"first":"T0","last":"T149"}]}`
+      pass_time(1s, restarts: true)
+      expect tess.get("/runs/{run.text_at("id")}/examples").body == examples.body
+    }
+
+    (allowed, nothing) = examine(tess, shorthand.stale_chain(150), "read_committed")
+    expect allowed.int_at("anomaly_count") == 0 and nothing.json_at("leads") == "[]"
+    (_, short) = examine(tess, shorthand.stale_chain(100))
+    expect short.int_at("examples.size") == 1 and short.json_at("leads") == "[]"
+  })
+}
+
+test "a committed read with a stray value is a lead, after the groups" {
+  with_server(() => {
+    tess = tester()
+    texts: List<Text> = ["x+1", "x=1,7,8", "unknown x=9"]
+    stray = `{"type":"stray_value","transaction":"T1","list":"x","value":7}`
+    (run, examples) = examine(tess, texts)
+    expect run.int_at("stray_value_count") == 2 and examples.json_at("leads") == "[{stray}]"
+
+    group = `{"type":"group","transaction_count":150,"first":"T3","last":"T152"}`
+    expect examine(tess, texts + shorthand.stale_chain(150)).1.json_at("leads")
+      == "[{group},{stray}]"
+
+    (_, many) = examine(tess, List.filled(11, Text("x=7")))
+    expect many.int_at("leads.size") == 10
+    for t in 0..10 { expect many.text_at("leads.{t}.transaction") == "T{t}" }
+  })
+}
+
+test "a group that only lost its example to the limit of 10 isn't a lead" {
+  with_server(() => {
+    skews = List.filled_by(22, t => "k{t}= k{t ^ 1}+1")
+    (run, examples) = examine(tester(), skews)
+    expect run.int_at("anomaly_count") == 11 and examples.int_at("examples.size") == 10
+    expect examples.json_at("leads") == "[]"
+  })
+}
+
+test "only the tester sees a lead, and she can't cite it" {
+  with_server(() => {
+    (tess, acme) = (tester(), join("acme"))
+    (run, examples) = examine(tess, ["x= y+1", "y= x+1", "secret=7"])
+    expect examples.text_at("leads.0.list") == "secret"
+    run_id = run.text_at("id")
+    expect_bad_field(tess.post("/findings", new_finding(acme.id, wording(run_id, 2))), "example")
+    expect acme.client.get("/runs/{run_id}/examples").status() == 403
+    expect anonymous().get("/runs/{run_id}/examples").status() == 401
+
+    id = preview(tess, acme, run_id)
+    wait(14 * day)
+    _ = publish(tess, id)
+    for path in ["/findings", "/findings/{id}", "/publications", "/publications/{id}"] {
+      shown = acme.client.get(path)
+      expect shown.contains(id) and not shown.contains("secret") and not shown.contains("leads")
+    }
   })
 }
 

@@ -23,6 +23,15 @@ pub fn parse(texts: [Str]) -> List<Transaction> {
 // The same, with a semicolon between transactions.
 pub fn parse_all(text: Str) -> List<Transaction> { parse(text.split(';').list()) }
 
+// Each transaction reads the one before's append, and the last misses the first one's. So they make
+// one cycle, of that many steps. Their lists' names begin with `prefix`.
+pub fn stale_chain(size: Size, prefix: Str = "k") -> List<Text> {
+  var texts = List.filled_by(size, t => "{prefix}{t}+1")
+  for t in 1..size { texts[t] = "{prefix}{t - 1}=1 {texts[t]}" }
+  texts[size - 1] += " {prefix}0="
+  texts
+}
+
 fn parse_operation(word: Str) -> Operation {
   if word.cut('+') is (list, some(value)) { return :append(Append { list, value: number(value) }) }
   (list, some(values)) = word.cut('=') else panic("an operation has a + or an =")
