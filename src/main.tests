@@ -1540,6 +1540,90 @@ test "a group that only lost its example to the limit of 10 isn't a lead" {
   })
 }
 
+// Transactions that all have to precede each other, and the levels at which they're a lead.
+data Knot { texts: List<Text>, lead_at: List<Text> }
+
+// Its lists' names begin with `k`.
+fn draw_knot(edit rng: random.Rng, k: Str) -> Knot {
+  size = 101 + rng.below(5)
+  var ring = List.filled_by(size, t => "{k}{t}+1 {k}{(t + 1) % size}=1")
+  (texts, lead_at): (List<Text>, [Str]) = match rng.below(7) {
+    0 => (shorthand.stale_chain(size, k), level_names[1..])
+    1 => (shorthand.stale_chain(2 + 98 * rng.below(2), k), [])
+    2 => (ring.map(text => text.replace("=1", "=")), level_names[2..])  // a long write skew
+    3 => {
+      ring[0] += " {k}a= {k}b+1"  // a short write skew
+      (ring + ["{k}b= {k}a+1"], level_names[..2])
+    }
+    4 => {
+      ring[0] += " {k}a+1 {k}b+1"  // a short read skew
+      (ring + ["{k}a=1 {k}b="], level_names[..1])
+    }
+    5 => {
+      ring[0] += " {k}a= {k}b+1"  // a second ring, which only a write skew ties to the first
+      var other = ring.map(text => text.replace(k, "{k}o"))
+      other[0] += " {k}b= {k}a+1"
+      (ring + other, level_names[..2])
+    }
+    else => (ring, level_names)
+  }
+
+  Knot { texts, lead_at: lead_at.map(level => copy level) }
+}
+
+test "whatever a log holds, and in any order, its leads are just what has no example to show it" {
+  set_time_limit(120s)
+  var rng = random.new(each(1..=6))
+  knots = List.filled_by(1 + rng.below(24), k => draw_knot(edit rng, "k{k}_"))
+
+  // Each transaction, and its knot. Some that are in none read a knot's list, and have stray
+  // values.
+  var log = List<(Text, Int?)>()
+  for k, knot in knots {
+    for text in knot.texts { log.push((text, k)) }
+    log.push(("k{k}_0=1 s+{k}", none))
+    log.push(("{["committed", "failed", "unknown"][rng.below(3)]} k{k}_1=1,{k + 2},99 s=-1", none))
+  }
+
+  rng.shuffle(edit log)
+  var members = Map<Int, List<Int>>(), strays = List<Text>()
+  for t, (text, knot) in log {
+    if knot is some(k) { members.get_or_insert(k, []).push(t) }
+    if not text.starts_with("committed") { continue }
+    for operation in shorthand.parse([text])[0].operations {
+      :read(seen) = operation else continue
+      value = seen.values.first_where(it => it != 1) else panic("it has a stray value")
+      strays.push(
+        json.object()
+          .put("type", "stray_value")
+          .put("transaction", "T{t}")
+          .put("list", seen.list)
+          .put("value", value)
+          .finish()
+      )
+    }
+  }
+
+  with_server(() => {
+    tess = tester()
+    for level in level_names {
+      groups = members.filter_map((k, ids) => {
+        if not knots[k].lead_at.has(level) { return none }
+        json.object()
+          .put("type", "group")
+          .put("transaction_count", ids.size)
+          .put("first", "T{ids[0]}")
+          .put("last", "T{ids[ids.size - 1]}")
+          .finish()
+      })
+
+      expected = groups.first_items(10) + strays.first_items(10)
+      expect examine(tess, log.map(it => it.0), level).1.json_at("leads")
+        == "[{expected.join(",")}]"
+    }
+  })
+}
+
 test "only the tester sees a lead, and she can't cite it" {
   with_server(() => {
     (tess, acme) = (tester(), join("acme"))
