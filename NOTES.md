@@ -34,6 +34,7 @@
     level, counts or examples. It changes no other run.
 14. A run never has the same evidence twice, unless it's from older data. Leaving out a repeat never
     costs a kind its only example.
+15. Nobody but the tester sees a lead, and no finding rests on one.
 
 ## Other rules that a user would notice
 - There's one tester: whoever `TESTER_NAME` last named. An earlier one is shut out until she's named
@@ -74,12 +75,15 @@
   that all have to precede each other, including those that got no example. A group counts once, if it
   holds a cycle that the level forbids. It may give several examples, so there can be more examples
   than the count.
+- A lead's group includes the transactions that are only tied in by cycles that the level allows. A group
+  isn't a lead if any forbidden cycle was found wholly inside it, even one that's
+  counted apart because one list shows it. An aborted read isn't a cycle.
 - Below `serializable`, a read's own appends are set aside before it's compared with other reads. So
   where reads disagree, a weaker level may count them differently, and even get a higher count.
 - Older runs and findings are `serializable`. Their logs aren't searched again, so they keep their
   examples.
 - An aborted read is evidence, as a cycle is. A value that a committed read has and nothing appended
-  isn't, since evidence has to pass on its own. It's counted in `stray_value_count`.
+  isn't, since evidence has to pass on its own. It's counted in `stray_value_count`, and may be a lead.
 - No level judges the order of a log, or of each client's transactions.
 - A query parameter with no name, as in `/check?=snapshot`, gets a 400 that has no `field`.
 - `POST /check` takes up to 2 MiB, and its answer is 200 whether or not the evidence passes.

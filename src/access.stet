@@ -1,4 +1,5 @@
-// Who may see which findings. Their tables are private, so routes get them only from here.
+// Who may see which findings and leads. Their tables are private, so routes get them only from
+// here.
 part of state
 
 // Who is asking. Only this module can make one, so a route can't ask as someone else.
@@ -173,4 +174,9 @@ pub fn State.publications(self, wanted: Wanted) -> store.Page<Dossier> {
 
   rows = @findings.all_by(it => it.published_at).reversed()
   @page_for(the_public(), rows, wanted)
+}
+
+// A run's leads, or none if it's from before there were any. Only the tester's routes have a Staff.
+pub fn State.leads_of(self, _tester: http.Staff<Text>, run_id: Str) -> List<Lead>? {
+  @leads.get(run_id)
 }

@@ -5,6 +5,7 @@ import ./checker { AbortedRead, Anomaly, Cycle, Evidence, Example, Kind, Step, i
 import ./cycles
 import ./excerpts { is_excerpt, is_rising, is_short_for, is_subsequence }
 import ./history { Append, Operation, Place, Read, Transaction }
+import ./leads { Lead }
 import ./levels { Isolation, forbids }
 import ./timelines
 
@@ -15,6 +16,7 @@ pub data Analysis {
   evidence: List<Evidence>,  // cycles from the shortest up, and then aborted reads
   anomaly_count: Int,        // includes those that didn't become evidence
   stray_value_count: Int,
+  leads: List<Lead>,
 }
 
 pub spec fn has_anomaly(transactions: [Transaction], isolation: Isolation) -> Bool {
@@ -38,13 +40,21 @@ pub fn analyze(transactions: [Transaction], isolation: Isolation = :serializable
 
   survey = timelines.survey(transactions, isolation)
   tangles = cycles.tangles(survey.timelines, isolation)
-  var found = cycles.short_cycles(tangles) + survey.contradictions
+  short = cycles.short_cycles(tangles)
+  var found = short + survey.contradictions
 
   // The shortest cycle may be one that a weaker level allows, so each of those has its own search.
   if not tangles.is_empty() or not survey.contradictions.is_empty() {
     for weaker in reverse Isolation.all[..Int(isolation)] {
       found.append(hidden_cycles(transactions, weaker, found))
     }
+  }
+
+  // It takes time to work out the groups, and there's no need if each tangle gave a cycle.
+  unexplained: List<List<Int>> = if short.size == tangles.size {
+    []
+  } else {
+    cycles.groups_without(survey.timelines, tangles, found)
   }
 
   found.sort_by(cycle => cycle.steps.size)
@@ -56,6 +66,7 @@ pub fn analyze(transactions: [Transaction], isolation: Isolation = :serializable
       + survey.contradictions.size
       + survey.aborted_reads.size,
     stray_value_count: survey.stray_value_count,
+    leads: leads.earliest(transactions, unexplained, survey.strays),
   }
 }
 

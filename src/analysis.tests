@@ -118,6 +118,17 @@ test "each kind gets up to 10 examples, and an anomaly gets just one" {
   expect judge(text, :read_committed) == ([], 0)
 }
 
+// ## Leads
+
+test "a group is no lead once the search finds a forbidden cycle that's wholly inside it" {
+  (text, is_lead) =
+    each([("", true), ("x+1 x=", false), ("x=1,2; x+1; x+2; x=2", true), ("x=1; failed x+1", true)])
+  var texts = shorthand.stale_chain(150)
+  texts[149] += " {text}"
+  analysis = analyze(parse_all(texts.join(";")))
+  expect analysis.leads.size == if is_lead { 1 } else { 0 }
+}
+
 // ## Against a model that tries every serial order
 
 fn is_serializable(waiting: [Transaction], lists: Lists = Map()) -> Bool {
@@ -200,6 +211,7 @@ fn compare_at(transactions: [Transaction], isolation: Isolation) -> List<Kind> {
   analysis = analyze(transactions, isolation)
   kinds = kinds_in(analysis)
   expect kinds.is_empty() == (analysis.anomaly_count == 0)
+  expect analysis.leads.is_empty()  // These logs have no long cycle or stray value.
   for level in Isolation.all[..=Int(isolation)] {
     expect kinds.any(kind => forbids(level, kind)) == holds_evidence(transactions, level)
   }

@@ -53,6 +53,23 @@ pub fn group_count(timelines: [Timeline], found: [Tangle]) -> Int {
   ).size
 }
 
+// Those of the same groups that hold none of the `known` cycles. Each has the positions of its
+// transactions, in rising order.
+pub fn groups_without(timelines: [Timeline], found: [Tangle], known: [Cycle]) -> List<List<Int>> {
+  labels = precedence.knots(timelines, :serializable).by_transaction()
+  var wanted =
+    Set.of(found.map(tangle => labels.get(tangle.timelines[0].events[0].place.transaction)))
+  for cycle in known {
+    label = labels.get(cycle.steps[0].before.transaction)
+    if cycle.steps.all(step => labels.get(step.after.transaction) == label) {
+      _ = wanted.swap_remove(label)
+    }
+  }
+
+  members = labels.filter_map((t, label) => if wanted.has(label) { t } else { none })
+  members.sorted().group_by(t => labels.get(t)).values()
+}
+
 pub fn Tangle.has_any(self, transactions: Set<Int>) -> Bool {
   @spots.any((point, _) => transactions.has(point.transaction))
 }

@@ -56,6 +56,11 @@ pub fn Knots.label(self, point: Point) -> u32? {
   if @sizes.get(label) == 1 { none } else { label }
 }
 
+// The knot of each transaction whose commit is on a cycle.
+pub fn Knots.by_transaction(self) -> Map<Int, u32> {
+  Map.of_pairs(@nodes.filter_map((point, _) => (point.transaction, try @label(point.commit()))))
+}
+
 // A graph that has a path from one point to another if it has to precede it.
 data Order {
   isolation: Isolation,

@@ -5,6 +5,7 @@ import server/http { Created, Reply, Request, Response, Staff }
 import server/verbs { Verbs }
 import ./checker { Example, Kind }
 import ./explanation
+import ./leads { Lead }
 import ./levels { Isolation, Promised }
 import ./lifecycle { Prose, Title }
 import ./paging { Page, Wanted }
@@ -16,7 +17,7 @@ import ./uploads
 const large_log = http.Options { max_body: 32 << 20, memory: 1 << 30, cpu: 10s, time_limit: 120s }
 
 pub fn add_routes(edit router: http.Router<Text>) {
-  // Only the tester may see a run, its log or its examples.
+  // Only the tester may see a run, its log, its examples or its leads.
   claim before http.Router.adds(_, route, _) { route.entry is :staff }
 
   router.read("GET /runs", list)
@@ -95,9 +96,9 @@ fn download(_: Staff<Text>, request: Request, id: Str) -> Response {
 }
 
 data ExampleView { number: Int, kind: Kind, evidence: Example, explanation: List<Text> }
-data Examples is Json { examples: List<ExampleView> }
+data Examples is Json { examples: List<ExampleView>, leads: List<Lead>? }
 
-fn list_examples(_: Staff<Text>, request: Request, id: Str) -> Examples {
+fn list_examples(tester: Staff<Text>, request: Request, id: Str) -> Examples {
   database.read(request, state => {
     isolation = error.found(state.runs.get(id)).isolation
     Examples {
@@ -110,6 +111,7 @@ fn list_examples(_: Staff<Text>, request: Request, id: Str) -> Examples {
           evidence: evidence.example,
           explanation: explanation.sentences(evidence, isolation),
         }),
+      leads: state.leads_of(tester, id),
     }
   })
 }

@@ -7,6 +7,7 @@ import server/http
 import server/saved_state { Tx }
 import server/store
 import ./checker { Evidence }
+import ./leads { Lead }
 import ./levels { Isolation, forbids }
 import ./lifecycle { Content, Finding, Prose, Refusal, Stage, Title, Vendor, VendorReply }
 import ./paging { Wanted }
@@ -65,7 +66,8 @@ pub type ReplyKey = (Text, Int, Text)
 pub type State {
   pub runs: store.Table<Text, Run, store.InMemory, RunIndexes> = store.Table(),
   pub logs: store.Table<(Text, Int), List<u8>, store.OnDisk> = store.Table(),  // by run and piece
-  pub examples: store.Table<(Text, Int), Evidence> = store.Table(),            // by run and number
+  pub examples: store.Table<(Text, Int), Evidence> = store.Table(),  // by run and number
+  leads: store.Table<Text, List<Lead>> = store.Table(),  // by run, and older runs have no row
   findings: store.Table<Text, Finding, store.InMemory, FindingIndexes> = store.Table(),
 
   // On disk, since the store refuses to add a row to memory that others have filled.
@@ -81,7 +83,7 @@ pub State is saved_state.Stored {
 
   fn rules(before: State, after: State, edit tx: Tx) {
     // A new table won't compile until it's listed here.
-    State { runs, logs, examples, findings, replies } = after
+    State { runs, logs, examples, leads: run_leads, findings, replies } = after
     is_tester = tx.role >= tester_role
 
     only_tester = runs.all_changes(before.runs, (_, _, _) => is_tester)
@@ -91,8 +93,11 @@ pub State is saved_state.Stored {
 
     fixed = logs.all_changes(before.logs, ((id, _), _, _) => after.is_new_run(before, id))
       and examples.all_changes(before.examples, ((id, _), _, _) => after.is_new_run(before, id))
-    kept_fixed =
-      tx.keeps_rule("a log and its examples come with their run, and never change", fixed)
+      and run_leads.all_changes(before.leads, (id, _, _) => after.is_new_run(before, id))
+    kept_fixed = tx.keeps_rule(
+      "a log, its examples and its leads come with their run, and never change",
+      fixed,
+    )
     proved require kept_fixed
 
     intact = runs.all_changes(before.runs, (_, was, now) => is_renamed_or_invalidated(was, now))

@@ -188,6 +188,7 @@ test "a run only changes by being renamed, or invalidated, which is final" {
   )
   expect not allows(state, "tess", after => after.examples.remove(("run", 2)))
   expect not allows(state, "tess", after => after.logs.put(("run", 0), []))
+  expect not allows(state, "tess", after => after.leads.put("run", []))
 
   set_invalidation(edit state, invalidation)
   expect not allows(state, "tess", after => set_invalidation(edit after, none))

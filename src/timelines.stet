@@ -18,11 +18,15 @@ pub data Event { place: Place, kind: EventKind, rank: Int }
 // The events are in order of rank.
 pub data Timeline { events: List<Event>, longest_read: Place }
 
+// A committed read, and the first of its values that nothing appended.
+pub data Stray { read: Place, value: Int }
+
 pub data Survey {
   timelines: List<Timeline> = [],
   aborted_reads: List<AbortedRead> = [],
   contradictions: List<Cycle> = [],  // cycles that one list shows by itself
   stray_value_count: Int = 0,        // how often a committed read had a value that nothing appended
+  strays: List<Stray> = [],
 }
 
 // The step from one event to a later one, if the checker would take it as a single step.
@@ -138,7 +142,7 @@ fn Survey.screen(
   list: ListLog,
   seen: Sighting,
 ) -> Sighting? {
-  var kept = Set<Int>(), aborted: Place? = none, repeated: Place? = none
+  var kept = Set<Int>(), aborted: Place? = none, repeated: Place? = none, stray: Int? = none
   for value in seen.values {
     if list.appends.get(value) is some(append) {
       if transactions[append.transaction].outcome == :failed {
@@ -150,9 +154,11 @@ fn Survey.screen(
       }
     } else {
       @stray_value_count += 1
+      if stray is none { stray = value }
     }
   }
 
+  if stray is some(value) { @strays.push(Stray { read: seen.place, value }) }
   if aborted is some(append) {
     @aborted_reads.push(AbortedRead { append, read: seen.place })
   }

@@ -34,6 +34,7 @@ pub fn State.add_run(edit self, edit tx: Tx, upload: Upload) -> Text {
     isolation: upload.isolation,
   })
 
+  @leads.insert(id, upload.found.leads)
   for position, piece in upload.pieces {
     invariant every key: (Text, Int) {
       @logs.row(key)

@@ -50,10 +50,25 @@ fn repeated_aborted_reads() -> List<Text> {
   ]
 }
 
+// One cycle, through as many transactions as a log has room for. Only its last read is stale.
+fn very_stale_read() -> List<Text> {
+  size = 200_000
+  List.filled_by(size, t => {
+    var operations: List<Text> = [append("k{t}", 1)]
+    if t > 0 { operations.push(read_of("k{t - 1}", [1])) }
+    if t == size - 1 { operations.push(read_of("k0", [])) }
+    committed("T{t}", operations)
+  })
+}
+
+fn upload(api: web.Client, transactions: [Text], level: Str) -> Run {
+  log = `{"database":"ExampleDB","transactions":[` + transactions.join(",") + "]\}"
+  api.post("/runs?isolation={level}", :bytes("application/json", log.bytes)).parse_json<Run>()
+}
+
 // Returns the run's count, and each example's kind followed by the ids of its transactions.
 fn judge(api: web.Client, transactions: [Text], level: Str) -> (Int, List<Text>) {
-  log = `{"database":"ExampleDB","transactions":[` + transactions.join(",") + "]\}"
-  run = api.post("/runs?isolation={level}", :bytes("application/json", log.bytes)).parse_json<Run>()
+  run = upload(api, transactions, level)
   examples = api.get("/runs/{run.id}/examples").json()
   shown = examples.at("examples").items().map(example => {
     ids = example.at("evidence").at("transactions").items().map(it => copy it.at("id").text())
@@ -83,6 +98,12 @@ fn main() {
   }
 
   if Clock.monotonic() - started > 30s { panic("the search was slow") }
+
+  stale = upload(api, very_stale_read(), "snapshot")
+  leads = api.get("/runs/{stale.id}/examples").json().at("leads").json()
+  if leads != `[{"type":"group","transaction_count":200000,"first":"T0","last":"T199999"}]` {
+    panic("the stale read's group isn't the one lead")
+  }
 
   if exec.stop(server, :term, 10s) is not :exited(0) { panic("the server didn't stop cleanly") }
 }
