@@ -1,11 +1,5 @@
 # Notes
 
-## Open questions
-- Should a rename ever reach a finding that's already published? The ticket on renaming says that findings
-  take the corrected name, but rules 4 and 5 say that a publication is what its vendor had time to
-  answer, and never changes. So for now a publication keeps its name. To publish under the corrected
-  one, the tester drafts another finding from the same run.
-
 ## What must always hold
 1. No database is accused wrongly. Evidence passes at a level only if no database that keeps that
    level could have given those results, whichever unknown transactions took effect. Every finding's
@@ -31,7 +25,8 @@
     allows. The order of appends that no other transaction read is never guessed.
 12. Only the tester can rename a run.
 13. Renaming never changes a run's log, which still downloads byte for byte, or its SHA-256, upload time,
-    level, counts or examples. It changes no other run.
+    level, counts, examples or leads. It changes no other run, and never reaches a published or retracted
+    finding.
 14. A run never has the same evidence twice, unless it's from older data. Leaving out a repeat never
     costs a kind its only example.
 15. Nobody but the tester sees a lead, and no finding rests on one.
@@ -66,6 +61,7 @@
   of another valid run of the log. The earlier invalidation keeps its reason and time.
 - An invalidation saves its reason with each run of the log, and one change may write 64 MiB. So with
   hundreds of uploads of one log, the longest reasons may be refused. A shorter one then works.
+- To publish under a corrected name what's already published, the tester drafts another finding.
 - A rename saves each of the run's drafts and previews again, within the same 64 MiB. So it gets 413, and
   changes nothing, if the run has over about 800 of them with the longest summaries.
 - A run gets up to 10 examples of each kind: cycles from the shortest up, and then aborted reads. A
