@@ -141,8 +141,18 @@ fn State.page_for<O: store.Order<Text, Finding, store.InMemory>>(
   ) returned page and page == result
   claim every shown in result.items { not is_hidden(shown.finding, viewer) and @has_stored(shown) }
 
+  prove every id: Text {
+    if rows.plan.rows.get(id) is some(finding) { @findings.row(id) == some(finding) }
+  }
+
   rows.page(wanted.from, wanted.limit, (id, finding) => {
     claim if is_listed(finding, viewer) { result is not none }
+    claim if result is some(shown) {
+      shown.id == id
+        and shown.finding == finding
+        and not is_hidden(finding, viewer)
+        and @has_own_run(shown)
+    }
 
     @reveal_to(viewer, id, finding)
   })
