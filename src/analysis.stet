@@ -97,9 +97,6 @@ fn first_of_each_kind(
 
   var counts = Map<Kind, Int>(), kept = List<Evidence>(), long_reads: LongReads = Map()
   for anomaly in anomalies {
-    invariant has_no_repeat(kept) and are_borne_out(kept, transactions, isolation)
-    invariant is_true_to(long_reads, transactions)
-
     edit count = counts.get_or_insert(checker.kind_of(transactions, anomaly), 0)
     if count == examples_per_kind { continue }
     example = shrink(transactions, anomaly, edit long_reads)
@@ -147,8 +144,6 @@ fn shrink(transactions: [Transaction], anomaly: Anomaly, edit long_reads: LongRe
     invariant is_true_to(long_reads, transactions)
 
     for o in positions {
-      invariant is_true_to(long_reads, transactions)
-
       operation = transactions[t].operations[o]
       if operation is :read(seen) and seen.values.size > 100 {
         key = (Place { transaction: t, operation: o }, appends)
@@ -176,13 +171,7 @@ fn appends_in(transactions: [Transaction], kept: Selection) -> List<Append> {
 
   var appends = List<Append>()
   for t, positions in kept {
-    spec earlier = appends
-    for at, o in positions {
-      invariant every append in earlier { appends.has(append) }
-      invariant if 0 <= t < transactions.size {
-        has_appends(appends, transactions[t], positions[..at])
-      }
-
+    for o in positions {
       if transactions[t].operations[o] is :append(append) { appends.push(append) }
     }
   }

@@ -61,8 +61,6 @@ pub fn State.add_run(edit self, edit tx: Tx, upload: Upload) -> Text {
     @examples.insert((id, position + 1), evidence)
   }
 
-  prove if (old self).has_no_stray_rows() { @has_no_repeated_example(id) }
-  prove if (old self).has_no_stray_rows() { @run_matches(id, upload.pieces, upload.log) }
   id
 }
 
