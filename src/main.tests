@@ -676,6 +676,32 @@ test "a revision's first two replies are taken when the store is full, whatever 
   })
 }
 
+test "the tester can't add to the memory that's kept for vendors, and can still do the rest" {
+  with_server(() => {
+    (tess, acme) = (tester(), join("acme"))
+    run = upload(tess)
+    due = preview(tess, acme, run)
+    wait(14 * day)
+    keyed = tess.with_header("idempotency-key", "k")
+    id = draft(keyed, acme, run)
+
+    runtime.simulate_memory_shortage(true)
+    for refused in [
+      tess.post("/runs", sample_log()),
+      tess.post("/findings", new_finding(acme.id, wording(run))),
+      tess.put("/findings/{id}", wording(run, 2)),
+      tess.post("/findings/{id}/preview", ""),
+      rename(tess, run),
+    ] {
+      expect refused.status() == 507 and refused.text_at("error") == "memory"
+    }
+
+    expect draft(keyed, acme, run) == id and listed(tess, "/findings") == [id, due]
+    expect publish(tess, due).status() == 200 and invalidate(tess, run).status() == 200
+    expect tess.delete("/findings/{id}").status() == 204 and tester().get("/runs").status() == 200
+  })
+}
+
 // ## Publication
 
 fn publish(tess: TestClient, id: Str) -> Reply { tess.post("/findings/{id}/publish", "") }
