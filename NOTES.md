@@ -72,8 +72,8 @@
   holds a cycle that the level forbids. It may give several examples, so there can be more examples
   than the count.
 - A lead's group includes the transactions that are only tied in by cycles that the level allows. A group
-  isn't a lead if any forbidden cycle was found wholly inside it, even one that's
-  counted apart because one list shows it. An aborted read isn't a cycle.
+  isn't a lead if any forbidden cycle was found wholly inside it, even one that's counted apart because one
+  list shows it.
 - Below `serializable`, a read's own appends are set aside before it's compared with other reads. So
   where reads disagree, a weaker level may count them differently, and even get a higher count.
 - Older runs and findings are `serializable`. Their logs aren't searched again, so they keep their

@@ -53,6 +53,7 @@ fn join(_: Anyone<NoLimit>, request: Request) -> Response {
 }
 
 fn log_in(_: Anyone<NoLimit>, request: Request) -> Response {
+  // A name that can't be read gets the same refusal as it does from /join.
   name = account.text_in(request, "name") catch _ {
     fail error.with_field(error.bad_request(code: "bad_name"), "name")
   }
