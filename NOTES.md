@@ -2,34 +2,32 @@
 
 ## What must always hold
 1. No database is accused wrongly. Evidence passes at a level only if no database that keeps that
-   level could have given those results, whichever unknown transactions took effect. Every finding's
-   evidence passes on its own at the level that's shown with it, and is a true excerpt of its run's log.
-2. A transaction with an unknown outcome is never assumed to have failed, or shown as failed.
-3. Until a finding is published, only the tester and, once its preview opens, its own vendor can
-   see it.
-4. A vendor gets the whole reply period for exactly what's published, including its level and its
-   database's name. Changed evidence restarts it. Their list has each of their previews, and the dates
+   level could have given those results. A transaction with an unknown outcome is never assumed to have
+   failed, or shown as failed.
+2. Every finding's evidence passes on its own at the level that's shown with it, and is a true excerpt
+   of its run's log. No finding rests on a lead.
+3. A run's examples and `anomaly_count` have only what its level forbids. It never has the same evidence
+   twice, unless it's from older data.
+4. Milder anomalies don't hide worse ones. For the run's level and each weaker one, if the log holds
+   evidence of a kind that's forbidden there, so do the examples, as far as the search's limited work
+   allows. Leaving out a repeat never costs a kind its only example. The order of appends that no other
+   transaction read is never guessed.
+5. Only the tester changes a run, and only by renaming or invalidating it. Its log, which downloads byte
+   for byte, and its SHA-256, upload time, level, counts, examples and leads never change.
+6. Until a finding is published, only the tester and, once its preview opens, its own vendor can
+   see it. Nobody but the tester sees a whole log or a lead.
+7. A vendor gets the whole reply period for exactly what's published, so any change to its evidence,
+   level, wording or database's name restarts it. Their list has each of their previews, and the dates
    that are shown are the true ones.
-5. A finding is published with its evidence and every reply, and none of them changes afterward.
-   A reply is shown with the revision that it answered, and new content always gets a new number.
-6. No finding stands on an invalidated run. It can't be published, and if it already was, it's
-   shown as retracted.
-7. When the tester invalidates a run, every published finding from the same log is retracted at once,
-   whatever its level, and nothing more is published from it. Runs of other logs are untouched.
 8. A vendor can always answer the revision that would be published, twice, however full others have
-   made the store. No reply that was taken is lost. README.md lists what can still stop one.
-9. Replies alone can't make a report unreadable, for a finding of up to 200 revisions.
-10. A run's level never changes, and its examples and `anomaly_count` have only what that level forbids.
-11. Milder anomalies don't hide worse ones. For the run's level and each weaker one, if the log holds
-    evidence of a kind that's forbidden there, so do the examples, as far as the search's limited work
-    allows. The order of appends that no other transaction read is never guessed.
-12. Only the tester can rename a run.
-13. Renaming never changes a run's log, which still downloads byte for byte, or its SHA-256, upload time,
-    level, counts, examples or leads. It changes no other run, and never reaches a published or retracted
-    finding.
-14. A run never has the same evidence twice, unless it's from older data. Leaving out a repeat never
-    costs a kind its only example.
-15. Nobody but the tester sees a lead, and no finding rests on one.
+   made the store. README.md lists what can still stop a reply.
+9. A finding is published with its evidence and every reply that was taken, and none of them changes
+   afterward, even by a rename. A reply is shown with the revision that it answered, and new content
+   always gets a new number.
+10. Replies alone can't make a report unreadable, for a finding of up to 200 revisions.
+11. No finding stands on an invalidated log. When the tester invalidates a run, every publication from
+    the same log, and from no other, is shown as retracted at once, whatever its level. Nothing more is
+    published from that log.
 
 ## Other rules that a user would notice
 - There's one tester: whoever `TESTER_NAME` last named. An earlier one is shut out until she's named
@@ -40,8 +38,6 @@
 - A finding needs a vendor's account, and a vendor's password can't be reset.
 - A finding's vendor can't be changed, and once its preview opens it can't be withdrawn or deleted.
   The tester can leave it unpublished.
-- The reply period is 14 days, and nobody can shorten it. A new title, summary or name for the
-  database restarts it, as new evidence does.
 - A finding's id shows when it was drafted, and `revision` counts the changes to its draft too, including
   each new name that its run is given.
 - Nothing is published automatically, and nobody is notified of a preview or a change. The tester
@@ -49,16 +45,13 @@
 - Replies are taken until publication, even after the 14 days. Those to earlier revisions are
   published too, with their revision's number. The earlier revisions themselves aren't published or
   kept, since they may say things that the tester has taken back.
-- Replies that were stored before a finding had a limit of 100 all stay, and count toward it.
-- An `Idempotency-Key` that an older release stored is still forgotten after a day.
 - A reply, a summary or a reason has up to 20,000 characters, a title or a database's name up to 200,
   and a list's name or a transaction's id up to 200 bytes.
-- A whole log is never shown to a vendor or the public, who get its SHA-256 and the excerpt.
 - A retracted finding stays public, with its evidence, its replies and the reason. An unpublished one
   on an invalidated run can go on with evidence from another run.
-- Starting the server invalidates nothing. Older data may have a valid run beside an invalidated one of
-  the same log. It can be cited and published until the tester invalidates it, by its own id or that
-  of another valid run of the log. The earlier invalidation keeps its reason and time.
+- Older data may have a valid run beside an invalidated one of the same log. It can be cited and
+  published until the tester invalidates it, by its own id or that of another valid run of the log.
+  The earlier invalidation keeps its reason and time.
 - An invalidation saves its reason with each run of the log, and one change may write 64 MiB. So with
   hundreds of uploads of one log, the longest reasons may be refused. A shorter one then works.
 - To publish under a corrected name what's already published, the tester drafts another finding.
@@ -76,8 +69,6 @@
   list shows it.
 - Below `serializable`, a read's own appends are set aside before it's compared with other reads. So
   where reads disagree, a weaker level may count them differently, and even get a higher count.
-- Older runs and findings are `serializable`. Their logs aren't searched again, so they keep their
-  examples.
 - An aborted read is evidence, as a cycle is. A value that a committed read has and nothing appended
   isn't, since evidence has to pass on its own. It's counted in `stray_value_count`, and may be a lead.
 - No level judges the order of a log, or of each client's transactions.
