@@ -16,6 +16,12 @@ import server/two_worlds
 import server/verbs { Verbs }
 import ./shorthand
 import ./state { Invalidation }
+import ./scenes/steps {
+  Account, database_at, draft, examples_of, expect_bad_field, expect_conflict, fill_revision,
+  invalidate, join, level_names, listed, listed_in_pages, log_in, mistyped_log, new_finding,
+  other_log, pass_time, preview, publish, rename, replies_in, reply, sample_log, send_log,
+  send_password, start_with_tester, tester, unknown_levels, upload, wording, write_skew,
+}
 
 with scenarios
 
@@ -23,15 +29,9 @@ const tester_settings: [Str] = ["TESTER_NAME=tess", "TESTER_PASSWORD=tess passwo
 
 fn with_server(scene: fn()) { scenarios.run(main, settings: tester_settings, scene) }
 
-fn enter(path: Str, name: Str) -> TestClient {
-  as_user(name).with_login(anonymous().post(path, "name={name}&password={name}+password", :form))
-}
-
-fn tester() -> TestClient { enter("/login", "tess") }
-
 test "a new password takes the old one, and ends other sessions" {
   with_server(() => {
-    (acme, leaver) = (enter("/join", "acme"), enter("/login", "acme"))
+    (acme, leaver) = (join("acme").client, log_in("acme"))
     change = `{"old_password":"acme password","new_password":"something better"}`
     expect acme.post("/password", change.replace("acme", "guessed")).status() == 403
     expect acme.with_login(acme.post("/password", change)).get("/findings").status() == 200
@@ -45,9 +45,9 @@ test "only the tester uploads a log" {
   with_server(() => {
     log = shorthand.log(["x+1", "x=1"])
     expect anonymous().post("/runs", log).status() == 401
-    expect enter("/join", "acme").post("/runs", log).status() == 403
+    expect join("acme").client.post("/runs", log).status() == 403
 
-    run = tester().post("/runs", log)
+    run = send_log(tester(), log)
     expect run.status() == 201 and run.int_at("transaction_count") == 2
     expect run.text_at("log_sha256") == codec.hex(sha256.sha256(log))
   })
@@ -65,13 +65,11 @@ test "a log that can't be reasoned about is refused, with the place of the mista
       (`"id":"T1"`, `"id":"T1","retried":true`, "transactions[1].retried"),
       (`"id":"T1"`, `"id":"T1","outcome":"unknown"`, "transactions[1].outcome"),
     ] {
-      refused = tess.post("/runs", log.replace(right, wrong))
+      refused = send_log(tess, log.replace(right, wrong))
       expect refused.status() == 400 and refused.text_at("field") == field
     }
 
-    for body in ["", "\u{feff}{log}", "{log}{log}"] {
-      expect tess.post("/runs", body).status() == 400
-    }
+    for body in ["", "\u{feff}{log}", "{log}{log}"] { expect send_log(tess, body).status() == 400 }
 
     expect tess.get("/runs").int_at("items.size") == 0
   })
@@ -80,7 +78,7 @@ test "a log that can't be reasoned about is refused, with the place of the mista
 test "a value may be written as a float, if it's whole" {
   with_server(() => {
     log = shorthand.log(["failed x+7", "x=7"]).replace(`"value":7`, `"value":7.0`)
-    expect tester().post("/runs", log).int_at("example_count") == 1
+    expect send_log(tester(), log).int_at("example_count") == 1
   })
 }
 
@@ -88,7 +86,7 @@ test "a run's log and examples outlast a power failure" {
   with_server(() => {
     tess = tester()
     log = shorthand.log(["z+1 z=1,7", "x= z=1 y+1", "y= x+1"])
-    id = tess.post("/runs", log).text_at("id")
+    id = upload(tess, log)
     power_loss()
     start([])
 
@@ -106,7 +104,7 @@ test "a run's log and examples outlast a power failure" {
 test "runs are listed in pages, newest first" {
   with_server(() => {
     tess = tester()
-    for name in ["a", "b", "c"] { _ = tess.post("/runs", shorthand.log([], name)) }
+    for name in ["a", "b", "c"] { _ = send_log(tess, shorthand.log([], name)) }
     first = tess.get("/runs?limit=2")
     expect first.text_at("items.0.database") == "c" and first.int_at("items.size") == 2
     rest = tess.get("/runs?from={first.text_at("next")}")
@@ -115,17 +113,6 @@ test "runs are listed in pages, newest first" {
 }
 
 // ## The checker
-
-const write_skew = `
-  {"transactions": [
-    {"id": "A", "outcome": "committed", "operations": [
-      {"type": "read", "list": "x", "values": []}, {"type": "append", "list": "y", "value": 1}]},
-    {"id": "B", "outcome": "committed", "operations": [
-      {"type": "read", "list": "y", "values": []}, {"type": "append", "list": "x", "value": 2}]}],
-   "anomaly": {"type": "cycle", "steps": [
-    {"before": {"transaction": 0, "operation": 0}, "after": {"transaction": 1, "operation": 1}},
-    {"before": {"transaction": 1, "operation": 0}, "after": {"transaction": 0, "operation": 1}}]}}
-  `
 
 test "anyone can have an example checked and explained" {
   with_server(() => {
@@ -163,8 +150,6 @@ test "evidence doesn't pass at a level that allows its kind" {
   })
 }
 
-const unknown_levels: [Str] = ["strict", "", "Snapshot", "1", "snapshot&isolation=serializable"]
-
 test "evidence isn't checked at an unknown level" {
   with_server(() => {
     for level in unknown_levels {
@@ -175,38 +160,6 @@ test "evidence isn't checked at an unknown level" {
 }
 
 // ## Drafts
-
-data Account { client: TestClient, id: Text }
-
-fn join(name: Str) -> Account {
-  joined = anonymous().post("/join", "name={name}&password={name}+password", :form)
-  Account { client: as_user(name).with_login(joined), id: joined.text_at("id") }
-}
-
-// Its first example is a cycle, and its second is an aborted read.
-fn sample_log(database_name: Str = "ExampleDB 1.0") -> Text {
-  shorthand.log(["x= y+1", "y= x+1", "failed z+1", "z=1"], database_name)
-}
-
-fn upload(tess: TestClient, database_name: Str = "ExampleDB 1.0") -> Text {
-  tess.post("/runs", sample_log(database_name)).text_at("id")
-}
-
-fn wording(run: Str, example: Int = 1, title: Str = "Write skew") -> Text {
-  json.object()
-    .put("title", title)
-    .put("summary", "It isn't serializable.")
-    .put("run", run)
-    .put("example", example)
-    .finish()
-}
-
-fn new_finding(vendor_id: Str, words: Str) -> Text { "\{\"vendor\":\"{vendor_id}\",{words[1..]}" }
-
-// Returns the finding's id.
-fn draft(tess: TestClient, vendor: Account, run: Str, title: Str = "Write skew") -> Text {
-  tess.post("/findings", new_finding(vendor.id, wording(run, 1, title))).text_at("id")
-}
 
 test "the tester drafts, revises and discards a finding" {
   with_server(() => {
@@ -228,9 +181,9 @@ test "the tester drafts, revises and discards a finding" {
 test "a finding needs a vendor, and evidence that the service found" {
   with_server(() => {
     (tess, acme) = (tester(), join("acme"))
-    own_id = anonymous().post("/login", "name=tess&password=tess+password", :form).text_at("id")
+    own_id = send_password("/login", "tess").text_at("id")
     run = upload(tess)
-    clean_run = tess.post("/runs", shorthand.log(["x+1", "x=1"])).text_at("id")
+    clean_run = upload(tess, shorthand.log(["x+1", "x=1"]))
     for (body, field) in [
       (new_finding("acme", wording(run)), "vendor"),
       (new_finding(own_id, wording(run)), "vendor"),
@@ -246,19 +199,6 @@ test "a finding needs a vendor, and evidence that the service found" {
 
 // ## Previews
 
-fn preview(tess: TestClient, vendor: Account, run: Str, title: Str = "Write skew") -> Text {
-  tess.post("/findings/{draft(tess, vendor, run, title)}/preview", "").text_at("id")
-}
-
-fn expect_conflict(reply: Reply, code: Str) {
-  expect reply.status() == 409 and reply.text_at("error") == code
-}
-
-fn listed(client: TestClient, path: Str) -> List<Text> {
-  page = client.get(path)
-  List.filled_by(page.int_at("items.size"), position => page.text_at("items.{position}.id"))
-}
-
 test "a vendor sees their own previews, and no draft, run or other vendor's finding" {
   with_server(() => {
     (tess, acme, bolt) = (tester(), join("acme"), join("bolt"))
@@ -273,19 +213,6 @@ test "a vendor sees their own previews, and no draft, run or other vendor's find
     expect acme.client.get("/runs/{run}/log").status() == 403
     expect anonymous().get("/findings/{own}").status() == 401
   })
-}
-
-// The ids on every page of a list.
-fn listed_in_pages(client: TestClient, path: Str, limit: Int) -> List<Text> {
-  var ids = List<Text>(), from = ""
-  loop {
-    page = client.get("{path}?limit={limit}&from={from}")
-    size = page.int_at("items.size")
-    for position in 0..size { ids.push(page.text_at("items.{position}.id")) }
-    if page.json_at("next") == "null" { return ids }
-    expect size == limit
-    from = page.text_at("next")
-  }
 }
 
 test "each finding is on exactly one page of each list that it belongs in" {
@@ -383,10 +310,6 @@ test "a vendor can't tell that there's a draft about them" {
 
 // ## Replacing the tester
 
-fn start_with_tester(name: Str) {
-  start(["TESTER_NAME={name}", "TESTER_PASSWORD={name} password"])
-}
-
 test "a tester who has been replaced can't read an embargoed finding, or invalidate its run" {
   with_server(() => {
     tess = tester()
@@ -394,7 +317,7 @@ test "a tester who has been replaced can't read an embargoed finding, or invalid
     id = preview(tess, join("acme"), run)
 
     start_with_tester("tina")
-    expect enter("/login", "tina").get("/findings/{id}").status() == 200
+    expect log_in("tina").get("/findings/{id}").status() == 200
     expect tess.get("/findings/{id}").status() == 401
     expect invalidate(tess, run).status() == 401
   })
@@ -422,7 +345,7 @@ test "after any starts, only the last tester to be named gets in, by a session o
       if name != "" { current = name }
 
       for other in tester_names {
-        login = anonymous().post("/login", "name={other}&password={other}+password", :form)
+        login = send_password("/login", other)
         expect (login.status() == 200) == (other == current)
         if other == current { sessions.push((other, as_user(other).with_login(login))) }
       }
@@ -442,7 +365,7 @@ test "a full disk doesn't keep the server from starting with the same tester" {
   with_server(() => {
     tess = tester()
     start_with_tester("tina")
-    tina = enter("/login", "tina")
+    tina = log_in("tina")
     set_disk_fault(:full)
     start([])
     expect tina.get("/runs").status() == 200 and tess.get("/runs").status() == 401
@@ -450,16 +373,6 @@ test "a full disk doesn't keep the server from starting with the same tester" {
 }
 
 // ## Replies
-
-fn reply(
-  client: TestClient,
-  id: Str,
-  revision: Int = 1,
-  text: Str = "We can confirm it.",
-) -> Reply {
-  body = json.object().put("revision", revision).put("text", text).finish()
-  client.post("/findings/{id}/replies", body)
-}
 
 test "only its own vendor replies to a finding, once its preview is open" {
   with_server(() => {
@@ -491,30 +404,6 @@ test "a reply stays with the revision that it answered, and each revision has ro
     for number in 0..=50 { expect report.text_at("replies.{number}.text") == "{number}" }
     expect report.int_at("replies.49.revision") == 1 and report.int_at("replies.50.revision") == 2
   })
-}
-
-// Gives the finding that revision, and sends `text` in reply until one is refused or `most` are
-// taken. Returns how many were.
-fn fill_revision(
-  tess: TestClient,
-  vendor: Account,
-  id: Str,
-  run: Str,
-  revision: Int,
-  most: Int,
-  text: fn(Int) -> Text,
-) -> Int {
-  expect tess.put("/findings/{id}", wording(run, 1, "Title {revision}")).int_at("revision")
-    == revision
-  for number in 0..most {
-    response = reply(vendor.client, id, revision, text(number))
-    if response.status() != 201 {
-      expect_conflict(response, "too_many_replies")
-      return number
-    }
-  }
-
-  most
 }
 
 test "once a finding has 100 replies, each revision still takes two, and no more" {
@@ -550,12 +439,6 @@ test "replies that race for the last places get just those" {
     expect statuses.sorted() == [201, 201, 409]
     expect tess.get("/findings/{id}").int_at("replies.size") == 100
   })
-}
-
-// Each reply's revision and text.
-fn replies_in(report: Reply) -> List<(Int, Text)> {
-  replies = json.parse(report.body).at("replies").items()
-  replies.map(it => (it.at("revision").int(), it.at("text").text()))
 }
 
 test "a publication with 200 revisions, each filled with the longest replies, can be read" {
@@ -687,7 +570,7 @@ test "the tester can't add to the memory that's kept for vendors, and can still 
 
     runtime.simulate_memory_shortage(true)
     for refused in [
-      tess.post("/runs", sample_log()),
+      send_log(tess, sample_log()),
       tess.post("/findings", new_finding(acme.id, wording(run))),
       tess.put("/findings/{id}", wording(run, 2)),
       tess.post("/findings/{id}/preview", ""),
@@ -703,8 +586,6 @@ test "the tester can't add to the memory that's kept for vendors, and can still 
 }
 
 // ## Publication
-
-fn publish(tess: TestClient, id: Str) -> Reply { tess.post("/findings/{id}/publish", "") }
 
 test "a finding, its evidence and its replies come out together, after 14 days" {
   with_server(() => {
@@ -774,14 +655,10 @@ test "when a reply and new evidence race with publication, nothing is lost or sl
 
 // ## Invalidation
 
-fn invalidate(tess: TestClient, run: Str, reason: Str = "The client retried its writes.") -> Reply {
-  tess.post("/runs/{run}/invalidate", json.object().put("reason", reason).finish())
-}
-
 test "invalidating a run retracts what was published from it, and nothing else" {
   with_server(() => {
     (tess, acme) = (tester(), join("acme"))
-    (bad, good) = (upload(tess), upload(tess, "ExampleDB 1.1"))
+    (bad, good) = (upload(tess), upload(tess, sample_log("ExampleDB 1.1")))
     ids = [preview(tess, acme, bad), preview(tess, acme, bad), preview(tess, acme, bad)]
     _ = reply(acme.client, ids[0])
     _ = tess.put("/findings/{ids[2]}", wording(good))
@@ -815,7 +692,7 @@ test "a finding on an invalidated run needs new evidence, and a new period, to g
     expect_conflict(tess.post("/findings", new_finding(acme.id, wording(run))), "run_invalidated")
     expect anonymous().get("/publications/{id}").status() == 404
 
-    revised = tess.put("/findings/{id}", wording(upload(tess, "ExampleDB 1.1")))
+    revised = tess.put("/findings/{id}", wording(upload(tess, sample_log("ExampleDB 1.1"))))
     expect revised.status() == 200 and not revised.contains("retried")
     expect_conflict(publish(tess, id), "reply_period_open")
   })
@@ -839,15 +716,10 @@ test "whatever fails as publication races with invalidation, no finding stands o
   })
 }
 
-// It differs from `sample_log` by one space.
-fn upload_other_log(tess: TestClient) -> Text {
-  tess.post("/runs", sample_log() + " ").text_at("id")
-}
-
 test "invalidating a run retracts every upload of its log, which can't be uploaded again" {
   with_server(() => {
     (tess, acme) = (tester(), join("acme"))
-    runs = [upload(tess), upload(tess), upload_other_log(tess)]
+    runs = [upload(tess), upload(tess), upload(tess, other_log())]
     ids = runs.map(run => preview(tess, acme, run))
     wait(14 * day)
     for id in ids {
@@ -880,9 +752,9 @@ test "invalidating a run retracts every upload of its log, which can't be upload
 
     expect_conflict(invalidate(tess, runs[0], "another reason"), "run_invalidated")
     expect tess.get("/runs/{runs[0]}").json_at("invalidation") == named.json_at("invalidation")
-    expect_conflict(tess.post("/runs", sample_log()), "run_invalidated")
+    expect_conflict(send_log(tess, sample_log()), "run_invalidated")
     expect listed(tess, "/runs") == runs.reversed()
-    expect tess.post("/runs", sample_log() + " ").status() == 201
+    expect send_log(tess, other_log()).status() == 201
   })
 }
 
@@ -899,7 +771,7 @@ test "nothing more comes of a log once another upload of it is invalidated" {
       "run_invalidated",
     )
 
-    expect tess.put("/findings/{id}", wording(upload_other_log(tess))).status() == 200
+    expect tess.put("/findings/{id}", wording(upload(tess, other_log()))).status() == 200
     expect_conflict(publish(tess, id), "reply_period_open")
     wait(14 * day)
     expect publish(tester(), id).text_at("status") == "published"
@@ -949,7 +821,7 @@ test "in older data, a valid run stays beside an invalidated one until it's inva
 
     earlier = tess.get("/runs/{first}")
     expect earlier.text_at("invalidation.reason") == "old"
-    expect_conflict(tess.post("/runs", sample_log()), "run_invalidated")
+    expect_conflict(send_log(tess, sample_log()), "run_invalidated")
     expect_conflict(invalidate(tess, first), "run_invalidated")
     expect anonymous().get("/publications/{id}").text_at("status") == "published"
 
@@ -967,7 +839,7 @@ test "whatever fails as an upload races with invalidation, a log's runs all stan
     tess = tester()
     (first, _) = (upload(tess), upload(tess))
     sent = simulate(() => tasks.map_index(2, which => {
-      if which == 0 { tess.post("/runs", sample_log()) } else { invalidate(tess, first) }
+      if which == 0 { send_log(tess, sample_log()) } else { invalidate(tess, first) }
     }))
 
     is_invalidated = tess.get("/runs/{first}").contains("invalidation")
@@ -983,29 +855,23 @@ test "whatever fails as an upload races with invalidation, a log's runs all stan
 
 // ## Levels
 
-const level_names: [Str] = ["read_committed", "snapshot", "serializable"]
-
-fn upload_at(tess: TestClient, level: Str, texts: [Str]) -> Reply {
-  tess.post("/runs?isolation={level}", shorthand.log(texts))
-}
-
 test "a run is judged at the level that it names, or else as serializable" {
   with_server(() => {
-    (tess, texts) = (tester(), ["x= y+1", "y= x+1"])
-    run = tess.post("/runs", shorthand.log(texts))
+    (tess, log) = (tester(), shorthand.log(["x= y+1", "y= x+1"]))
+    run = send_log(tess, log)
     expect run.text_at("isolation") == "serializable" and run.int_at("anomaly_count") == 1
-    examples = tess.get("/runs/{run.text_at("id")}/examples")
+    examples = examples_of(tess, run)
     expect examples.int_at("examples.size") == 1
       and examples.text_at("examples.0.kind") == "write_skew"
 
     for level in level_names[..2] {
-      weak = upload_at(tess, level, texts)
+      weak = send_log(tess, log, level)
       expect weak.status() == 201 and weak.text_at("isolation") == level
       expect weak.int_at("anomaly_count") == 0 and weak.int_at("example_count") == 0
       expect tess.get("/runs").json_at("items.0") == weak.body
     }
 
-    for level in unknown_levels { expect upload_at(tess, level, texts).status() == 400 }
+    for level in unknown_levels { expect send_log(tess, log, level).status() == 400 }
     expect tess.get("/runs").int_at("items.size") == 3
   })
 }
@@ -1014,15 +880,16 @@ test "identical examples don't crowd out others" {
   with_server(() => {
     (tess, rest) = (tester(), ["failed y+1", "y=1"])
     for level in level_names {
-      run = upload_at(tess, level, ["failed x+1", "x=1 ".repeat(10)[..]] + rest)
+      run = send_log(tess, shorthand.log(["failed x+1", "x=1 ".repeat(10)[..]] + rest), level)
       expect run.int_at("anomaly_count") == 11 and run.int_at("example_count") == 2
-      examples = tess.get("/runs/{run.text_at("id")}/examples")
+      examples = examples_of(tess, run)
       for position, reader in ["T1", "T3"] {
         expect examples.int_at("examples.{position}.number") == position + 1
         expect examples.text_at("examples.{position}.evidence.transactions.1.id") == reader
       }
 
-      many_readers = upload_at(tess, level, ["failed x+1"] + List.filled(10, "x=1"[..]) + rest)
+      texts = ["failed x+1"] + List.filled(10, "x=1"[..]) + rest
+      many_readers = send_log(tess, shorthand.log(texts), level)
       expect many_readers.int_at("anomaly_count") == 11
         and many_readers.int_at("example_count") == 10
     }
@@ -1046,9 +913,9 @@ test "a misspelled level is refused, and nothing is judged at another" {
 
     expect listed(tess, "/runs").is_empty()
 
-    run = tess.post("/runs", log)
+    run = send_log(tess, log)
     expect run.text_at("isolation") == "serializable" and run.int_at("example_count") == 1
-    evidence = tess.get("/runs/{run.text_at("id")}/examples").json_at("examples.0.evidence")
+    evidence = examples_of(tess, run).json_at("examples.0.evidence")
     for (query, name) in misspelled {
       expect_bad_field(anonymous().post("/check?{query}", evidence), name)
     }
@@ -1056,15 +923,6 @@ test "a misspelled level is refused, and nothing is judged at another" {
     expect anonymous().post("/check", evidence).json_at("passes") == "true"
     expect anonymous().post("/check?isolation=snapshot", evidence).text_at("flaw") == "allowed_kind"
   })
-}
-
-fn expect_bad_field(reply: Reply, field: Str) {
-  expect reply.status() == 400
-  if field == "" {
-    expect not reply.contains("field")
-  } else {
-    expect reply.text_at("field") == field
-  }
 }
 
 // A parameter's name as it's sent, and as it's meant. Some are `isolation`, and most are near it.
@@ -1120,8 +978,8 @@ test "an example of a kind that every level forbids passes at each, with that le
       ("torn_read", "x+1; x+2; x=1 x=2"),
     ] {
       for level in level_names {
-        run = upload_at(tess, level, text.split(';').list())
-        examples = tess.get("/runs/{run.text_at("id")}/examples")
+        run = send_log(tess, shorthand.log(text.split(';').list()), level)
+        examples = examples_of(tess, run)
         last = "examples.{run.int_at("example_count") - 1}"
         expect examples.text_at("{last}.kind") == kind
         for other in level_names {
@@ -1139,19 +997,18 @@ test "an example of a kind that every level forbids passes at each, with that le
 
 test "an idempotency key doesn't pass off one level's run as another's" {
   with_server(() => {
-    tess = tester().with_header("idempotency-key", "key")
-    first = upload_at(tess, "snapshot", ["x+1"])
-    expect upload_at(tess, "snapshot", ["x+1"]).body == first.body
-    expect_conflict(upload_at(tess, "serializable", ["x+1"]), "key_reused")
+    (tess, log) = (tester().with_header("idempotency-key", "key"), shorthand.log(["x+1"]))
+    first = send_log(tess, log, "snapshot")
+    expect send_log(tess, log, "snapshot").body == first.body
+    expect_conflict(send_log(tess, log, "serializable"), "key_reused")
   })
 }
 
 test "another level costs a whole new period, and invalidation covers every level" {
   restarts = each(false, true)
   with_server(() => {
-    (texts, acme) = (["x+1 y+1", "x=1 y="], join("acme"))
-    (first, second) =
-      (upload_at(tester(), "serializable", texts), upload_at(tester(), "snapshot", texts))
+    (log, acme) = (shorthand.log(["x+1 y+1", "x=1 y="]), join("acme"))
+    (first, second) = (send_log(tester(), log, "serializable"), send_log(tester(), log, "snapshot"))
     expect first.text_at("log_sha256") == second.text_at("log_sha256")
     id = preview(tester(), acme, first.text_at("id"))
     expect acme.client.get("/findings/{id}").text_at("isolation") == "serializable"
@@ -1159,7 +1016,7 @@ test "another level costs a whole new period, and invalidation covers every leve
     pass_time(13 * day, restarts)
     revised = tester().put("/findings/{id}", wording(second.text_at("id")))
     pass_time(13 * day, restarts)
-    vendor = enter("/login", "acme")
+    vendor = log_in("acme")
     (list, report) = (vendor.get("/findings"), vendor.get("/findings/{id}"))
     for (shown, path) in [(revised, ""), (list, "items.0."), (report, "")] {
       expect shown.int_at("{path}revision") == 2
@@ -1183,7 +1040,7 @@ test "another level costs a whole new period, and invalidation covers every leve
         == ["retracted", "snapshot", "read_skew"]
     }
 
-    expect_conflict(upload_at(tester(), "read_committed", texts), "run_invalidated")
+    expect_conflict(send_log(tester(), log, "read_committed"), "run_invalidated")
   })
 }
 
@@ -1240,31 +1097,13 @@ test "older runs and findings are serializable, and keep their evidence, revisio
   })
 }
 
-fn pass_time(duration: Duration, restarts: Bool) {
-  wait(duration)
-  if restarts {
-    power_loss()
-    start([])
-  }
-}
-
 // ## Renaming
-
-fn mistyped_log() -> Text { shorthand.log(["x= y+1", "y= x+1"], "AcmeBD 1.0") }
-
-fn upload_mistyped(tess: TestClient) -> Text { tess.post("/runs", mistyped_log()).text_at("id") }
-
-fn rename(tess: TestClient, run: Str, name: Str = "AcmeDB 1.0") -> Reply {
-  tess.post("/runs/{run}/rename", json.object().put("database", name).finish())
-}
-
-fn database_at(client: TestClient, path: Str) -> Text { client.get(path).text_at("database") }
 
 test "renaming a run changes its name and nothing else, and outlasts a power failure" {
   restarts = each(false, true)
   with_server(() => {
     tess = tester()
-    uploaded = tess.post("/runs", mistyped_log())
+    uploaded = send_log(tess, mistyped_log())
     run = uploaded.text_at("id")
     examples = tess.get("/runs/{run}/examples")
     renamed = rename(tess, run)
@@ -1283,11 +1122,11 @@ test "renaming a run changes its name and nothing else, and outlasts a power fai
 test "other runs of a renamed run's log keep their names, and still fall with it" {
   with_server(() => {
     tess = tester()
-    first = tess.post("/runs?isolation=serializable", mistyped_log()).text_at("id")
-    second = tess.post("/runs?isolation=snapshot", mistyped_log())
+    first = send_log(tess, mistyped_log(), "serializable").text_at("id")
+    second = send_log(tess, mistyped_log(), "snapshot")
     expect rename(tess, first).text_at("log_sha256") == second.text_at("log_sha256")
     expect tess.get("/runs/{second.text_at("id")}").body == second.body
-    third = tess.post("/runs", mistyped_log())
+    third = send_log(tess, mistyped_log())
     expect third.text_at("database") == "AcmeBD 1.0"
     expect third.text_at("log_sha256") == second.text_at("log_sha256")
 
@@ -1304,7 +1143,7 @@ test "other runs of a renamed run's log keep their names, and still fall with it
 test "a run's new name isn't blank, and has up to 200 characters" {
   with_server(() => {
     tess = tester()
-    (run, longest) = (upload_mistyped(tess), "é".repeat(200))
+    (run, longest) = (upload(tess, mistyped_log()), "é".repeat(200))
     expect rename(tess, run, longest).status() == 200
     for refused in [
       rename(tess, run, "é".repeat(201)),
@@ -1322,7 +1161,7 @@ test "a run's new name isn't blank, and has up to 200 characters" {
 test "only the tester renames a run, and the name that it has changes nothing" {
   with_server(() => {
     tess = tester()
-    uploaded = tess.post("/runs", mistyped_log())
+    uploaded = send_log(tess, mistyped_log())
     run = uploaded.text_at("id")
     expect rename(join("acme").client, run).status() == 403
     expect rename(anonymous(), run).status() == 401
@@ -1335,7 +1174,7 @@ test "only the tester renames a run, and the name that it has changes nothing" {
 test "a finding that cites a run after it's renamed has the new name" {
   with_server(() => {
     (tess, acme) = (tester(), join("acme"))
-    (run, other) = (upload_mistyped(tess), upload(tess))
+    (run, other) = (upload(tess, mistyped_log()), upload(tess))
     moved = draft(tess, acme, other)
     _ = rename(tess, run)
     expect database_at(tess, "/findings/{draft(tess, acme, run)}") == "AcmeDB 1.0"
@@ -1347,7 +1186,7 @@ test "a finding that cites a run after it's renamed has the new name" {
 test "a draft takes each new name of its run, and is previewed and published with the last" {
   with_server(() => {
     (tess, acme) = (tester(), join("acme"))
-    run = upload_mistyped(tess)
+    run = upload(tess, mistyped_log())
     id = draft(tess, acme, run)
     drafted = tess.get("/findings/{id}")
     for name in ["AcmeDB 1.0", "AcmeDB 1.1"] { expect rename(tess, run, name).status() == 200 }
@@ -1373,14 +1212,14 @@ test "a new name gives a preview a new revision, and a whole new period" {
   restarts = each(false, true)
   with_server(() => {
     (tess, acme) = (tester(), join("acme"))
-    run = upload_mistyped(tess)
+    run = upload(tess, mistyped_log())
     id = preview(tess, acme, run)
     _ = reply(acme.client, id, 1, "We never made that.")
     wait(14 * day)
     _ = rename(tess, run)
     pass_time(14 * day - 1m, restarts)
 
-    vendor = enter("/login", "acme")
+    vendor = log_in("acme")
     report = vendor.get("/findings/{id}")
     expect report.text_at("database") == "AcmeDB 1.0" and report.int_at("revision") == 2
     expect report.text_at("reply_by").starts_with("2027-03-29")
@@ -1398,7 +1237,7 @@ test "a new name gives a preview a new revision, and a whole new period" {
 test "a preview's period isn't restarted by the name that it has, or by renaming another run" {
   with_server(() => {
     tess = tester()
-    (run, other) = (upload_mistyped(tess), upload_mistyped(tess))
+    (run, other) = (upload(tess, mistyped_log()), upload(tess, mistyped_log()))
     id = preview(tess, join("acme"), run)
     for name in ["AcmeBD 1.0", "AcmeDB 1.0"] {
       _ = rename(tess, run, name)
@@ -1415,7 +1254,7 @@ test "a preview's period isn't restarted by the name that it has, or by renaming
 test "whatever fails as a rename races with publication and a reply, no name is slipped in" {
   with_server(() => {
     (tess, acme) = (tester(), join("acme"))
-    run = upload_mistyped(tess)
+    run = upload(tess, mistyped_log())
     id = preview(tess, acme, run)
     wait(14 * day)
 
@@ -1442,7 +1281,7 @@ test "whatever fails as a rename races with publication and a reply, no name is 
 test "renaming a run doesn't change what was published from it" {
   with_server(() => {
     (tess, acme) = (tester(), join("acme"))
-    run = upload_mistyped(tess)
+    run = upload(tess, mistyped_log())
     id = preview(tess, acme, run)
     _ = reply(acme.client, id)
     wait(14 * day)
@@ -1468,7 +1307,7 @@ test "an older run can be renamed, and then cited by that name" {
     for (name, bytes) in before_renames { scenarios.write_file("data/{name}", bytes) }
     start_with_tester("tina")  // A scene can't check a password that the built server hashed.
 
-    tina = enter("/login", "tina")
+    tina = log_in("tina")
     [run] = listed(tina, "/runs") else panic("something was lost")
     older = tina.get("/runs/{run}")
     expect older.text_at("database") == "AcmeBD 1.0"
@@ -1502,7 +1341,7 @@ test "renaming an older run revises its preview, and leaves its publication" {
 test "in older data, a valid run beside an invalidated one can be renamed" {
   scenarios.run(either_release, settings: tester_settings, () => {
     tess = tester()
-    (first, second) = (upload_mistyped(tess), upload_mistyped(tess))
+    (first, second) = (upload(tess, mistyped_log()), upload(tess, mistyped_log()))
     start(["RELEASE=older"])
     expect tess.post("/runs/{first}/invalidate", "").status() == 204
     start(["RELEASE=current"])
@@ -1514,27 +1353,25 @@ test "in older data, a valid run beside an invalidated one can be renamed" {
 
 // ## Leads
 
-// Uploads those transactions, and returns the run and its examples.
-fn examine(tess: TestClient, texts: [Text], level: Str = "serializable") -> (Reply, Reply) {
-  run = upload_at(tess, level, texts.map(text => text[..]))
-  (run, tess.get("/runs/{run.text_at("id")}/examples"))
-}
+fn log_of(texts: [Text]) -> Text { shorthand.log(texts.map(text => text[..])) }
 
 test "a group whose cycle is too long to be an example is a lead" {
   with_server(() => {
-    tess = tester()
+    (tess, log) = (tester(), log_of(shorthand.stale_chain(150)))
     for level in level_names[1..] {
-      (run, examples) = examine(tess, shorthand.stale_chain(150), level)
+      run = send_log(tess, log, level)
+      examples = examples_of(tess, run)
       expect run.int_at("anomaly_count") == 1
       expect examples.body
         == `{"examples":[],"leads":[{"type":"group","transaction_count":150,"first":"T0","last":"T149"}]}`
       pass_time(1s, restarts: true)
-      expect tess.get("/runs/{run.text_at("id")}/examples").body == examples.body
+      expect examples_of(tess, run).body == examples.body
     }
 
-    (allowed, nothing) = examine(tess, shorthand.stale_chain(150), "read_committed")
-    expect allowed.int_at("anomaly_count") == 0 and nothing.json_at("leads") == "[]"
-    (_, short) = examine(tess, shorthand.stale_chain(100))
+    allowed = send_log(tess, log, "read_committed")
+    expect allowed.int_at("anomaly_count") == 0
+    expect examples_of(tess, allowed).json_at("leads") == "[]"
+    short = examples_of(tess, send_log(tess, log_of(shorthand.stale_chain(100))))
     expect short.int_at("examples.size") == 1 and short.json_at("leads") == "[]"
   })
 }
@@ -1544,14 +1381,15 @@ test "a committed read with a stray value is a lead, after the groups" {
     tess = tester()
     texts: List<Text> = ["x+1", "x=1,7,8", "unknown x=9"]
     stray = `{"type":"stray_value","transaction":"T1","list":"x","value":7}`
-    (run, examples) = examine(tess, texts)
-    expect run.int_at("stray_value_count") == 2 and examples.json_at("leads") == "[{stray}]"
+    run = send_log(tess, log_of(texts))
+    expect run.int_at("stray_value_count") == 2
+    expect examples_of(tess, run).json_at("leads") == "[{stray}]"
 
     group = `{"type":"group","transaction_count":150,"first":"T3","last":"T152"}`
-    expect examine(tess, texts + shorthand.stale_chain(150)).1.json_at("leads")
-      == "[{group},{stray}]"
+    both = send_log(tess, log_of(texts + shorthand.stale_chain(150)))
+    expect examples_of(tess, both).json_at("leads") == "[{group},{stray}]"
 
-    (_, many) = examine(tess, List.filled(11, Text("x=7")))
+    many = examples_of(tess, send_log(tess, log_of(List.filled(11, Text("x=7")))))
     expect many.int_at("leads.size") == 10
     for t in 0..10 { expect many.text_at("leads.{t}.transaction") == "T{t}" }
   })
@@ -1559,8 +1397,9 @@ test "a committed read with a stray value is a lead, after the groups" {
 
 test "a group that only lost its example to the limit of 10 isn't a lead" {
   with_server(() => {
-    skews = List.filled_by(22, t => "k{t}= k{t ^ 1}+1")
-    (run, examples) = examine(tester(), skews)
+    (tess, skews) = (tester(), List.filled_by(22, t => "k{t}= k{t ^ 1}+1"))
+    run = send_log(tess, log_of(skews))
+    examples = examples_of(tess, run)
     expect run.int_at("anomaly_count") == 11 and examples.int_at("examples.size") == 10
     expect examples.json_at("leads") == "[]"
   })
@@ -1644,8 +1483,8 @@ test "whatever a log holds, and in any order, its leads are just what has no exa
       })
 
       expected = groups.first_items(10) + strays.first_items(10)
-      expect examine(tess, log.map(it => it.0), level).1.json_at("leads")
-        == "[{expected.join(",")}]"
+      run = send_log(tess, log_of(log.map(it => it.0)), level)
+      expect examples_of(tess, run).json_at("leads") == "[{expected.join(",")}]"
     }
   })
 }
@@ -1653,8 +1492,8 @@ test "whatever a log holds, and in any order, its leads are just what has no exa
 test "only the tester sees a lead, and she can't cite it" {
   with_server(() => {
     (tess, acme) = (tester(), join("acme"))
-    (run, examples) = examine(tess, ["x= y+1", "y= x+1", "secret=7"])
-    expect examples.text_at("leads.0.list") == "secret"
+    run = send_log(tess, shorthand.log(["x= y+1", "y= x+1", "secret=7"]))
+    expect examples_of(tess, run).text_at("leads.0.list") == "secret"
     run_id = run.text_at("id")
     expect_bad_field(tess.post("/findings", new_finding(acme.id, wording(run_id, 2))), "example")
     expect acme.client.get("/runs/{run_id}/examples").status() == 403
@@ -1689,7 +1528,7 @@ test "a reply that's sent again after 25 hours, or after 13 days and a restart, 
 test "a rename that's sent again two days later doesn't undo a later one" {
   with_server(() => {
     tess = tester()
-    run = upload_mistyped(tess)
+    run = upload(tess, mistyped_log())
     id = preview(tess, join("acme"), run)
     keyed = tess.with_header("idempotency-key", "r")
     expect rename(keyed, run, "AcmeDB 1.0").status() == 200
@@ -1708,7 +1547,7 @@ test "on every route that keeps keys, a repeat within 14 days gets the first ans
   (delay, restarts) = (each(25h, 7 * day, 14 * day), each(false, true))
   with_server(() => {
     (tess, acme) = (tester(), join("acme"))
-    (run, doomed) = (upload(tess), upload_other_log(tess))
+    (run, doomed) = (upload(tess), upload(tess, other_log()))
     (due, open) = (preview(tess, acme, run), preview(tess, acme, run))
     (drafted, discarded) = (draft(tess, acme, run), draft(tess, acme, run))
     wait(14 * day)
@@ -1759,6 +1598,7 @@ test "on every route that keeps keys, a repeat within 14 days gets the first ans
 
 // Equal logs have equal numbers.
 data ModelRun { id: Text, log: Int, database: Text, is_valid: Bool = true }
+
 data ModelContent { run: Int, example: Int, title: Text, database: Text }
 
 data ModelFinding {
@@ -1810,7 +1650,7 @@ fn Model.take_step(edit self, edit rng: random.Rng) {
       wait(7 * day)
       @week += 1
       @tess = tester()
-      for v, name in vendor_names { @vendors[v].client = enter("/login", name) }
+      for v, name in vendor_names { @vendors[v].client = log_in(name) }
     }
     3 | 4 => {
       response = @tess.post("/findings", new_finding(@vendors[vendor].id, words))
@@ -1827,7 +1667,7 @@ fn Model.take_step(edit self, edit rng: random.Rng) {
 }
 
 fn Model.upload_log(edit self, log: Int) {
-  response = @tess.post("/runs", sample_log("DB {log}"))
+  response = send_log(@tess, sample_log("DB {log}"))
   if is_taken(response, @runs.all(run => run.log != log or run.is_valid), 201) {
     @runs.push(ModelRun { id: response.text_at("id"), log, database: "DB {log}" })
   }
@@ -2008,9 +1848,9 @@ fn set_up_vendor(name: Str) -> Customer {
     json.object().put("old_password", "first password").put("new_password", "{name} password")
   _ = as_user(name).with_login(joined).post("/password", change.finish())
 
-  vendor = Account { client: enter("/login", name), id: joined.text_at("id") }
-  (tess, spare) = (tester(), enter("/login", name))
-  run = upload(tess, "{name}BD")
+  vendor = Account { client: log_in(name), id: joined.text_at("id") }
+  (tess, spare) = (tester(), log_in(name))
+  run = upload(tess, sample_log("{name}BD"))
   _ = rename(tess, run, "{name}DB")
   id = preview(tess, vendor, run, "Skew in {name}")
   _ = draft(tess, vendor, run, "A draft on {name}")
