@@ -6,8 +6,8 @@ import runtime
 import sha256
 import tasks
 import server/scenarios {
-  Reply, TestClient, anonymous, as_user, checkpoint, day, power_loss, program_is_running,
-  set_disk_fault, start, wait,
+  TestClient, anonymous, as_user, checkpoint, day, power_loss, program_is_running, set_disk_fault,
+  start, wait,
 }
 import server/two_worlds
 import server/verbs { Verbs }
@@ -22,9 +22,49 @@ import ./scenes/steps {
 
 with scenarios
 
-pub const tester_settings: [Str] = ["TESTER_NAME=tess", "TESTER_PASSWORD=tess password"]
+const tester_settings: [Str] = ["TESTER_NAME=tess", "TESTER_PASSWORD=tess password"]
 
 pub fn with_server(scene: fn()) { scenarios.run(main, settings: tester_settings, scene) }
+
+// The scene has to start the server, and can put files on its disk first.
+pub fn with_stopped_server(scene: fn()) {
+  scenarios.run(main, autostart: false, settings: tester_settings, scene)
+}
+
+// After `start(["RELEASE=older"])`, the server's only route is `invalidate_alone`.
+pub fn with_either_release(scene: fn()) {
+  scenarios.run(either_release, settings: tester_settings, scene)
+}
+
+fn either_release() -> u8 {
+  if Env.get("RELEASE") != "older" { return main() }
+  older_main() catch e { panic("{e}") }
+  0
+}
+
+fn older_main() {
+  with saved_state.Store = saved_state_disk.open(database) {
+    config = http.Config { staff_role: tester_role }
+    http.serve(
+      "127.0.0.1",
+      scenarios.port,
+      config,
+      sign_in,
+      http.coded_errors,
+      router => router.write("POST /runs/:id/invalidate", invalidate_alone),
+      store: database.upkeep(),
+    )
+  }
+}
+
+// As an older release did, this leaves the other runs of its log valid.
+fn invalidate_alone(caller: http.Staff<Text>, request: http.Request, id: Str) -> http.Response {
+  database.write(request, caller, (state, tx) => {
+    tx.skip_proof()
+    _ = state.runs.update(id, run => run.invalidation = Invalidation { reason: "old", at: tx.now })
+    http.empty(204)
+  })
+}
 
 test "a new password takes the old one, and ends other sessions" {
   with_server(() => {
@@ -476,36 +516,6 @@ test "a reply that races with new evidence is never shown as an answer to it" {
   })
 }
 
-test "whatever fails, an acknowledged reply is kept, and a retry doesn't save it twice" {
-  with_server(() => {
-    (tess, acme) = (tester(), join("acme"))
-    id = preview(tess, acme, upload(tess))
-    sent = simulate(() => tasks.map_index(2, number => keyed_reply(acme, id, number)))
-    saved = tess.get("/findings/{id}")
-    for number, response in sent {
-      if response.end is :status(201) { expect saved.contains("reply {number}") }
-    }
-
-    for number in 0..2 { expect keyed_reply(acme, id, number).status() == 201 }
-    expect tess.get("/findings/{id}").int_at("replies.size") == 2
-  })
-}
-
-fn keyed_reply(vendor: Account, id: Str, number: Int) -> Reply {
-  reply(vendor.client.with_header("idempotency-key", "key-{number}"), id, 1, "reply {number}")
-}
-
-test "a long reply is told from another that has its key, even by its last character" {
-  with_server(() => {
-    (tess, acme) = (tester(), join("acme"))
-    id = preview(tess, acme, upload(tess))
-    (keyed, most) = (acme.client.with_header("idempotency-key", "k"), "😀".repeat(19_999))
-    for _ in 0..2 { expect reply(keyed, id, 1, most + "a").status() == 201 }
-    expect_conflict(reply(keyed, id, 1, most + "b"), "key_reused")
-    expect replies_in(tess.get("/findings/{id}")) == [(1, most + "a")]
-  })
-}
-
 // Makes drafts until the disk has no room for one.
 fn fill_disk(tess: TestClient, vendor: Account, run: Str) {
   scenarios.main_host().edit_disk(disk => { disk.free_bytes = 0 })
@@ -775,62 +785,6 @@ test "nothing more comes of a log once another upload of it is invalidated" {
   })
 }
 
-// As an older release did, this leaves the other runs of its log valid.
-fn invalidate_alone(caller: http.Staff<Text>, request: http.Request, id: Str) -> http.Response {
-  database.write(request, caller, (state, tx) => {
-    tx.skip_proof()
-    _ = state.runs.update(id, run => run.invalidation = Invalidation { reason: "old", at: tx.now })
-    http.empty(204)
-  })
-}
-
-fn older_main() {
-  with saved_state.Store = saved_state_disk.open(database) {
-    config = http.Config { staff_role: tester_role }
-    http.serve(
-      "127.0.0.1",
-      scenarios.port,
-      config,
-      sign_in,
-      http.coded_errors,
-      router => router.write("POST /runs/:id/invalidate", invalidate_alone),
-      store: database.upkeep(),
-    )
-  }
-}
-
-fn either_release() -> u8 {
-  if Env.get("RELEASE") != "older" { return main() }
-  older_main() catch e { panic("{e}") }
-  0
-}
-
-test "in older data, a valid run stays beside an invalidated one until it's invalidated too" {
-  scenarios.run(either_release, settings: tester_settings, () => {
-    tess = tester()
-    (first, second) = (upload(tess), upload(tess))
-    id = preview(tess, join("acme"), second)
-    wait(14 * day)
-    _ = publish(tess, id)
-    start(["RELEASE=older"])
-    expect tess.post("/runs/{first}/invalidate", "").status() == 204
-    start(["RELEASE=current"])
-
-    earlier = tess.get("/runs/{first}")
-    expect earlier.text_at("invalidation.reason") == "old"
-    expect_conflict(send_log(tess, sample_log()), "run_invalidated")
-    expect_conflict(invalidate(tess, first), "run_invalidated")
-    expect anonymous().get("/publications/{id}").text_at("status") == "published"
-
-    wait(1m)
-    expect invalidate(tess, second, "new").status() == 200
-    report = anonymous().get("/publications/{id}")
-    expect report.text_at("status") == "retracted"
-      and report.text_at("invalidation.reason") == "new"
-    expect tess.get("/runs/{first}").body == earlier.body
-  })
-}
-
 test "whatever fails as an upload races with invalidation, a log's runs all stand or fall together" {
   with_server(() => {
     tess = tester()
@@ -992,15 +946,6 @@ test "an example of a kind that every level forbids passes at each, with that le
   })
 }
 
-test "an idempotency key doesn't pass off one level's run as another's" {
-  with_server(() => {
-    (tess, log) = (tester().with_header("idempotency-key", "key"), shorthand.log(["x+1"]))
-    first = send_log(tess, log, "snapshot")
-    expect send_log(tess, log, "snapshot").body == first.body
-    expect_conflict(send_log(tess, log, "serializable"), "key_reused")
-  })
-}
-
 test "another level costs a whole new period, and invalidation covers every level" {
   restarts = each(false, true)
   with_server(() => {
@@ -1038,59 +983,6 @@ test "another level costs a whole new period, and invalidation covers every leve
     }
 
     expect_conflict(send_log(tester(), log, "read_committed"), "run_invalidated")
-  })
-}
-
-// The last release before levels wrote this in a scene, apart from the zeros that it kept as room.
-// It has a run of write skew, a publication with a reply, and a preview at its second revision.
-const before_levels = embed "../test/before_levels/"
-
-const older_evidence = `
-  {"transactions":[
-    {"id":"T1","outcome":"committed","operations":[
-      {"type":"read","list":"y","values":[]},{"type":"append","list":"x","value":1}]},
-    {"id":"T0","outcome":"committed","operations":[
-      {"type":"read","list":"x","values":[]},{"type":"append","list":"y","value":1}]}],
-   "anomaly":{"type":"cycle","steps":[
-    {"before":{"transaction":0,"operation":0},"after":{"transaction":1,"operation":1}},
-    {"before":{"transaction":1,"operation":0},"after":{"transaction":0,"operation":1}}]}}
-  `
-
-test "older runs and findings are serializable, and keep their evidence, revisions and dates" {
-  scenarios.run(main, autostart: false, settings: tester_settings, () => {
-    wait(15 * day)
-    for (name, bytes) in before_levels { scenarios.write_file("data/{name}", bytes) }
-    start([])
-
-    tess = tester()
-    ([run], [previewed, published]) =
-      (listed(tess, "/runs"), listed(tess, "/findings")) else panic("something was lost")
-    expect tess.get("/runs/{run}").text_at("isolation") == "serializable"
-    evidence = older_evidence.words().list().join("")
-    examples = tess.get("/runs/{run}/examples")
-    expect examples.int_at("examples.size") == 1
-      and examples.json_at("examples.0.evidence") == evidence
-    expect examples.text_at("examples.0.kind") == "write_skew"
-    expect not examples.contains("leads")
-
-    for (id, revision, reply_by) in [
-      (published, 1, "2027-03-15T09:00:00.123Z"),
-      (previewed, 2, "2027-03-29T09:00:00.160Z"),
-    ] {
-      report = tess.get("/findings/{id}")
-      expect ["isolation", "kind", "reply_by"].map(field => report.text_at(field))
-        == ["serializable", "write_skew", reply_by]
-      expect report.int_at("revision") == revision and report.json_at("evidence") == evidence
-    }
-
-    publication = anonymous().get("/publications/{published}")
-    expect publication.text_at("published_at") == "2027-03-15T09:00:00.138Z"
-    expect replies_in(publication) == [(1, "We can confirm it.")]
-
-    wait(13 * day - 1m)
-    expect_conflict(publish(tess, previewed), "reply_period_open")
-    wait(2m)
-    expect publish(tess, previewed).text_at("status") == "published"
   })
 }
 
@@ -1295,59 +1187,6 @@ test "renaming a run doesn't change what was published from it" {
   })
 }
 
-// The last release before renames wrote this, apart from the files and zeros that it kept as room.
-// It has one run of `mistyped_log`, and no finding.
-const before_renames = embed "../test/before_renames/"
-
-test "an older run can be renamed, and then cited by that name" {
-  scenarios.run(main, autostart: false, settings: tester_settings, () => {
-    for (name, bytes) in before_renames { scenarios.write_file("data/{name}", bytes) }
-    start_with_tester("tina")  // A scene can't check a password that the built server hashed.
-
-    tina = log_in("tina")
-    [run] = listed(tina, "/runs") else panic("something was lost")
-    older = tina.get("/runs/{run}")
-    expect older.text_at("database") == "AcmeBD 1.0"
-    expect rename(tina, run).body == older.body.replace("AcmeBD", "AcmeDB")
-    pass_time(1s, restarts: true)
-    expect database_at(tina, "/findings/{draft(tina, join("acme"), run)}") == "AcmeDB 1.0"
-    expect tina.get("/runs/{run}/log").body == mistyped_log()
-  })
-}
-
-test "renaming an older run revises its preview, and leaves its publication" {
-  scenarios.run(main, autostart: false, settings: tester_settings, () => {
-    wait(15 * day)
-    for (name, bytes) in before_levels { scenarios.write_file("data/{name}", bytes) }
-    start([])
-
-    tess = tester()
-    ([run], [previewed, published]) =
-      (listed(tess, "/runs"), listed(tess, "/findings")) else panic("something was lost")
-    publication = anonymous().get("/publications/{published}")
-    expect rename(tess, run).status() == 200
-    pass_time(1s, restarts: true)
-
-    expect anonymous().get("/publications/{published}").body == publication.body
-    report = tess.get("/findings/{previewed}")
-    expect report.text_at("database") == "AcmeDB 1.0" and report.int_at("revision") == 3
-    expect report.text_at("reply_by").starts_with("2027-03-30")
-  })
-}
-
-test "in older data, a valid run beside an invalidated one can be renamed" {
-  scenarios.run(either_release, settings: tester_settings, () => {
-    tess = tester()
-    (first, second) = (upload(tess, mistyped_log()), upload(tess, mistyped_log()))
-    start(["RELEASE=older"])
-    expect tess.post("/runs/{first}/invalidate", "").status() == 204
-    start(["RELEASE=current"])
-
-    expect_conflict(rename(tess, first), "run_invalidated")
-    expect rename(tess, second).text_at("database") == "AcmeDB 1.0"
-  })
-}
-
 // ## Leads
 
 fn log_of(texts: [Text]) -> Text { shorthand.log(texts.map(text => text[..])) }
@@ -1503,87 +1342,5 @@ test "only the tester sees a lead, and she can't cite it" {
       shown = acme.client.get(path)
       expect shown.contains(id) and not shown.contains("secret") and not shown.contains("leads")
     }
-  })
-}
-
-// ## Late retries
-
-test "a reply that's sent again after 25 hours, or after 13 days and a restart, is saved once" {
-  with_server(() => {
-    (tess, acme) = (tester(), join("acme"))
-    id = preview(tess, acme, upload(tess))
-    keyed = acme.client.with_header("idempotency-key", "k")
-    for (delay, restarts) in [(0s, false), (25h, false), (13 * day - 25h, true)] {
-      pass_time(delay, restarts)
-      expect reply(keyed, id).status() == 201
-    }
-
-    expect tess.get("/findings/{id}").int_at("replies.size") == 1
-  })
-}
-
-test "a rename that's sent again two days later doesn't undo a later one" {
-  with_server(() => {
-    tess = tester()
-    run = upload(tess, mistyped_log())
-    id = preview(tess, join("acme"), run)
-    keyed = tess.with_header("idempotency-key", "r")
-    expect rename(keyed, run, "AcmeDB 1.0").status() == 200
-    expect rename(tess, run, "AcmeDB 1.1").status() == 200
-    wait(2 * day)
-    expect rename(keyed, run, "AcmeDB 1.0").status() == 200
-    expect database_at(tess, "/runs/{run}") == "AcmeDB 1.1"
-    expect tess.get("/findings/{id}").int_at("revision") == 3
-  })
-}
-
-// The writes that have never kept a key, and the one POST that saves nothing.
-const unkeyed_paths: List<Text> = ["/join", "/login", "/logout", "/password", "/check"]
-
-test "on every route that keeps keys, a repeat within 14 days gets the first answer and does nothing" {
-  (delay, restarts) = (each(25h, 7 * day, 14 * day), each(false, true))
-  with_server(() => {
-    (tess, acme) = (tester(), join("acme"))
-    (run, doomed) = (upload(tess), upload(tess, other_log()))
-    (due, open) = (preview(tess, acme, run), preview(tess, acme, run))
-    (drafted, discarded) = (draft(tess, acme, run), draft(tess, acme, run))
-    wait(14 * day)
-    writes: List<(Text, Text, Text, Text)> = [
-      ("POST", "/findings/:id/replies", open, `{"revision":1,"text":"No."}`),
-      ("POST", "/findings/:id/publish", due, ""),
-      ("POST", "/findings/:id/preview", drafted, ""),
-      ("POST", "/findings", "", new_finding(acme.id, wording(run))),
-      ("PUT", "/findings/:id", open, wording(run, 2)),
-      ("DELETE", "/findings/:id", discarded, ""),
-      ("POST", "/runs", "", sample_log()),
-      ("POST", "/runs/:id/rename", run, `{"database":"First"}`),
-      ("POST", "/runs/:id/invalidate", doomed, `{"reason":"A bad client."}`),
-    ]
-    served = scenarios.served_routes()
-      .filter(((method, route)) => method != "GET" and not unkeyed_paths.has(route))
-    expect served.sorted() == writes.map(((method, route, _, _)) => (method, route)).sorted()
-
-    calls = writes.map(((method, route, id, body)) => {
-      client = if route.ends_with("replies") { acme.client } else { tess }
-      client.with_header("idempotency-key", "{method}{route}")
-        .new_request(method, route.replace(":id", id), body)
-    })
-
-    answers = calls.map(call => call.send())
-    expect answers.all(answer => answer.status() < 300)
-
-    // A repeat that was done again would undo these.
-    expect tess.put("/findings/{open}", wording(run)).status() == 200
-    expect rename(tess, run, "Second").status() == 200
-    paths: List<Text> = ["/runs", "/findings", "/findings/{open}"]
-    shown = paths.map(path => tess.get(path).body)
-
-    pass_time(delay, restarts)
-    for position, call in calls {
-      (repeat, first) = (call.send(), answers[position])
-      expect repeat.status() == first.status() and repeat.body == first.body
-    }
-
-    expect paths.map(path => tess.get(path).body) == shown
   })
 }
