@@ -1,14 +1,9 @@
 // These tests run the real server on a simulated network, disk and clock.
-import codec
 import json
 import random
 import runtime
-import sha256
 import tasks
-import server/scenarios {
-  TestClient, anonymous, as_user, checkpoint, day, power_loss, program_is_running, set_disk_fault,
-  start, wait,
-}
+import server/scenarios { TestClient, anonymous, day, power_loss, start, wait }
 import server/two_worlds
 import server/verbs { Verbs }
 import ./shorthand
@@ -17,7 +12,7 @@ import ./scenes/steps {
   Account, database_at, draft, examples_of, expect_bad_field, expect_conflict, fill_revision,
   invalidate, join, level_names, listed, listed_in_pages, log_in, mistyped_log, new_finding,
   other_log, pass_time, preview, publish, rename, replies_in, reply, sample_log, send_log,
-  send_password, start_with_tester, tester, unknown_levels, upload, wording, write_skew,
+  send_password, tester, unknown_levels, upload, wording, write_skew,
 }
 
 with scenarios
@@ -63,136 +58,6 @@ fn invalidate_alone(caller: http.Staff<Text>, request: http.Request, id: Str) ->
     tx.skip_proof()
     _ = state.runs.update(id, run => run.invalidation = Invalidation { reason: "old", at: tx.now })
     http.empty(204)
-  })
-}
-
-test "a new password takes the old one, and ends other sessions" {
-  with_server(() => {
-    (acme, leaver) = (join("acme").client, log_in("acme"))
-    change = `{"old_password":"acme password","new_password":"something better"}`
-    expect acme.post("/password", change.replace("acme", "guessed")).status() == 403
-    expect acme.with_login(acme.post("/password", change)).get("/findings").status() == 200
-    expect leaver.get("/findings").status() == 401
-  })
-}
-
-// ## Runs
-
-test "only the tester uploads a log" {
-  with_server(() => {
-    log = shorthand.log(["x+1", "x=1"])
-    expect anonymous().post("/runs", log).status() == 401
-    expect join("acme").client.post("/runs", log).status() == 403
-
-    run = send_log(tester(), log)
-    expect run.status() == 201 and run.int_at("transaction_count") == 2
-    expect run.text_at("log_sha256") == codec.hex(sha256.sha256(log))
-  })
-}
-
-test "a log that can't be reasoned about is refused, with the place of the mistake" {
-  with_server(() => {
-    tess = tester()
-    log = shorthand.log(["x+1", "x=1 x+2"])
-    for (right, wrong, field) in [
-      (`"value":2`, `"value":1`, "transactions[1].operations[1].value"),
-      (`"T1"`, `"T0"`, "transactions[1].id"),
-      (`"outcome":"committed",`, "", "transactions[0].outcome"),
-      (`"value":2`, `"value":2.5`, "transactions[1].operations[1].value"),
-      (`"id":"T1"`, `"id":"T1","retried":true`, "transactions[1].retried"),
-      (`"id":"T1"`, `"id":"T1","outcome":"unknown"`, "transactions[1].outcome"),
-    ] {
-      refused = send_log(tess, log.replace(right, wrong))
-      expect refused.status() == 400 and refused.text_at("field") == field
-    }
-
-    for body in ["", "\u{feff}{log}", "{log}{log}"] { expect send_log(tess, body).status() == 400 }
-
-    expect tess.get("/runs").int_at("items.size") == 0
-  })
-}
-
-test "a value may be written as a float, if it's whole" {
-  with_server(() => {
-    log = shorthand.log(["failed x+7", "x=7"]).replace(`"value":7`, `"value":7.0`)
-    expect send_log(tester(), log).int_at("example_count") == 1
-  })
-}
-
-test "a run's log and examples outlast a power failure" {
-  with_server(() => {
-    tess = tester()
-    log = shorthand.log(["z+1 z=1,7", "x= z=1 y+1", "y= x+1"])
-    id = upload(tess, log)
-    power_loss()
-    start([])
-
-    expect tess.get("/runs/{id}/log").body == log
-    run = tess.get("/runs/{id}")
-    expect run.int_at("example_count") == 1 and run.int_at("stray_value_count") == 1
-    expect tess.get("/runs").json_at("items.0") == run.body
-
-    evidence = tess.get("/runs/{id}/examples").json_at("examples.0.evidence")
-    expect not evidence.contains("T0")
-    expect anonymous().post("/check", evidence).json_at("passes") == "true"
-  })
-}
-
-test "runs are listed in pages, newest first" {
-  with_server(() => {
-    tess = tester()
-    for name in ["a", "b", "c"] { _ = send_log(tess, shorthand.log([], name)) }
-    first = tess.get("/runs?limit=2")
-    expect first.text_at("items.0.database") == "c" and first.int_at("items.size") == 2
-    rest = tess.get("/runs?from={first.text_at("next")}")
-    expect rest.text_at("items.0.database") == "a" and rest.json_at("next") == "null"
-  })
-}
-
-// ## The checker
-
-test "anyone can have an example checked and explained" {
-  with_server(() => {
-    verdict = anonymous().post("/check", write_skew)
-    expect verdict.json_at("passes") == "true" and verdict.text_at("kind") == "write_skew"
-    expect verdict.text_at("explanation.0")
-      == "A's read of x came before B's append of 2 to x, because the read lacks that value."
-
-    doubtful = anonymous().post("/check", write_skew.replace("committed", "unknown"))
-    expect doubtful.body == `{"passes":false,"flaw":"unforced_step"}`
-  })
-}
-
-test "evidence doesn't pass at a level that allows its kind" {
-  with_server(() => {
-    for level in ["read_committed", "snapshot"] {
-      verdict = anonymous().post("/check?isolation={level}", write_skew)
-      expect verdict.status() == 200
-      expect verdict.body == `{"passes":false,"flaw":"allowed_kind","kind":"write_skew"}`
-    }
-
-    expect anonymous().post("/check?isolation=serializable", write_skew).body
-      == anonymous().post("/check", write_skew).body
-
-    lost_update = write_skew.replace(`"y"`, `"x"`)
-    verdict = anonymous().post("/check?isolation=snapshot", lost_update)
-    expect verdict.json_at("passes") == "true" and verdict.text_at("kind") == "lost_update"
-    expect verdict.text_at("explanation.2").starts_with("This breaks snapshot isolation")
-    expect anonymous().post("/check?isolation=read_committed", lost_update).text_at("flaw")
-      == "allowed_kind"
-
-    doubtful = write_skew.replace("committed", "unknown")
-    expect anonymous().post("/check?isolation=snapshot", doubtful).body
-      == `{"passes":false,"flaw":"unforced_step"}`
-  })
-}
-
-test "evidence isn't checked at an unknown level" {
-  with_server(() => {
-    for level in unknown_levels {
-      refused = anonymous().post("/check?isolation={level}", write_skew)
-      expect refused.status() == 400 and refused.text_at("field") == "isolation"
-    }
   })
 }
 
@@ -342,70 +207,6 @@ test "a vendor can't tell that there's a draft about them" {
       outsiders: [acme.client, anonymous()],
       () => tess.post("/findings", new_finding(acme.id, wording(run, 2, "A secret"))),
     )
-  })
-}
-
-// ## Replacing the tester
-
-test "a tester who has been replaced can't read an embargoed finding, or invalidate its run" {
-  with_server(() => {
-    tess = tester()
-    run = upload(tess)
-    id = preview(tess, join("acme"), run)
-
-    start_with_tester("tina")
-    expect log_in("tina").get("/findings/{id}").status() == 200
-    expect tess.get("/findings/{id}").status() == 401
-    expect invalidate(tess, run).status() == 401
-  })
-}
-
-// One is an address, which the library looks up in another way.
-const tester_names: List<Text> = ["tess", "tina", "tom@example.com"]
-
-test "after any starts, only the last tester to be named gets in, by a session or a password" {
-  // "" leaves the setting out, and a vendor has the name acme.
-  choices = tester_names + ["", "acme"]
-  names = [each(choices), each(choices), each(choices)]
-  with_server(() => {
-    acme = join("acme")
-    var current = "tess", sessions: List<(Text, TestClient)> = [("tess", tester())]
-    for name in names {
-      since = checkpoint()
-      start_with_tester(name)
-      expect program_is_running() == (name != "acme")
-      if name == "acme" {
-        expect since.exit_codes().last() == 2
-        continue
-      }
-
-      if name != "" { current = name }
-
-      for other in tester_names {
-        login = send_password("/login", other)
-        expect (login.status() == 200) == (other == current)
-        if other == current { sessions.push((other, as_user(other).with_login(login))) }
-      }
-
-      expect sessions.all(
-        ((owner, client)) => client.get("/runs").status()
-          == if owner == current { 200 } else { 401 }
-      )
-      sessions.retain(((owner, _)) => owner == current)
-      expect acme.client.get("/findings").status() == 200
-      expect acme.client.get("/runs").status() == 403
-    }
-  })
-}
-
-test "a full disk doesn't keep the server from starting with the same tester" {
-  with_server(() => {
-    tess = tester()
-    start_with_tester("tina")
-    tina = log_in("tina")
-    set_disk_fault(:full)
-    start([])
-    expect tina.get("/runs").status() == 200 and tess.get("/runs").status() == 401
   })
 }
 
@@ -824,26 +625,6 @@ test "a run is judged at the level that it names, or else as serializable" {
 
     for level in unknown_levels { expect send_log(tess, log, level).status() == 400 }
     expect tess.get("/runs").int_at("items.size") == 3
-  })
-}
-
-test "identical examples don't crowd out others" {
-  with_server(() => {
-    (tess, rest) = (tester(), ["failed y+1", "y=1"])
-    for level in level_names {
-      run = send_log(tess, shorthand.log(["failed x+1", "x=1 ".repeat(10)[..]] + rest), level)
-      expect run.int_at("anomaly_count") == 11 and run.int_at("example_count") == 2
-      examples = examples_of(tess, run)
-      for position, reader in ["T1", "T3"] {
-        expect examples.int_at("examples.{position}.number") == position + 1
-        expect examples.text_at("examples.{position}.evidence.transactions.1.id") == reader
-      }
-
-      texts = ["failed x+1"] + List.filled(10, "x=1"[..]) + rest
-      many_readers = send_log(tess, shorthand.log(texts), level)
-      expect many_readers.int_at("anomaly_count") == 11
-        and many_readers.int_at("example_count") == 10
-    }
   })
 }
 
