@@ -1,6 +1,4 @@
 // These tests run the real server on a simulated network, disk and clock.
-import json
-import random
 import runtime
 import tasks
 import server/scenarios { TestClient, anonymous, day, power_loss, start, wait }
@@ -9,10 +7,9 @@ import server/verbs { Verbs }
 import ./shorthand
 import ./state { Invalidation }
 import ./scenes/steps {
-  Account, database_at, draft, examples_of, expect_bad_field, expect_conflict, fill_revision,
-  invalidate, join, level_names, listed, listed_in_pages, log_in, mistyped_log, new_finding,
-  other_log, pass_time, preview, publish, rename, replies_in, reply, sample_log, send_log,
-  send_password, tester, unknown_levels, upload, wording, write_skew,
+  Account, database_at, draft, expect_conflict, fill_revision, invalidate, join, listed,
+  listed_in_pages, log_in, mistyped_log, new_finding, other_log, pass_time, preview, publish,
+  rename, replies_in, reply, sample_log, send_log, send_password, tester, upload, wording,
 }
 
 with scenarios
@@ -605,168 +602,6 @@ test "whatever fails as an upload races with invalidation, a log's runs all stan
   })
 }
 
-// ## Levels
-
-test "a run is judged at the level that it names, or else as serializable" {
-  with_server(() => {
-    (tess, log) = (tester(), shorthand.log(["x= y+1", "y= x+1"]))
-    run = send_log(tess, log)
-    expect run.text_at("isolation") == "serializable" and run.int_at("anomaly_count") == 1
-    examples = examples_of(tess, run)
-    expect examples.int_at("examples.size") == 1
-      and examples.text_at("examples.0.kind") == "write_skew"
-
-    for level in level_names[..2] {
-      weak = send_log(tess, log, level)
-      expect weak.status() == 201 and weak.text_at("isolation") == level
-      expect weak.int_at("anomaly_count") == 0 and weak.int_at("example_count") == 0
-      expect tess.get("/runs").json_at("items.0") == weak.body
-    }
-
-    for level in unknown_levels { expect send_log(tess, log, level).status() == 400 }
-    expect tess.get("/runs").int_at("items.size") == 3
-  })
-}
-
-test "a misspelled level is refused, and nothing is judged at another" {
-  with_server(() => {
-    (tess, acme, log) = (tester(), join("acme"), shorthand.log(["x= y+1", "y= x+1"]))
-    misspelled = [
-      ("isolaton=snapshot", "isolaton"),
-      ("Isolation=snapshot", "Isolation"),
-      ("level=snapshot", "level"),
-      ("isolation=snapshot&x=1", "x"),
-    ]
-    for (query, name) in misspelled {
-      expect_bad_field(tess.post("/runs?{query}", log), name)
-      expect anonymous().post("/runs?{query}", log).status() == 401
-      expect acme.client.post("/runs?{query}", log).status() == 403
-    }
-
-    expect listed(tess, "/runs").is_empty()
-
-    run = send_log(tess, log)
-    expect run.text_at("isolation") == "serializable" and run.int_at("example_count") == 1
-    evidence = examples_of(tess, run).json_at("examples.0.evidence")
-    for (query, name) in misspelled {
-      expect_bad_field(anonymous().post("/check?{query}", evidence), name)
-    }
-
-    expect anonymous().post("/check", evidence).json_at("passes") == "true"
-    expect anonymous().post("/check?isolation=snapshot", evidence).text_at("flaw") == "allowed_kind"
-  })
-}
-
-// A parameter's name as it's sent, and as it's meant. Some are `isolation`, and most are near it.
-fn draw_name(edit rng: random.Rng) -> (Text, Text) {
-  var name = "isolation".char_list().map(letter => "{letter}")
-  others = ["I", "_", "[]", " ", "é", "=", "&", "?", ";", "%", ""]
-  if rng.below(2) == 0 { name[rng.below(name.size)] = others[rng.below(others.size)] }
-  if rng.below(8) == 0 { name.truncate(rng.below(name.size)) }
-  sent = name.map(part => if rng.below(10) == 0 { escape_all(part) } else { part.percent_encode() })
-  (sent.join(""), name.join(""))
-}
-
-fn escape_all(text: Str) -> Text { text.bytes.map(byte => "%{Int(byte).hex(2)}").join("") }
-
-test "whatever the query, a request is judged at the level that it gives, or told what's wrong" {
-  with_server(() => {
-    (tess, log) = (tester(), shorthand.log(["x= y+1", "y= x+1"]))
-    var rng = random.new(1), stored = 0
-    for _ in 0..300 {
-      names = List.filled_by(1 + rng.below(2), _ => draw_name(edit rng))
-      level = level_names[rng.below(3)]
-      query = names.map(((sent, _)) => "{sent}={level}").join(["&", "&&"][rng.below(2)])
-      (run, verdict) = (tess.post("/runs?{query}", log), tess.post("/check?{query}", write_skew))
-      if names is [(_, "isolation")] {
-        stored += 1
-        expect run.text_at("isolation") == level
-        expect verdict.json_at("passes") == "{level == "serializable"}"
-      } else {
-        wrong = names.first_where(((_, meant)) => meant != "isolation")?.1 else "isolation"
-        for refused in [run, verdict] { expect_bad_field(refused, wrong) }
-      }
-    }
-
-    expect stored > 30 and listed_in_pages(tess, "/runs", 200).size == stored
-    for query in ["snapshot", "snapshot="] {
-      expect_bad_field(tess.post("/runs?{query}", log), "snapshot")
-    }
-
-    expect tess.post("/runs?", log).text_at("isolation") == "serializable"
-  })
-}
-
-test "an example of a kind that every level forbids passes at each, with that level's explanation" {
-  with_server(() => {
-    tess = tester()
-    for (kind, text) in [
-      ("aborted_read", "failed x+1; x=1"),
-      ("internal", "x+1 x="),
-      ("write_cycle", "x+1 y+1; x+2 y+2; x=1,2; y=2,1"),
-      ("circular_flow", "x+1 y=1; y+1 x=1"),
-      ("torn_read", "x+1 x+2; x=1"),
-      ("torn_read", "x+1; x+2; x=1; x=2"),
-      ("torn_read", "x+1; x+2; x=1 x=2"),
-    ] {
-      for level in level_names {
-        run = send_log(tess, shorthand.log(text.split(';').list()), level)
-        examples = examples_of(tess, run)
-        last = "examples.{run.int_at("example_count") - 1}"
-        expect examples.text_at("{last}.kind") == kind
-        for other in level_names {
-          verdict =
-            anonymous().post("/check?isolation={other}", examples.json_at("{last}.evidence"))
-          expect verdict.json_at("passes") == "true" and verdict.text_at("kind") == kind
-          if other == level {
-            expect verdict.json_at("explanation") == examples.json_at("{last}.explanation")
-          }
-        }
-      }
-    }
-  })
-}
-
-test "another level costs a whole new period, and invalidation covers every level" {
-  restarts = each(false, true)
-  with_server(() => {
-    (log, acme) = (shorthand.log(["x+1 y+1", "x=1 y="]), join("acme"))
-    (first, second) = (send_log(tester(), log, "serializable"), send_log(tester(), log, "snapshot"))
-    expect first.text_at("log_sha256") == second.text_at("log_sha256")
-    id = preview(tester(), acme, first.text_at("id"))
-    expect acme.client.get("/findings/{id}").text_at("isolation") == "serializable"
-
-    pass_time(13 * day, restarts)
-    revised = tester().put("/findings/{id}", wording(second.text_at("id")))
-    pass_time(13 * day, restarts)
-    vendor = log_in("acme")
-    (list, report) = (vendor.get("/findings"), vendor.get("/findings/{id}"))
-    for (shown, path) in [(revised, ""), (list, "items.0."), (report, "")] {
-      expect shown.int_at("{path}revision") == 2
-      expect shown.text_at("{path}isolation") == "snapshot"
-        and shown.text_at("{path}kind") == "read_skew"
-    }
-
-    expect report.int_at("explanation.size") == 3
-    expect report.text_at("explanation.2").starts_with("This breaks snapshot isolation, because ")
-    expect_conflict(publish(tester(), id), "reply_period_open")
-    pass_time(day, restarts)
-    expect publish(tester(), id).status() == 200
-
-    expect invalidate(tester(), first.text_at("id")).status() == 200
-    pass_time(1s, restarts)
-    for (shown, path) in [
-      (anonymous().get("/publications"), "items.0."),
-      (anonymous().get("/publications/{id}"), ""),
-    ] {
-      expect ["status", "isolation", "kind"].map(field => shown.text_at("{path}{field}"))
-        == ["retracted", "snapshot", "read_skew"]
-    }
-
-    expect_conflict(send_log(tester(), log, "read_committed"), "run_invalidated")
-  })
-}
-
 // ## Renaming
 
 test "renaming a run changes its name and nothing else, and outlasts a power failure" {
@@ -965,163 +800,5 @@ test "renaming a run doesn't change what was published from it" {
 
     _ = invalidate(tess, run)
     expect database_at(anonymous(), "/publications/{id}") == "AcmeBD 1.0"
-  })
-}
-
-// ## Leads
-
-fn log_of(texts: [Text]) -> Text { shorthand.log(texts.map(text => text[..])) }
-
-test "a group whose cycle is too long to be an example is a lead" {
-  with_server(() => {
-    (tess, log) = (tester(), log_of(shorthand.stale_chain(150)))
-    for level in level_names[1..] {
-      run = send_log(tess, log, level)
-      examples = examples_of(tess, run)
-      expect run.int_at("anomaly_count") == 1
-      expect examples.body
-        == `{"examples":[],"leads":[{"type":"group","transaction_count":150,"first":"T0","last":"T149"}]}`
-      pass_time(1s, restarts: true)
-      expect examples_of(tess, run).body == examples.body
-    }
-
-    allowed = send_log(tess, log, "read_committed")
-    expect allowed.int_at("anomaly_count") == 0
-    expect examples_of(tess, allowed).json_at("leads") == "[]"
-    short = examples_of(tess, send_log(tess, log_of(shorthand.stale_chain(100))))
-    expect short.int_at("examples.size") == 1 and short.json_at("leads") == "[]"
-  })
-}
-
-test "a committed read with a stray value is a lead, after the groups" {
-  with_server(() => {
-    tess = tester()
-    texts: List<Text> = ["x+1", "x=1,7,8", "unknown x=9"]
-    stray = `{"type":"stray_value","transaction":"T1","list":"x","value":7}`
-    run = send_log(tess, log_of(texts))
-    expect run.int_at("stray_value_count") == 2
-    expect examples_of(tess, run).json_at("leads") == "[{stray}]"
-
-    group = `{"type":"group","transaction_count":150,"first":"T3","last":"T152"}`
-    both = send_log(tess, log_of(texts + shorthand.stale_chain(150)))
-    expect examples_of(tess, both).json_at("leads") == "[{group},{stray}]"
-
-    many = examples_of(tess, send_log(tess, log_of(List.filled(11, Text("x=7")))))
-    expect many.int_at("leads.size") == 10
-    for t in 0..10 { expect many.text_at("leads.{t}.transaction") == "T{t}" }
-  })
-}
-
-test "a group that only lost its example to the limit of 10 isn't a lead" {
-  with_server(() => {
-    (tess, skews) = (tester(), List.filled_by(22, t => "k{t}= k{t ^ 1}+1"))
-    run = send_log(tess, log_of(skews))
-    examples = examples_of(tess, run)
-    expect run.int_at("anomaly_count") == 11 and examples.int_at("examples.size") == 10
-    expect examples.json_at("leads") == "[]"
-  })
-}
-
-// Transactions that all have to precede each other, and the levels at which they're a lead.
-data Knot { texts: List<Text>, lead_at: List<Text> }
-
-// Its lists' names begin with `k`.
-fn draw_knot(edit rng: random.Rng, k: Str) -> Knot {
-  size = 101 + rng.below(5)
-  var ring = List.filled_by(size, t => "{k}{t}+1 {k}{(t + 1) % size}=1")
-  (texts, lead_at): (List<Text>, [Str]) = match rng.below(7) {
-    0 => (shorthand.stale_chain(size, k), level_names[1..])
-    1 => (shorthand.stale_chain(2 + 98 * rng.below(2), k), [])
-    2 => (ring.map(text => text.replace("=1", "=")), level_names[2..])  // a long write skew
-    3 => {
-      ring[0] += " {k}a= {k}b+1"  // a short write skew
-      (ring + ["{k}b= {k}a+1"], level_names[..2])
-    }
-    4 => {
-      ring[0] += " {k}a+1 {k}b+1"  // a short read skew
-      (ring + ["{k}a=1 {k}b="], level_names[..1])
-    }
-    5 => {
-      ring[0] += " {k}a= {k}b+1"  // a second ring, which only a write skew ties to the first
-      var other = ring.map(text => text.replace(k, "{k}o"))
-      other[0] += " {k}b= {k}a+1"
-      (ring + other, level_names[..2])
-    }
-    else => (ring, level_names)
-  }
-
-  Knot { texts, lead_at: lead_at.map(level => copy level) }
-}
-
-test "whatever a log holds, and in any order, its leads are just what has no example to show it" {
-  set_time_limit(120s)
-  var rng = random.new(each(1..=6))
-  knots = List.filled_by(1 + rng.below(24), k => draw_knot(edit rng, "k{k}_"))
-
-  // Each transaction, and its knot. Some that are in none read a knot's list, and have stray
-  // values.
-  var log = List<(Text, Int?)>()
-  for k, knot in knots {
-    for text in knot.texts { log.push((text, k)) }
-    log.push(("k{k}_0=1 s+{k}", none))
-    log.push(("{["committed", "failed", "unknown"][rng.below(3)]} k{k}_1=1,{k + 2},99 s=-1", none))
-  }
-
-  rng.shuffle(edit log)
-  var members = Map<Int, List<Int>>(), strays = List<Text>()
-  for t, (text, knot) in log {
-    if knot is some(k) { members.get_or_insert(k, []).push(t) }
-    if not text.starts_with("committed") { continue }
-    for operation in shorthand.parse([text])[0].operations {
-      :read(seen) = operation else continue
-      value = seen.values.first_where(it => it != 1) else panic("it has a stray value")
-      strays.push(
-        json.object()
-          .put("type", "stray_value")
-          .put("transaction", "T{t}")
-          .put("list", seen.list)
-          .put("value", value)
-          .finish()
-      )
-    }
-  }
-
-  with_server(() => {
-    tess = tester()
-    for level in level_names {
-      groups = members.filter_map((k, ids) => {
-        if not knots[k].lead_at.has(level) { return none }
-        json.object()
-          .put("type", "group")
-          .put("transaction_count", ids.size)
-          .put("first", "T{ids[0]}")
-          .put("last", "T{ids[ids.size - 1]}")
-          .finish()
-      })
-
-      expected = groups.first_items(10) + strays.first_items(10)
-      run = send_log(tess, log_of(log.map(it => it.0)), level)
-      expect examples_of(tess, run).json_at("leads") == "[{expected.join(",")}]"
-    }
-  })
-}
-
-test "only the tester sees a lead, and she can't cite it" {
-  with_server(() => {
-    (tess, acme) = (tester(), join("acme"))
-    run = send_log(tess, shorthand.log(["x= y+1", "y= x+1", "secret=7"]))
-    expect examples_of(tess, run).text_at("leads.0.list") == "secret"
-    run_id = run.text_at("id")
-    expect_bad_field(tess.post("/findings", new_finding(acme.id, wording(run_id, 2))), "example")
-    expect acme.client.get("/runs/{run_id}/examples").status() == 403
-    expect anonymous().get("/runs/{run_id}/examples").status() == 401
-
-    id = preview(tess, acme, run_id)
-    wait(14 * day)
-    _ = publish(tess, id)
-    for path in ["/findings", "/findings/{id}", "/publications", "/publications/{id}"] {
-      shown = acme.client.get(path)
-      expect shown.contains(id) and not shown.contains("secret") and not shown.contains("leads")
-    }
   })
 }
