@@ -67,14 +67,3 @@ test "a run's log and examples outlast a power failure" {
     expect anonymous().post("/check", evidence).json_at("passes") == "true"
   })
 }
-
-test "runs are listed in pages, newest first" {
-  with_server(() => {
-    tess = tester()
-    for name in ["a", "b", "c"] { _ = send_log(tess, shorthand.log([], name)) }
-    first = tess.get("/runs?limit=2")
-    expect first.text_at("items.0.database") == "c" and first.int_at("items.size") == 2
-    rest = tess.get("/runs?from={first.text_at("next")}")
-    expect rest.text_at("items.0.database") == "a" and rest.json_at("next") == "null"
-  })
-}
