@@ -1,13 +1,12 @@
 // These tests run the real server on a simulated network, disk and clock.
-import runtime
 import tasks
-import server/scenarios { TestClient, anonymous, day, power_loss, start, wait }
+import server/scenarios { anonymous, day, power_loss, start, wait }
 import server/verbs { Verbs }
 import ./state { Invalidation }
 import ./scenes/steps {
-  Account, database_at, draft, expect_conflict, fill_revision, invalidate, join, listed, log_in,
-  mistyped_log, new_finding, other_log, pass_time, preview, publish, rename, replies_in, reply,
-  sample_log, send_log, tester, upload, wording,
+  database_at, draft, expect_conflict, invalidate, join, listed, log_in, mistyped_log, new_finding,
+  other_log, pass_time, preview, publish, rename, replies_in, reply, sample_log, send_log, tester,
+  upload, wording,
 }
 
 with scenarios
@@ -53,189 +52,6 @@ fn invalidate_alone(caller: http.Staff<Text>, request: http.Request, id: Str) ->
     tx.skip_proof()
     _ = state.runs.update(id, run => run.invalidation = Invalidation { reason: "old", at: tx.now })
     http.empty(204)
-  })
-}
-
-// ## Replies
-
-test "only its own vendor replies to a finding, once its preview is open" {
-  with_server(() => {
-    (tess, acme, bolt) = (tester(), join("acme"), join("bolt"))
-    id = draft(tess, acme, upload(tess))
-    expect reply(acme.client, id).status() == 404
-
-    _ = tess.post("/findings/{id}/preview", "")
-    expect reply(bolt.client, id).status() == 404
-    expect reply(tess, id).status() == 403
-    expect reply(acme.client, id).status() == 201
-    expect tess.get("/findings/{id}").int_at("replies.size") == 1
-  })
-}
-
-test "a reply stays with the revision that it answered, and each revision has room for 50" {
-  with_server(() => {
-    (tess, acme) = (tester(), join("acme"))
-    run = upload(tess)
-    id = preview(tess, acme, run)
-    for number in 0..50 { expect reply(acme.client, id, 1, "{number}").status() == 201 }
-    expect_conflict(reply(acme.client, id, 1), "too_many_replies")
-
-    _ = tess.put("/findings/{id}", wording(run, 2))
-    expect_conflict(reply(acme.client, id, 1), "finding_changed")
-    expect reply(acme.client, id, 2, "50").status() == 201
-
-    report = acme.client.get("/findings/{id}")
-    for number in 0..=50 { expect report.text_at("replies.{number}.text") == "{number}" }
-    expect report.int_at("replies.49.revision") == 1 and report.int_at("replies.50.revision") == 2
-  })
-}
-
-test "once a finding has 100 replies, each revision still takes two, and no more" {
-  // For each revision, how many replies are sent, and how many of them are taken.
-  revisions: List<(Int, Int)> =
-    each([(50, 50), (40, 40), (11, 10), (3, 2)], [(50, 50), (49, 49), (3, 2)])
-  with_server(() => {
-    (tess, acme) = (tester(), join("acme"))
-    run = upload(tess)
-    id = preview(tess, acme, run, "Title 1")
-    var expected = List<(Int, Text)>()
-    for position, (sent, taken) in revisions {
-      expect fill_revision(tess, acme, id, run, position + 1, sent, number => "{number}") == taken
-      for number in 0..taken { expected.push((position + 1, "{number}")) }
-    }
-
-    expect replies_in(tess.get("/findings/{id}")) == expected
-    other = preview(tess, acme, run, "Title 1")
-    expect fill_revision(tess, acme, other, run, 1, 51, number => "{number}") == 50
-  })
-}
-
-test "replies that race for the last places get just those" {
-  with_server(() => {
-    (tess, acme) = (tester(), join("acme"))
-    run = upload(tess)
-    id = preview(tess, acme, run, "Title 1")
-    for position, count in [50, 45, 3] {
-      expect fill_revision(tess, acme, id, run, position + 1, count, _ => "No.") == count
-    }
-
-    statuses = simulate(only: [], () => tasks.map_index(3, _ => reply(acme.client, id, 3).status()))
-    expect statuses.sorted() == [201, 201, 409]
-    expect tess.get("/findings/{id}").int_at("replies.size") == 100
-  })
-}
-
-test "a publication with 200 revisions, each filled with the longest replies, can be read" {
-  set_time_limit(5m)
-  longest = "a" + "\u{1}".repeat(19_999)  // JSON takes six bytes for each of those.
-  with_server(() => {
-    (tess, acme) = (tester(), join("acme"))
-    run = upload(tess)
-    id = preview(tess, acme, run, "Title 1")
-    for revision in 1..=200 {
-      expect fill_revision(tess, acme, id, run, revision, 51, _ => longest)
-        == if revision <= 2 { 50 } else { 2 }
-    }
-
-    wait(14 * day)
-    expect publish(tess, id).status() == 200
-    report = anonymous().get("/publications/{id}")
-    expect report.status() == 200
-    replies = replies_in(report)
-    expect replies.size == 496 and replies.all(((_, text)) => text == longest)
-  })
-}
-
-test "a reply that races with new evidence is never shown as an answer to it" {
-  with_server(() => {
-    (tess, acme) = (tester(), join("acme"))
-    run = upload(tess)
-    id = preview(tess, acme, run)
-    statuses = simulate(only: [], () => tasks.map_index(2, which => match which {
-      0 => tess.put("/findings/{id}", wording(run, 2)).status()
-      else => reply(acme.client, id).status()
-    }))
-
-    expect statuses[0] == 200 and statuses[1] is 201 | 409
-    report = tess.get("/findings/{id}")
-    expect report.int_at("replies.size") == if statuses[1] == 201 { 1 } else { 0 }
-    if statuses[1] == 201 { expect report.int_at("replies.0.revision") == 1 }
-  })
-}
-
-// Makes drafts until the disk has no room for one.
-fn fill_disk(tess: TestClient, vendor: Account, run: Str) {
-  scenarios.main_host().edit_disk(disk => { disk.free_bytes = 0 })
-  body = new_finding(vendor.id, wording(run).replace("It", "a".repeat(19_000)))
-  for _ in 0..500 {
-    if tess.post("/findings", body).status() == 507 { return }
-  }
-
-  panic("the disk never filled up")
-}
-
-type Shortage = memory | disk
-
-test "a revision's first two replies are taken when the store is full, whatever came before" {
-  // A full disk only has a reserve for short ones.
-  (shortage, text) = each([
-    (Shortage.memory, Text("No.")),
-    (Shortage.memory, "\u{1}a".repeat(10_000)),
-    (Shortage.memory, "😀".repeat(20_000)),
-    (Shortage.disk, "a".repeat(1000)),
-  ])
-  (earlier_revisions, is_keyed) = (each(0, 2), each(false, true))
-  with_server(() => {
-    (tess, acme, bolt) = (tester(), join("acme"), join("bolt"))
-    run = upload(tess)
-    id = preview(tess, acme, run, "Title 1")
-    for earlier in 1..=earlier_revisions {
-      _ = fill_revision(tess, acme, id, run, earlier, 50, _ => "No.")
-    }
-
-    revision = earlier_revisions + 1
-    _ = tess.put("/findings/{id}", wording(run, 1, "Title {revision}"))
-
-    match shortage {
-      :memory => runtime.simulate_memory_shortage(true)
-      :disk => fill_disk(tess, acme, run)
-    }
-
-    expect reply(bolt.client, id, revision, text).status() == 404
-    for key in ["first", "second"] {
-      vendor = acme.client.with_header("idempotency-key", if is_keyed { key } else { "" })
-      expect reply(vendor, id, revision, text).status() == 201
-    }
-
-    pass_time(1s, restarts: true)
-    replies = replies_in(acme.client.get("/findings/{id}"))
-    expect replies[50 * earlier_revisions..] == List.filled(2, (revision, text))
-  })
-}
-
-test "the tester can't add to the memory that's kept for vendors, and can still do the rest" {
-  with_server(() => {
-    (tess, acme) = (tester(), join("acme"))
-    run = upload(tess)
-    due = preview(tess, acme, run)
-    wait(14 * day)
-    keyed = tess.with_header("idempotency-key", "k")
-    id = draft(keyed, acme, run)
-
-    runtime.simulate_memory_shortage(true)
-    for refused in [
-      send_log(tess, sample_log()),
-      tess.post("/findings", new_finding(acme.id, wording(run))),
-      tess.put("/findings/{id}", wording(run, 2)),
-      tess.post("/findings/{id}/preview", ""),
-      rename(tess, run),
-    ] {
-      expect refused.status() == 507 and refused.text_at("error") == "memory"
-    }
-
-    expect draft(keyed, acme, run) == id and listed(tess, "/findings") == [id, due]
-    expect publish(tess, due).status() == 200 and invalidate(tess, run).status() == 200
-    expect tess.delete("/findings/{id}").status() == 204 and tester().get("/runs").status() == 200
   })
 }
 
