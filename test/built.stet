@@ -1,4 +1,4 @@
-// Starts the built server for a script, signs in to it, and writes the operations of its logs.
+// Starts and stops the built server for a script, signs in to it, and sends it requests.
 import exec
 import json { Json }
 import settings
@@ -29,6 +29,10 @@ pub fn start(memory: Str? = none) -> exec.Child {
   server
 }
 
+pub fn stop(server: exec.Child) {
+  if exec.stop(server, :term, 10s) is not :exited(0) { panic("the server didn't stop cleanly") }
+}
+
 fn enter(path: Url, login: Login) -> Account {
   url = settings.url("URL") else panic("URL isn't set")
   var api = web.Client { site: web.site(url), timeout: 120s }
@@ -45,18 +49,40 @@ pub fn log_in(name: Str) -> Account {
   enter("/login", Login { name, password: "another password" })
 }
 
-pub const write_skew = `
-  {"database": "ExampleDB", "transactions": [
-    {"id": "A", "outcome": "committed", "operations": [
-      {"type": "read", "list": "x", "values": []}, {"type": "append", "list": "y", "value": 1}]},
-    {"id": "B", "outcome": "committed", "operations": [
-      {"type": "read", "list": "y", "values": []}, {"type": "append", "list": "x", "value": 1}]}]}
-  `
-
-pub fn append(list: Str, value: Int) -> Text {
-  json.object().put("type", "append").put("list", list).put("value", value).finish()
+// Returns the response, whatever its status. `key` is an idempotency key.
+pub fn send(api: web.Client, method: Str, path: Url, body: Str, key: Str? = none) -> web.Response {
+  headers: List<(Str, Str)> = if key is some(sent) { [("idempotency-key", sent)] } else { [] }
+  request = web.Request { method, headers, body: :bytes("application/json", body.bytes) }
+  :response(response) = api.send(path, request) else panic("a request got no response")
+  response
 }
 
-pub fn read_of(list: Str, values: List<Int>) -> Text {
-  json.object().put("type", "read").put("list", list).put("values", values).finish()
+pub fn post(api: web.Client, path: Url, body: Str, key: Str? = none) -> web.Response {
+  send(api, "POST", path, body, key)
+}
+
+data Identified is Json { id: Text }
+
+// The id of the run or the finding that a request made or changed.
+pub fn id_in(response: web.Response) -> Text {
+  if response.status >= 300 { panic("a request got {response.status}") }
+  response.parse_json<Identified>().id
+}
+
+// What the tester writes for a finding on the run's first example.
+pub fn wording(run: Str, title: Str = "Skew", summary: Str = "Skew") -> json.Writer {
+  json.object().put("title", title).put("summary", summary).put("run", run).put("example", 1)
+}
+
+// Drafts a finding, and opens its preview. Returns its id.
+pub fn open_preview(tess: web.Client, vendor: Account, words: json.Writer) -> Text {
+  id = id_in(post(tess, "/findings", words.put("vendor", vendor.id).finish()))
+  _ = tess.post("/findings/{id}/preview", :empty)
+  id
+}
+
+// Returns the response's status.
+pub fn reply(vendor: Account, id: Str, revision: Int, text: Str, key: Str? = none) -> Int {
+  body = json.object().put("revision", revision).put("text", text).finish()
+  post(vendor.api, "/findings/{id}/replies", body, key).status
 }

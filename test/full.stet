@@ -1,11 +1,9 @@
 // Fills the built server's memory in one way after another, and checks each time that a vendor can
 // still log in and answer a preview.
 import exec
-import json { Json }
 import web
-import ./built { Account, write_skew }
-
-data Identified is Json { id: Text }
+import ./built { Account, id_in, open_preview, post, reply, send, wording }
+import ./logs { write_skew }
 
 const memory = "250M"
 const longest = "a".repeat(20_000)
@@ -13,38 +11,16 @@ const longest = "a".repeat(20_000)
 // The last two take the most room in a request, and in the store.
 const texts: List<Text> = ["No.", longest, "a" + "\u{1}".repeat(19_999), "😀".repeat(20_000)]
 
-fn post(api: web.Client, path: Url, body: Str, key: Str? = none) -> web.Response {
-  send(api, "POST", path, body, key)
-}
-
-fn send(api: web.Client, method: Str, path: Url, body: Str, key: Str? = none) -> web.Response {
-  headers: List<(Str, Str)> = if key is some(sent) { [("idempotency-key", sent)] } else { [] }
-  request = web.Request { method, headers, body: :bytes("application/json", body.bytes) }
-  :response(response) = api.send(path, request) else panic("a request got no response")
-  response
-}
-
 // The tester, and the run that her findings cite.
 data Desk { api: web.Client, run: Text }
 
-fn Desk.wording(self, summary: Str) -> json.Writer {
-  json.object().put("title", "Skew").put("summary", summary).put("run", @run).put("example", 1)
-}
-
 fn Desk.draft(self, vendor: Account, summary: Str) -> web.Response {
-  post(@api, "/findings", @wording(summary).put("vendor", vendor.id).finish())
-}
-
-// Returns the finding's id.
-fn Desk.open_preview(self, vendor: Account) -> Text {
-  id = @draft(vendor, "Skew").parse_json<Identified>().id
-  _ = @api.post("/findings/{id}/preview", :empty)
-  id
+  post(@api, "/findings", wording(@run, summary: summary).put("vendor", vendor.id).finish())
 }
 
 // Gives that finding a longer summary.
 fn Desk.lengthen(self, id: Str) -> web.Response {
-  send(@api, "PUT", "/findings/{id}", @wording("a".repeat(3000)).finish())
+  send(@api, "PUT", "/findings/{id}", wording(@run, summary: "a".repeat(3000)).finish())
 }
 
 // Sends requests until one finds no room. Each is given its number.
@@ -58,13 +34,8 @@ fn until_full(write: fn(Int) -> web.Response) {
   panic("the store never filled up")
 }
 
-fn reply(vendor: Account, id: Str, text: Str, key: Str? = none) -> Int {
-  body = json.object().put("revision", 1).put("text", text).finish()
-  post(vendor.api, "/findings/{id}/replies", body, key).status
-}
-
 fn answer_twice(vendor: Account, id: Str, text: Str) {
-  statuses = [reply(vendor, id, text), reply(vendor, id, text, "key-{id}")]
+  statuses = [reply(vendor, id, 1, text), reply(vendor, id, 1, text, "key-{id}")]
   if statuses != [201, 201] { panic("two replies got {statuses[0]} and {statuses[1]}") }
 }
 
@@ -91,10 +62,13 @@ fn main() {
   var server = built.start(memory)
   (tess, acme, bolt) = (built.tester_client(), built.join("acme"), built.join("bolt"))
   _ = built.join("stranger")
-  run = post(tess, "/runs", write_skew).parse_json<Identified>().id
+  run = id_in(post(tess, "/runs", write_skew))
+  var previews = Previews {
+    open: List.filled_by(7 * texts.size, _ => open_preview(tess, acme, wording(run))),
+  }
+
+  others = List.filled_by(2000, _ => open_preview(tess, bolt, wording(run)))
   desk = Desk { api: tess, run }
-  var previews = Previews { open: List.filled_by(7 * texts.size, _ => desk.open_preview(acme)) }
-  others = List.filled_by(2000, _ => desk.open_preview(bolt))
 
   // A small write may still find room after a large one hasn't.
   until_full(_ => desk.draft(acme, longest))
@@ -119,8 +93,8 @@ fn main() {
   previews.answer_some()
   for id, text in previews.answered {
     expect_two_replies(acme, id, text)
-    if reply(bolt, id, longest) != 404 { panic("another vendor's reply didn't get 404") }
+    if reply(bolt, id, 1, longest) != 404 { panic("another vendor's reply didn't get 404") }
   }
 
-  if exec.stop(server, :term, 10s) is not :exited(0) { panic("the server didn't stop cleanly") }
+  built.stop(server)
 }

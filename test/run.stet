@@ -2,30 +2,26 @@
 import exec
 import json { Json }
 import web
-import ./built { append, read_of, start }
+import ./built { start }
+import ./logs { append, committed, read_of }
 
 data Run is Json { id: Text, database: Text, transaction_count: Int, example_count: Int }
 data Verdict is Json { passes: Bool }
 
 const largest_log = 32 << 20
 
-fn committed(id: Str, first: Str, second: Str) -> Text {
-  `{"id":` + json.quote(id) + `,"outcome":"committed","operations":[` + "{first},{second}]\}"
-}
-
 // A long serial history, and then one transaction that saw half of what the first one did.
 fn large_log() -> Text {
   var log = `{"database":"ExampleDB","transactions":[`, t = 0
-  log.add(committed("first", append("a", 1), append("b", 1)))
+  log.add(committed("first", [append("a", 1), append("b", 1)]))
   while log.size < largest_log - 1000 {
     list = "k{t / 40}"
-    log.add(
-      "," + committed("T{t}", read_of(list, List.filled_by(t % 40, i => i)), append(list, t % 40))
-    )
+    seen = read_of(list, List.filled_by(t % 40, i => i))
+    log.add("," + committed("T{t}", [seen, append(list, t % 40)]))
     t += 1
   }
 
-  log.add("," + committed("last", read_of("a", [1]), read_of("b", [])) + "]\}")
+  log.add("," + committed("last", [read_of("a", [1]), read_of("b", [])]) + "]\}")
   log.pad_end(largest_log)
 }
 
@@ -53,5 +49,5 @@ fn main() {
   if evidence.at("transactions").items().count() != 2 { panic("the example isn't short") }
   if not api.post_json<Verdict>("/check", evidence.json()).passes { panic("it doesn't pass") }
 
-  if exec.stop(server, :term, 10s) is not :exited(0) { panic("the server didn't stop cleanly") }
+  built.stop(server)
 }
