@@ -1,4 +1,5 @@
 // Anyone can have evidence checked, at `POST /check`.
+import json
 import server/scenarios { anonymous }
 import ../main { with_server }
 import ./steps { unknown_levels, write_skew }
@@ -47,5 +48,26 @@ test "evidence isn't checked at an unknown level" {
       refused = anonymous().post("/check?isolation={level}", write_skew)
       expect refused.status() == 400 and refused.text_at("field") == "isolation"
     }
+  })
+}
+
+// The write skew, with its two steps repeated until there are that many.
+fn with_steps(count: Size) -> Text {
+  (before_steps, _) = write_skew.cut_text(`"steps"`)
+  two = json.parse(write_skew).at("anomaly").at("steps").items().map(step => copy step.json())
+  steps = List.filled_by(count, position => two[position % 2])
+  before_steps + `"steps": [` + steps.join(",") + `]}}`
+}
+
+test "evidence has up to 2 MiB and 100 steps, and no id twice" {
+  with_server(() => {
+    expect anonymous().post("/check", write_skew.pad_end(2 << 20)).json_at("passes") == "true"
+    expect anonymous().post("/check", write_skew.pad_end((2 << 20) + 1)).status() == 413
+
+    same_ids = anonymous().post("/check", write_skew.replace(`"B"`, `"A"`))
+    expect same_ids.status() == 200 and same_ids.body == `{"passes":false,"flaw":"repeated_id"}`
+
+    expect anonymous().post("/check", with_steps(100)).status() == 200
+    expect anonymous().post("/check", with_steps(101)).status() == 400
   })
 }

@@ -1,4 +1,4 @@
-// The library's own searches, which call every route as every kind of caller.
+// The server as a whole. The library's own searches call every route as every kind of caller.
 import json
 import server/access_test { Customer }
 import server/request_search
@@ -73,4 +73,8 @@ fn set_up_with_publication(name: Str) -> Customer {
 test "no sequence of requests breaks a rule, panics or gets a 500" (seed: request_search.Seed) {
   set_time_limit(5m)
   request_search.run(with_server, seed, set_up_with_publication)
+}
+
+test "anyone can ask whether the server is up" {
+  with_server(() => { expect anonymous().get("/healthz").status() == 200 })
 }

@@ -1,4 +1,5 @@
 // Which examples a run gets. The search's own tests are in analysis.tests.
+import json
 import server/scenarios
 import ../main { with_server }
 import ../shorthand
@@ -23,5 +24,29 @@ test "identical examples don't crowd out others" {
       expect many_readers.int_at("anomaly_count") == 11
         and many_readers.int_at("example_count") == 10
     }
+  })
+}
+
+test "a read that's in two examples shows each just its own values, however long it is" {
+  size = each(3, 100, 101, 150)
+  values = List.filled_by(size, position => "{position + 1}")
+  appends = values.map(value => "x+{value}").join(" ")
+  log = shorthand.log(["{appends} y+1", "failed x+999", "x={values.join(",")},999 y="])
+  with_server(() => {
+    tess = tester()
+    run = send_log(tess, log)
+    expect run.int_at("anomaly_count") == 2
+    examples = json.parse(examples_of(tess, run).body)
+    shown = examples.at("examples").items().map(example => {
+      reader = example
+          .at("evidence")
+          .at("transactions")
+          .items()
+          .first_where(it => it.at("id").text() == "T2")
+        else panic("the reader is in both")
+      "{example.at("kind").text()} {reader.at("operations").item(0).at("values").json()}"
+    })
+
+    expect shown == ["read_skew [1]", "aborted_read [999]"]
   })
 }

@@ -4,8 +4,8 @@ import server/scenarios { anonymous, day, power_loss, start, wait }
 import ../main { with_server }
 import ../shorthand
 import ./steps {
-  draft, expect_conflict, join, listed, new_finding, preview, publish, reply, send_password, tester,
-  upload, wording,
+  draft, expect_bad_field, expect_conflict, join, listed, new_finding, preview, publish, reply,
+  send_password, tester, upload, wording,
 }
 
 with scenarios
@@ -44,6 +44,23 @@ test "a finding needs a vendor, and evidence that the service found" {
     ] {
       refused = tess.post("/findings", body)
       expect refused.status() == 400 and refused.text_at("field") == field
+    }
+  })
+}
+
+test "a title has up to 200 characters and a summary up to 20,000, and neither is blank" {
+  with_server(() => {
+    (tess, acme) = (tester(), join("acme"))
+    (run, title, summary) = (upload(tess), "é".repeat(200), "é".repeat(20_000))
+    longest = new_finding(acme.id, wording(run, 1, title, summary))
+    expect tess.post("/findings", longest).status() == 201
+    for (words, field) in [
+      (wording(run, 1, title + "é", summary), "title"),
+      (wording(run, 1, "   ", summary), "title"),
+      (wording(run, 1, title, summary + "é"), "summary"),
+      (wording(run, 1, title, "   "), "summary"),
+    ] {
+      expect_bad_field(tess.post("/findings", new_finding(acme.id, words)), field)
     }
   })
 }

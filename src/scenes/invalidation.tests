@@ -3,8 +3,8 @@ import tasks
 import server/scenarios { anonymous, day, power_loss, start, wait }
 import ../main { with_server }
 import ./steps {
-  draft, expect_conflict, invalidate, join, listed, new_finding, other_log, preview, publish, reply,
-  sample_log, send_log, tester, upload, wording,
+  draft, expect_bad_field, expect_conflict, invalidate, join, listed, new_finding, other_log,
+  preview, publish, reply, sample_log, send_log, tester, upload, wording,
 }
 
 with scenarios
@@ -30,6 +30,15 @@ test "invalidating a run retracts what was published from it, and nothing else" 
     expect retracted.text_at("invalidation.reason") == "The client retried its writes."
     expect retracted.int_at("replies.size") == 1
     expect anonymous().get("/publications").text_at("items.2.status") == "retracted"
+  })
+}
+
+test "a reason can't be blank, or have over 20,000 characters" {
+  with_server(() => {
+    tess = tester()
+    run = upload(tess)
+    expect_bad_field(invalidate(tess, run, "é".repeat(20_001)), "reason")
+    expect_bad_field(invalidate(tess, run, "   "), "reason")
   })
 }
 

@@ -2,7 +2,9 @@
 import server/scenarios { anonymous, day, wait }
 import ../main { with_server }
 import ../shorthand
-import ./steps { draft, join, listed_in_pages, preview, publish, send_log, tester, upload }
+import ./steps {
+  draft, expect_bad_field, join, listed_in_pages, preview, publish, send_log, tester, upload,
+}
 
 with scenarios
 
@@ -14,6 +16,20 @@ test "runs are listed in pages, newest first" {
     expect first.text_at("items.0.database") == "c" and first.int_at("items.size") == 2
     rest = tess.get("/runs?from={first.text_at("next")}")
     expect rest.text_at("items.0.database") == "a" and rest.json_at("next") == "null"
+  })
+}
+
+test "a page has 50 items unless it asks for 1 to 200, and a list ignores other parameters" {
+  with_server(() => {
+    tess = tester()
+    for _ in 0..51 { _ = upload(tess, shorthand.log(["x= y+1", "y= x+1"])) }
+    first = tess.get("/runs")
+    expect first.int_at("items.size") == 50
+    rest = tess.get("/runs?from={first.text_at("next")}")
+    expect rest.int_at("items.size") == 1 and rest.json_at("next") == "null"
+
+    for limit in [0, 201] { expect_bad_field(tess.get("/runs?limit={limit}"), "limit") }
+    expect tess.get("/runs?x=1").body == first.body
   })
 }
 

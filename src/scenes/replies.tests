@@ -3,8 +3,8 @@ import tasks
 import server/scenarios { anonymous, day, wait }
 import ../main { with_server }
 import ./steps {
-  draft, expect_conflict, fill_revision, join, preview, publish, replies_in, reply, tester, upload,
-  wording,
+  draft, expect_bad_field, expect_conflict, fill_revision, join, preview, publish, replies_in,
+  reply, tester, upload, wording,
 }
 
 with scenarios
@@ -20,6 +20,15 @@ test "only its own vendor replies to a finding, once its preview is open" {
     expect reply(tess, id).status() == 403
     expect reply(acme.client, id).status() == 201
     expect tess.get("/findings/{id}").int_at("replies.size") == 1
+  })
+}
+
+test "a reply can't be blank, or have over 20,000 characters" {
+  with_server(() => {
+    (tess, acme) = (tester(), join("acme"))
+    id = preview(tess, acme, upload(tess))
+    expect_bad_field(reply(acme.client, id, 1, "é".repeat(20_001)), "text")
+    expect_bad_field(reply(acme.client, id, 1, "   "), "text")
   })
 }
 

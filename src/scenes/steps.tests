@@ -90,10 +90,15 @@ pub const write_skew = `
 
 // ## Findings
 
-pub fn wording(run: Str, example: Int = 1, title: Str = "Write skew") -> Text {
+pub fn wording(
+  run: Str,
+  example: Int = 1,
+  title: Str = "Write skew",
+  summary: Str = "It isn't serializable.",
+) -> Text {
   json.object()
     .put("title", title)
-    .put("summary", "It isn't serializable.")
+    .put("summary", summary)
     .put("run", run)
     .put("example", example)
     .finish()

@@ -1,10 +1,11 @@
 // Uploading a log, and reading its run back.
 import codec
+import json
 import sha256
 import server/scenarios { anonymous, power_loss, start }
 import ../main { with_server }
 import ../shorthand
-import ./steps { join, send_log, tester, upload }
+import ./steps { examples_of, expect_bad_field, invalidate, join, send_log, tester, upload }
 
 with scenarios
 
@@ -42,6 +43,39 @@ test "a log that can't be reasoned about is refused, with the place of the mista
   })
 }
 
+test "a transaction's id and a list's name each have 1 to 200 bytes" {
+  with_server(() => {
+    (tess, log, longest) = (tester(), shorthand.log(["x+1"]), "é".repeat(100))
+    (id, list) = (`"T0"`, `"x"`)
+    both = log.replace(id, json.quote(longest)).replace(list, json.quote(longest))
+    expect send_log(tess, both).status() == 201
+    for wrong in [json.quote(longest + "a"), json.quote("")] {
+      expect_bad_field(send_log(tess, log.replace(id, wrong)), "transactions[0].id")
+      expect_bad_field(
+        send_log(tess, log.replace(list, wrong)),
+        "transactions[0].operations[0].list",
+      )
+    }
+  })
+}
+
+test "a value may be any 64-bit integer, and is shown exactly" {
+  with_server(() => {
+    tess = tester()
+    for value in ["9223372036854775807", "-9223372036854775808"] {
+      examples = examples_of(tess, send_log(tess, shorthand.log(["failed x+{value}", "x={value}"])))
+      expect examples.int_at("examples.size") == 1
+      expect examples.text_at("examples.0.kind") == "aborted_read"
+      expect examples.json_at("examples.0.evidence.transactions.0.operations.0.value") == value
+      expect examples.json_at("examples.0.evidence.transactions.1.operations.0.values")
+        == "[{value}]"
+    }
+
+    too_large = shorthand.log(["x+7"]).replace(`"value":7`, `"value":9223372036854775808`)
+    expect_bad_field(send_log(tess, too_large), "transactions[0].operations[0].value")
+  })
+}
+
 test "a value may be written as a float, if it's whole" {
   with_server(() => {
     log = shorthand.log(["failed x+7", "x=7"]).replace(`"value":7`, `"value":7.0`)
@@ -65,5 +99,13 @@ test "a run's log and examples outlast a power failure" {
     evidence = tess.get("/runs/{id}/examples").json_at("examples.0.evidence")
     expect not evidence.contains("T0")
     expect anonymous().post("/check", evidence).json_at("passes") == "true"
+  })
+}
+
+test "a run that doesn't exist gets 404" {
+  with_server(() => {
+    tess = tester()
+    for rest in ["", "/log", "/examples"] { expect tess.get("/runs/nope{rest}").status() == 404 }
+    expect invalidate(tess, "nope").status() == 404
   })
 }
