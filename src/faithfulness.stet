@@ -1,6 +1,6 @@
 // The terms and the lemma by which shrinking is proved to give a true excerpt. `appends` is always
 // those that the excerpt keeps.
-part of analysis
+part of shrinking
 
 spec fn has_appends(appends: [Append], transaction: Transaction, positions: [Int]) -> Bool {
   every o in positions {
@@ -27,12 +27,6 @@ spec fn is_true_to(long_reads: LongReads, transactions: [Transaction]) -> Bool {
     history.operation_at(transactions, place) is some(whole)
       and is_short_for(shown, whole)
       and keeps_values(shown, whole, appends)
-  }
-}
-
-spec fn are_borne_out(kept: [Evidence], transactions: [Transaction], isolation: Isolation) -> Bool {
-  (kept.is_empty() or has_anomaly(transactions, isolation)) and every evidence in kept {
-    is_excerpt(evidence.example.transactions, transactions) and forbids(isolation, evidence.kind())
   }
 }
 
