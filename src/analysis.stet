@@ -1,15 +1,11 @@
-// Turns a log into short pieces of evidence. The search only proposes, and the checker decides.
-import ./checker { Anomaly, Cycle, Evidence, Example, Kind, is_violation }
+// Runs the searches for anomalies in a log. They only propose, and the checker decides.
+import ./checker { Anomaly, Cycle, Evidence }
 import ./cycles
-import ./excerpts { is_excerpt }
+import ./examples { are_borne_out, has_no_repeat }
 import ./history { Transaction }
 import ./leads { Lead }
 import ./levels { Isolation, forbids }
-import ./shrinking { Shrinker }
 import ./timelines
-
-// There's a limit for each kind of anomaly, so that a common one can't hide the others.
-const examples_per_kind = 10
 
 pub data Analysis {
   evidence: List<Evidence>,  // cycles from the shortest up, and then aborted reads
@@ -18,30 +14,9 @@ pub data Analysis {
   leads: List<Lead>,
 }
 
-pub spec fn has_anomaly(transactions: [Transaction], isolation: Isolation) -> Bool {
-  any anomaly: Anomaly { is_violation(transactions, anomaly, isolation) }
-}
-
-spec fn are_borne_out(kept: [Evidence], transactions: [Transaction], isolation: Isolation) -> Bool {
-  (kept.is_empty() or has_anomaly(transactions, isolation)) and every evidence in kept {
-    is_excerpt(evidence.example.transactions, transactions) and forbids(isolation, evidence.kind())
-  }
-}
-
-pub spec fn has_no_repeat(evidence: [Evidence]) -> Bool {
-  every later in 0..evidence.size {
-    every earlier in 0..later { evidence[earlier].example != evidence[later].example }
-  }
-}
-
 // Finds what the level forbids. The transactions mustn't repeat an id or an append.
-pub fn analyze(transactions: [Transaction], isolation: Isolation = :serializable) -> Analysis {
-  claim every evidence in result.evidence {
-    is_excerpt(evidence.example.transactions, transactions) and forbids(isolation, evidence.kind())
-  }
-
-  claim has_no_repeat(result.evidence)
-  claim if not result.evidence.is_empty() { has_anomaly(transactions, isolation) }
+pub fn analyze(transactions: [Transaction], isolation: Isolation) -> Analysis {
+  claim are_borne_out(result.evidence, transactions, isolation) and has_no_repeat(result.evidence)
 
   survey = timelines.survey(transactions, isolation)
   tangles = cycles.tangles(survey.timelines, isolation)
@@ -66,7 +41,7 @@ pub fn analyze(transactions: [Transaction], isolation: Isolation = :serializable
   anomalies = found.map(cycle => Anomaly.cycle(cycle))
     + survey.aborted_reads.map(aborted => Anomaly.aborted_read(aborted))
   Analysis {
-    evidence: first_of_each_kind(transactions, anomalies, isolation),
+    evidence: examples.pick(transactions, anomalies, isolation),
     anomaly_count: cycles.group_count(survey.timelines, tangles)
       + survey.contradictions.size
       + survey.aborted_reads.size,
@@ -90,45 +65,4 @@ fn hidden_cycles(transactions: [Transaction], isolation: Isolation, known: [Cycl
   cycles.short_cycles(tangles) + survey.contradictions.filter(
     cycle => not cycle.steps.any(step => covered.has(step.before.transaction))
   )
-}
-
-// A repeat takes no place. Anomalies that differ in the log may shrink to the same example.
-fn first_of_each_kind(
-  transactions: [Transaction],
-  anomalies: [Anomaly],
-  isolation: Isolation,
-) -> List<Evidence> {
-  claim has_no_repeat(result) and are_borne_out(result, transactions, isolation)
-
-  var counts = Map<Kind, Int>(), kept = List<Evidence>(), shrinker = Shrinker(transactions)
-  for anomaly in anomalies {
-    edit count = counts.get_or_insert(checker.kind_of(transactions, anomaly), 0)
-    if count == examples_per_kind { continue }
-    example = shrinker.shrink(anomaly)
-    if kept.any(earlier => earlier.example == example) { continue }
-    count += 1
-    kept.push(confirm(transactions, anomaly, example, isolation))
-  }
-
-  kept
-}
-
-// An anomaly is checked against the whole log too, so that shrinking can't invent one.
-fn confirm(
-  transactions: [Transaction],
-  anomaly: Anomaly,
-  shrunk: Example,
-  isolation: Isolation,
-) -> Evidence {
-  claim result.example == shrunk and forbids(isolation, result.kind())
-  claim is_violation(transactions, anomaly, isolation)
-
-  kind = checker.kind_of(transactions, anomaly)
-  if checker.anomaly_flaw(transactions, anomaly) is not none or not forbids(isolation, kind) {
-    panic("the search is wrong")
-  }
-
-  evidence = checker.verify(shrunk) catch _ { panic("shrinking lost the anomaly") }
-  if evidence.kind() != kind { panic("shrinking changed the anomaly") }
-  evidence
 }

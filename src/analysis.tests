@@ -1,17 +1,19 @@
 import random
+import ./checker { Kind }
 import ./models { could_happen, holds_evidence }
 import ./shorthand { parse, parse_all }
 import ./sloppy { Lists, correct_history, mixed_history, sloppy_history }
 
 test "an example has only the operations and values that it needs" {
-  analysis = analyze(parse(["x+1 x+2 y+1", "z+1 x=1,2 z=1 y+2", "y=1 w+1 x+3", "x=1,2,3"]))
+  analysis =
+    analyze(parse(["x+1 x+2 y+1", "z+1 x=1,2 z=1 y+2", "y=1 w+1 x+3", "x=1,2,3"]), :serializable)
   [evidence] = analysis.evidence else panic("there's one anomaly")
   expect evidence.example.transactions.map(it => (it.id, it.operations))
     == [("T2", parse(["y= x+3"])[0].operations), ("T1", parse(["x= y+2"])[0].operations)]
 }
 
 test "a value that a read repeats many times is shown twice" {
-  evidence = analyze(parse(["x+1", "x=1,1,1,1"])).evidence[0]
+  evidence = analyze(parse(["x+1", "x=1,1,1,1"]), :serializable).evidence[0]
   expect evidence.example.transactions == parse(["x+1", "x=1,1"])
 }
 
@@ -19,19 +21,20 @@ test "a transaction with an unknown outcome is shown as that, wherever it is in 
   position = each(0, 250, 500)
   var texts = List.filled_by(500, t => "failed k{t}+1")
   texts.insert(position, "unknown x+1 z=7 y+1")
-  [evidence] = analyze(parse((texts + ["x=1 y="]).map(text => text[..]))).evidence
+  [evidence] = analyze(parse((texts + ["x=1 y="]).map(text => text[..])), :serializable).evidence
     else panic("there's one anomaly")
   expect Set.of(evidence.example.transactions.map(it => "{it.id} {it.outcome.name}"))
     == Set.of(["T{position} unknown", "T501 committed"])
 }
 
 test "many aborted reads don't crowd out a cycle" {
-  analysis = analyze(parse(List.filled(50, "z=1"[..]) + ["failed z+1", "x= y+1", "y= x+1"]))
+  analysis =
+    analyze(parse(List.filled(50, "z=1"[..]) + ["failed z+1", "x= y+1", "y= x+1"]), :serializable)
   expect analysis.anomaly_count == 51 and analysis.evidence.size == 11
   expect analysis.evidence[0].example.anomaly is :cycle(_)
 }
 
-test "an empty log has no anomalies" { expect analyze([]).anomaly_count == 0 }
+test "an empty log has no anomalies" { expect analyze([], :serializable).anomaly_count == 0 }
 
 // ## Levels
 
@@ -46,7 +49,7 @@ fn judge(text: Str, isolation: Isolation) -> (List<Kind>, Int) {
 test "write skew is only an anomaly at serializable" {
   (text, steps) = each(("x= y+1; y= x+1", 2), ("y= y+1; x= y= x+1; x= y=1", 3))
   expect judge(text, :serializable) == ([:write_skew], 1)
-  expect analyze(parse_all(text)).evidence[0].example.anomaly is :cycle(cycle)
+  expect analyze(parse_all(text), :serializable).evidence[0].example.anomaly is :cycle(cycle)
     and cycle.steps.size == steps
   for isolation in Isolation.all[..2] { expect judge(text, isolation) == ([], 0) }
 }
@@ -125,7 +128,7 @@ test "a group is no lead once the search finds a forbidden cycle that's wholly i
     each([("", true), ("x+1 x=", false), ("x=1,2; x+1; x+2; x=2", true), ("x=1; failed x+1", true)])
   var texts = shorthand.stale_chain(150)
   texts[149] += " {text}"
-  analysis = analyze(parse_all(texts.join(";")))
+  analysis = analyze(parse_all(texts.join(";")), :serializable)
   expect analysis.leads.size == if is_lead { 1 } else { 0 }
 }
 
@@ -178,7 +181,7 @@ fn is_part_of<T>(part: [T], whole: [T], matches: fn(T, T) -> Bool) -> Bool {
 
 // Returns whether the history had an anomaly.
 fn compare_with_model(transactions: [Transaction]) -> Bool {
-  analysis = analyze(transactions)
+  analysis = analyze(transactions, :serializable)
   expect analysis.evidence.is_empty() == is_serializable(transactions)
   expect analysis.evidence.is_empty() == (analysis.anomaly_count == 0)
   for evidence in analysis.evidence {

@@ -5,7 +5,8 @@ import ./shorthand { parse, parse_all }
 import ./sloppy { sloppy_history }
 
 fn explain(texts: [Str]) -> List<Text> {
-  [evidence] = analysis.analyze(parse(texts)).evidence else panic("there's one anomaly")
+  [evidence] =
+    analysis.analyze(parse(texts), :serializable).evidence else panic("there's one anomaly")
   sentences(evidence, :serializable)
 }
 
@@ -37,7 +38,7 @@ test "a weaker level has the same facts, and ends with the promise that they bre
     ("x+1 y+1; x=1 y=", "the missed append's commit before the snapshot"),
     ("x+1; y+1; x=1 y=; y=1 x=", "disagree about the order of the commits"),
   ])
-  evidence = analysis.analyze(parse_all(texts)).evidence[0]
+  evidence = analysis.analyze(parse_all(texts), :serializable).evidence[0]
   if not levels.forbids(isolation, evidence.kind()) { return }
 
   (lines, serial) = (sentences(evidence, isolation), sentences(evidence, :serializable))
@@ -131,7 +132,7 @@ fn Reader.check(self, lines: [Text]) -> Text {
 test "each sentence says which operations it means, and is true of them" {
   var rng = random.new(1), kinds = Set<Text>()
   for _ in 0..3000 {
-    for evidence in analysis.analyze(sloppy_history(edit rng)).evidence {
+    for evidence in analysis.analyze(sloppy_history(edit rng), :serializable).evidence {
       reader = Reader { transactions: evidence.example.transactions }
       kinds.add(reader.check(sentences(evidence, :serializable)))
     }

@@ -7,7 +7,8 @@ const opened = Moment.epoch()
 const today = opened + 336h
 
 fn content(example: Int) -> Content {
-  found = analysis.analyze(shorthand.parse(["x= y+1", "y= x+1", "failed z+1", "z=1"]))
+  found =
+    analysis.analyze(shorthand.parse(["x= y+1", "y= x+1", "failed z+1", "z=1"]), :serializable)
   Content { title: "A", summary: "B", run: "run", example, evidence: found.evidence[example - 1] }
 }
 

@@ -6,6 +6,7 @@ import sha256
 import server/http
 import ./analysis { Analysis }
 import ./checker { Evidence }
+import ./examples
 import ./excerpts
 import ./history { Transaction }
 import ./levels { Isolation, forbids }
@@ -52,7 +53,7 @@ pub type Upload {
   claim @database == @log.database and @transaction_count == @log.transactions.size
   claim every evidence in @found.evidence { @log.bears_out(evidence, @isolation) }
   claim every evidence in @found.evidence { forbids(@isolation, evidence.kind()) }
-  claim analysis.has_no_repeat(@found.evidence)
+  claim examples.has_no_repeat(@found.evidence)
 
 // `sent` is the same body as `bytes`.
 pub fn analyze(bytes: [u8], sent: http.Later<Log>, isolation: Isolation) -> Upload {
