@@ -8,3 +8,6 @@ limits src/main.stet
   may edit ($DATA or data) including $MORE_DATA
   // A change that called this would be left out of the proofs of `State.rules`.
   nobody may use saved_state.Tx.skip_proof
+  // So that a new route can't forget the memory that's kept for vendors.
+  only src/room may use saved_state.Database.write, members.log_in
+  only src/accounts may use saved_state.Database.change

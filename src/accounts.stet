@@ -7,7 +7,6 @@ import server/account { Password }
 import server/http { Anyone, NoLimit, Request, Response, SignedIn }
 import server/members
 import server/rules
-import server/saved_state { Draft }
 import server/verbs { Verbs }
 import ./room
 import ./state { database, tester_role }
@@ -58,15 +57,7 @@ fn log_in(_: Anyone<NoLimit>, request: Request) -> Response {
     fail error.with_field(error.bad_request(code: "bad_name"), "name")
   }
 
-  login = members.Login(name, account.password_in(request))
-  memory = room.measure()
-  members.log_in(request, login, database, (Draft { state, .. }, member) => {
-    if member.role < tester_role and not state.has_shown_findings_to(member.id) {
-      memory.check_spare()
-    }
-
-    member.to_response()
-  })
+  room.log_in(request, members.Login(name, account.password_in(request)))
 }
 
 fn log_out(caller: SignedIn<Text>, request: Request) -> Response {

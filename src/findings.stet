@@ -1,8 +1,6 @@
 // The routes for findings.
-import codec
 import format
 import json { Json }
-import sha256
 import server/http { Anyone, Created, Reply, Request, Response, SignedIn, Staff }
 import server/saved_state { Tx }
 import server/verbs { Verbs }
@@ -51,35 +49,29 @@ fn heading_after(state: State, tx: Tx, id: Str) -> Heading {
 data NewFinding is Json { vendor: Text, wording: format.Flat<Wording> }
 
 fn draft(tester: Staff<Text>, request: Request, new: NewFinding) -> Response {
-  memory = room.measure()
-  database.write(request, tester, (state, tx) => {
+  room.write(request, tester, (state, tx) => {
     id = state.draft(edit tx, new.vendor, new.wording.value)
-    memory.check_spare()
     Created(heading_after(state, tx, id)).respond()
   })
 }
 
 fn revise(tester: Staff<Text>, request: Request, id: Str, wording: Wording) -> Response {
-  memory = room.measure()
-  database.write(request, tester, (state, tx) => {
+  room.write(request, tester, (state, tx) => {
     state.revise(tx, id, wording)
-    memory.check_spare()
     http.json_of(200, heading_after(state, tx, id))
   })
 }
 
 fn discard(tester: Staff<Text>, request: Request, id: Str) -> Response {
-  database.write(request, tester, (state, tx) => {
+  room.write_even_if_short(request, tester, (state, tx) => {
     state.discard(tx, id)
     http.empty(204)
   })
 }
 
 fn open_preview(tester: Staff<Text>, request: Request, id: Str) -> Response {
-  memory = room.measure()
-  database.write(request, tester, (state, tx) => {
+  room.write(request, tester, (state, tx) => {
     state.open_preview(tx, id)
-    memory.check_spare()
     http.json_of(200, heading_after(state, tx, id))
   })
 }
@@ -94,19 +86,14 @@ fn reply(
   sent: http.Later<NewReply>,
 ) -> Response {
   new = sent.read()
-
-  // While memory is just short of full, the store gives 503 to a request with a large body. It only
-  // needs the body to tell a repeat from another request, and a digest does as well for that.
-  digest = codec.hex(sha256.sha256(body.bytes))
-  brief = if body.bytes.size > 32 << 10 { request.with_body(digest) } else { request }
-  database.write(brief, caller, (state, tx) => {
+  room.write_large_even_if_short(request, body, caller, (state, tx) => {
     state.reply(edit tx, id, new.revision, new.text)
     Created(heading_after(state, tx, id)).respond()
   })
 }
 
 fn publish(tester: Staff<Text>, request: Request, id: Str) -> Response {
-  database.write(request, tester, (state, tx) => {
+  room.write_even_if_short(request, tester, (state, tx) => {
     state.publish(tx, id)
     http.json_of(200, heading_after(state, tx, id))
   })

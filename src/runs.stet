@@ -67,10 +67,8 @@ fn upload(
   log: http.Later<uploads.Log>,
 ) -> Response {
   analyzed = request.compute(() => uploads.analyze(body.bytes, log, promised.isolation))
-  memory = room.measure()
-  database.write(request, tester, (state, tx) => {
+  room.write(request, tester, (state, tx) => {
     id = state.add_run(edit tx, analyzed)
-    memory.check_spare()
     Created(view(state, id, error.found(state.runs.get(id)))).respond()
   })
 }
@@ -119,10 +117,8 @@ fn list_examples(tester: Staff<Text>, request: Request, id: Str) -> Examples {
 data NewName is Json { database: Title }
 
 fn rename(tester: Staff<Text>, request: Request, id: Str, new: NewName) -> Response {
-  memory = room.measure()
-  database.write(request, tester, (state, tx) => {
+  room.write(request, tester, (state, tx) => {
     state.rename(tx, id, new.database)
-    memory.check_spare()
     http.json_of(200, view(state, id, error.found(state.runs.get(id))))
   })
 }
@@ -130,7 +126,7 @@ fn rename(tester: Staff<Text>, request: Request, id: Str, new: NewName) -> Respo
 data Grounds is Json { reason: Prose }
 
 fn invalidate(tester: Staff<Text>, request: Request, id: Str, grounds: Grounds) -> Response {
-  database.write(request, tester, (state, tx) => {
+  room.write_even_if_short(request, tester, (state, tx) => {
     tx.allow_when_full()  // A retraction can't wait for more space.
     state.invalidate(tx, id, grounds.reason)
     http.json_of(200, view(state, id, error.found(state.runs.get(id))))
