@@ -2,11 +2,14 @@
 part of state
 
 // What's true of a new store, and what every change keeps true.
-spec fn State.is_valid(self) -> Bool {
-  @has_no_early_reply() and @has_no_stray_rows() and @has_only_violations() and @has_current_names()
+spec fn State.is_consistent(self) -> Bool {
+  @has_no_early_reply()
+    and @has_no_orphan_rows()
+    and @has_only_violations()
+    and @has_current_names()
 }
 
-pub proof fn a_new_store_is_valid() { claim State {}.is_valid() }
+pub proof fn a_new_store_is_consistent() { claim State {}.is_consistent() }
 
 // No reply is waiting for a finding, or a revision, that its vendor has yet to be shown.
 spec fn State.has_no_early_reply(self) -> Bool {
@@ -20,7 +23,7 @@ spec fn State.has_no_early_reply(self) -> Bool {
 }
 
 // No piece of a log, and no example, is waiting for its run.
-spec fn State.has_no_stray_rows(self) -> Bool {
+spec fn State.has_no_orphan_rows(self) -> Bool {
   every key: (Text, Int) {
     if @runs.row(key.0) is none { @logs.row(key) is none and @examples.row(key) is none }
   }
@@ -86,11 +89,11 @@ spec fn State.gives_period_for_name(self, before: State, now: Moment) -> Bool {
 spec fn State.keeps_what_was_answered(self, before: State) -> Bool {
   every key: ReplyKey {
     if before.replies.row(key) is not none
-        and @findings.row(key.0) is some(now)
-        and now.revision == key.1 {
+        and @findings.row(key.0) is some(finding)
+        and finding.revision == key.1 {
       before.findings.row(key.0) is some(was)
         and was.revision == key.1
-        and was.content == now.content
+        and was.content == finding.content
     }
   }
 }
@@ -107,7 +110,7 @@ spec fn State.has_few_replies(self, id: Text) -> Bool {
 
 pub proof fn a_new_store_has_few_replies(id: Text) { claim State {}.has_few_replies(id) }
 
-// This isn't part of `is_valid`, since a finding in older data may have more.
+// This isn't part of `is_consistent`, since a finding in older data may have more.
 spec fn State.keeps_reports_small(self, before: State) -> Bool {
   every id: Text {
     if before.has_few_replies(id) { @has_few_replies(id) }
@@ -116,7 +119,7 @@ spec fn State.keeps_reports_small(self, before: State) -> Bool {
 
 // Older data may have a valid run beside an invalidated one of the same log. No change makes such a
 // pair, whether by invalidating only one of them or by adding the other.
-spec fn State.leaves_no_run_on_a_disowned_log(self, before: State) -> Bool {
+spec fn State.invalidates_whole_logs(self, before: State) -> Bool {
   every valid_id: Text {
     every bad_id: Text {
       if @runs.row(valid_id) is some(valid)

@@ -43,12 +43,12 @@ pub State is saved_state.Stored {
     // These are in invariants.stet, and never run. The `if` leaves out the tests that break a rule
     // on purpose.
     if not tx.skips_proof {
-      proved require if before.is_valid() { after.is_valid() }
-      proved require if before.is_valid() { after.keeps_what_was_answered(before) }
-      proved require if before.is_valid() { after.new_runs_match_their_logs(before) }
-      proved require if before.is_valid() { after.gives_period_for_level(before, tx.now) }
-      proved require if before.is_valid() { after.gives_period_for_name(before, tx.now) }
-      proved require after.leaves_no_run_on_a_disowned_log(before)
+      proved require if before.is_consistent() { after.is_consistent() }
+      proved require if before.is_consistent() { after.keeps_what_was_answered(before) }
+      proved require if before.is_consistent() { after.new_runs_match_their_logs(before) }
+      proved require if before.is_consistent() { after.gives_period_for_level(before, tx.now) }
+      proved require if before.is_consistent() { after.gives_period_for_name(before, tx.now) }
+      proved require after.invalidates_whole_logs(before)
       proved require after.keeps_reports_small(before)
     }
   }

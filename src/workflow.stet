@@ -1,7 +1,7 @@
 // The changes that can be made to findings, and to the runs that they cite.
 part of state
 
-spec fn State.has_disowned(self, log_sha256: Text) -> Bool {
+spec fn State.has_invalidated_log(self, log_sha256: Text) -> Bool {
   any id: Text {
     @runs.row(id) is some(run) and run.log_sha256 == log_sha256 and run.invalidation is not none
   }
@@ -14,15 +14,15 @@ fn State.runs_of(self, log_sha256: Str) -> List<Text> {
 
 // Returns the new run's id.
 pub fn State.add_run(edit self, edit tx: Tx, upload: Upload) -> Text {
-  claim succeeds == (tx.role >= 1 and not (old self).has_disowned(upload.sha256))
-  claim if succeeds and (old self).has_no_stray_rows() {
+  claim succeeds == (tx.role >= 1 and not (old self).has_invalidated_log(upload.sha256))
+  claim if succeeds and (old self).has_no_orphan_rows() {
     @has_pieces(result, upload.pieces) and @run_matches(result, upload.pieces, upload.log)
   }
 
   claim if succeeds { @runs.row(result)?.isolation == upload.isolation }
 
   if tx.role < tester_role { fail error.forbidden() }
-  for earlier_id in @runs_of(upload.sha256) { @check_run(earlier_id) }
+  for earlier_id in @runs_of(upload.sha256) { @refuse_if_invalidated(earlier_id) }
   id = tx.new_id()
   @runs.insert(id, Run {
     database: upload.database,
@@ -70,12 +70,12 @@ pub data Wording is Json { title: Title, summary: Prose, run: Text, example: Int
 fn State.content_for(self, wording: Wording) -> Content {
   Wording { title, summary, run, example } = wording
   corrected_name = error.check_field("run", @runs.get(run), "isn't a run's id").corrected_name
-  @check_run(run)
+  @refuse_if_invalidated(run)
   evidence = error.check_field("example", @examples.get((run, example)), "isn't one of that run's")
   Content { title, summary, run, example, evidence, corrected_name }
 }
 
-fn State.check_run(self, id: Str) {
+fn State.refuse_if_invalidated(self, id: Str) {
   if not @is_valid_run(id) { fail conflict(:run_invalidated) }
 }
 
@@ -142,9 +142,9 @@ pub fn State.revise(edit self, tx: Tx, id: Str, wording: Wording) {
   // An edit never shows a finding to anyone new.
   claim if succeeds {
     old @findings.row(id) is some(was)
-      and @findings.row(id) is some(now)
-      and now.vendor == was.vendor
-      and if was.stage is :draft { now.stage is :draft } else { now.stage is :preview(_) }
+      and @findings.row(id) is some(finding)
+      and finding.vendor == was.vendor
+      and if was.stage is :draft { finding.stage is :draft } else { finding.stage is :preview(_) }
   }
 
   claim if succeeds { @findings.differs_only_at(old @findings, id) }
@@ -182,7 +182,7 @@ pub fn State.open_preview(edit self, tx: Tx, id: Str) {
 
   var finding = @finding_to_manage(tx, id)
   finding.open_preview(tx.now) catch refusal { fail conflict(refusal) }
-  @check_run(finding.content.run)
+  @refuse_if_invalidated(finding.content.run)
   @findings.put(id, finding)
 }
 
@@ -241,7 +241,7 @@ pub fn State.publish(edit self, tx: Tx, id: Str) {
   }
 
   var finding = @finding_to_manage(tx, id)
-  @check_run(finding.content.run)
+  @refuse_if_invalidated(finding.content.run)
   finding.publish(tx.now) catch refusal { fail conflict(refusal) }
   @findings.put(id, finding)
 }
@@ -276,9 +276,9 @@ pub fn State.rename(edit self, tx: Tx, run_id: Str, name: Title) {
   // The run has that name, and nothing else about it or any other run has changed.
   claim if succeeds {
     old @runs.row(run_id) is some(was)
-      and @runs.row(run_id) is some(now)
-      and (now.corrected_name else now.database) == name
-      and now == Run { ..was, corrected_name: now.corrected_name }
+      and @runs.row(run_id) is some(renamed)
+      and (renamed.corrected_name else renamed.database) == name
+      and renamed == Run { ..was, corrected_name: renamed.corrected_name }
       and @runs.differs_only_at(old @runs, run_id)
   }
 
@@ -286,20 +286,20 @@ pub fn State.rename(edit self, tx: Tx, run_id: Str, name: Title) {
     @logs.row(key) == old @logs.row(key) and @examples.row(key) == old @examples.row(key)
   }
 
-  claim if succeeds and old @runs.row(run_id) is some(was) and @runs.row(run_id) is some(now) {
+  claim if succeeds and old @runs.row(run_id) is some(was) and @runs.row(run_id) is some(renamed) {
     if name == (was.corrected_name else was.database) {
-      now == was and every id: Text { @findings.row(id) == old @findings.row(id) }
+      renamed == was and every id: Text { @findings.row(id) == old @findings.row(id) }
     } else {
       every id: Text {
         @findings.row(id)
-          == after_renaming(old @findings.row(id), run_id, now.corrected_name, tx.now)
+          == after_renaming(old @findings.row(id), run_id, renamed.corrected_name, tx.now)
       }
     }
   }
 
   if tx.role < tester_role { fail error.forbidden() }
   run = error.found(@runs.get(run_id))
-  @check_run(run_id)
+  @refuse_if_invalidated(run_id)
   if name == run.database_name() { return }
 
   corrected_name: Title? = if name == run.database { none } else { name }
@@ -317,8 +317,11 @@ pub fn State.rename(edit self, tx: Tx, run_id: Str, name: Title) {
 
     var finding = @findings.get(id) else panic("it's in the index")
     content = Content { ..finding.content, corrected_name }
+
+    // This is for the proof of `cites_evidence`, which applies to content whose name alone is new.
+    // No route saves a finding that fails it, but that proof starts from any stored rows at all.
     if @examples.get((run_id, content.example)) != some(content.evidence) {
-      panic("a finding's evidence is its run's")
+      panic("a stored finding's evidence isn't the example that it cites")
     }
 
     finding.revise(content, tx.now) catch _ { panic("it isn't published") }
@@ -328,7 +331,7 @@ pub fn State.rename(edit self, tx: Tx, run_id: Str, name: Title) {
 }
 
 // What becomes of a run when that log is invalidated. An earlier invalidation is kept.
-spec fn after_disowning(before: Run?, log_sha256: Text, invalidation: Invalidation) -> Run? {
+spec fn after_invalidating(before: Run?, log_sha256: Text, invalidation: Invalidation) -> Run? {
   run = try before
   if run.log_sha256 != log_sha256 or run.invalidation is not none { return run }
   Run { ..run, invalidation }
@@ -341,7 +344,7 @@ pub fn State.invalidate(edit self, tx: Tx, run_id: Str, take reason: Prose) {
   claim succeeds == (tx.role >= 1 and (old self).has_valid_run(run_id))
   claim if succeeds {
     old @runs.row(run_id) is some(named) and every id: Text {
-      @runs.row(id) == after_disowning(old @runs.row(id), named.log_sha256, Invalidation {
+      @runs.row(id) == after_invalidating(old @runs.row(id), named.log_sha256, Invalidation {
         reason: old reason,
         at: tx.now,
       })
@@ -350,14 +353,14 @@ pub fn State.invalidate(edit self, tx: Tx, run_id: Str, take reason: Prose) {
 
   if tx.role < tester_role { fail error.forbidden() }
   log_sha256 = error.found(@runs.get(run_id)).log_sha256
-  @check_run(run_id)
+  @refuse_if_invalidated(run_id)
   invalidation = Invalidation { reason, at: tx.now }
   ids = @runs_of(log_sha256)
   for done, id in ids {
     invariant every other: Text {
       @runs.row(other)
         == if ids[..done].has(other) {
-          after_disowning(old @runs.row(other), log_sha256, invalidation)
+          after_invalidating(old @runs.row(other), log_sha256, invalidation)
         } else {
           old @runs.row(other)
         }
