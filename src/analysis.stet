@@ -2,6 +2,7 @@
 import ./checker { Anomaly, Cycle, Evidence }
 import ./cycles
 import ./examples { are_borne_out, has_no_repeat }
+import ./groups
 import ./history { Transaction }
 import ./leads { Lead }
 import ./levels { Isolation, forbids }
@@ -30,23 +31,15 @@ pub fn analyze(transactions: [Transaction], isolation: Isolation) -> Analysis {
     }
   }
 
-  // It takes time to work out the groups, and there's no need if each tangle gave a cycle.
-  unexplained: List<List<Int>> = if short.size == tangles.size {
-    []
-  } else {
-    cycles.groups_without(survey.timelines, tangles, found)
-  }
-
+  tally = groups.tally(survey.timelines, tangles, short, found)
   found.sort_by(cycle => cycle.steps.size)
   anomalies = found.map(cycle => Anomaly.cycle(cycle))
     + survey.aborted_reads.map(aborted => Anomaly.aborted_read(aborted))
   Analysis {
     evidence: examples.pick(transactions, anomalies, isolation),
-    anomaly_count: cycles.group_count(survey.timelines, tangles)
-      + survey.contradictions.size
-      + survey.aborted_reads.size,
+    anomaly_count: tally.count + survey.contradictions.size + survey.aborted_reads.size,
     stray_value_count: survey.stray_value_count,
-    leads: leads.earliest(transactions, unexplained, survey.strays),
+    leads: leads.earliest(transactions, tally.unexplained, survey.strays),
   }
 }
 

@@ -8,8 +8,9 @@ import ./precedence { Point, point_of, source_of, target_of }
 import ./timelines { Event, EventKind, Timeline }
 
 // Points that each have to precede all the others, and the timelines of just their events.
+// groups.stet compares a tangle with a knot and a group.
 pub type Tangle {
-  isolation: Isolation,
+  pub readonly isolation: Isolation,
   timelines: List<Timeline> = [],
   spots: Map<Point, List<Spot>> = Map(),  // by where their steps begin
   event_count: Int = 0,
@@ -43,32 +44,7 @@ pub fn tangles(timelines: [Timeline], isolation: Isolation) -> List<Tangle> {
   found.values().sorted_by(tangle => tangle.spots.size)
 }
 
-// How many groups of transactions that all have to precede each other hold any of these tangles.
-// Below `serializable` one group may hold several.
-pub fn group_count(timelines: [Timeline], found: [Tangle]) -> Int {
-  if found.size < 2 or found[0].isolation is :serializable { return found.size }
-  groups = precedence.knots(timelines, :serializable)
-  Set.of(
-    found.map(tangle => groups.label(point_of(tangle.timelines[0].events[0], :serializable)))
-  ).size
-}
-
-// Those of the same groups that hold none of the `known` cycles. Each has the positions of its
-// transactions, in rising order.
-pub fn groups_without(timelines: [Timeline], found: [Tangle], known: [Cycle]) -> List<List<Int>> {
-  labels = precedence.knots(timelines, :serializable).by_transaction()
-  var wanted =
-    Set.of(found.map(tangle => labels.get(tangle.timelines[0].events[0].place.transaction)))
-  for cycle in known {
-    label = labels.get(cycle.steps[0].before.transaction)
-    if cycle.steps.all(step => labels.get(step.after.transaction) == label) {
-      _ = wanted.swap_remove(label)
-    }
-  }
-
-  members = labels.filter_map((t, label) => if wanted.has(label) { t } else { none })
-  members.sorted().group_by(t => labels.get(t)).values()
-}
+pub fn Tangle.some_transaction(self) -> Int { @timelines[0].events[0].place.transaction }
 
 pub fn Tangle.has_any(self, transactions: Set<Int>) -> Bool {
   @spots.any((point, _) => transactions.has(point.transaction))

@@ -56,9 +56,22 @@ pub fn Knots.label(self, point: Point) -> u32? {
   if @sizes.get(label) == 1 { none } else { label }
 }
 
-// The knot of each transaction whose commit is on a cycle.
-pub fn Knots.by_transaction(self) -> Map<Int, u32> {
-  Map.of_pairs(@nodes.filter_map((point, _) => (point.transaction, try @label(point.commit()))))
+// The same for a transaction's commit. One that's on no timeline is on no cycle either.
+pub fn Knots.label_of_commit(self, transaction: Int) -> u32? {
+  commit = Point { transaction }
+  if @nodes.has(commit) { @label(commit) } else { none }
+}
+
+// For each of those knots, the transactions whose commits are in it, in rising order.
+pub fn Knots.transactions_in(self, labels: Set<u32>) -> List<List<Int>> {
+  var members = Map<u32, List<Int>>()
+  for point, node in @nodes {
+    if point.operation is none and labels.has(@labels[node]) {
+      members.get_or_insert(@labels[node], []).push(point.transaction)
+    }
+  }
+
+  members.map((_, transactions) => transactions.sorted())
 }
 
 // A graph that has a path from one point to another if it has to precede it.

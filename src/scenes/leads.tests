@@ -64,10 +64,10 @@ test "a group that only lost its example to the limit of 10 isn't a lead" {
 }
 
 // Transactions that all have to precede each other, and the levels at which they're a lead.
-data Knot { texts: List<Text>, lead_at: List<Text> }
+data Group { texts: List<Text>, lead_at: List<Text> }
 
 // Its lists' names begin with `k`.
-fn draw_knot(edit rng: random.Rng, k: Str) -> Knot {
+fn draw_group(edit rng: random.Rng, k: Str) -> Group {
   size = 101 + rng.below(5)
   var ring = List.filled_by(size, t => "{k}{t}+1 {k}{(t + 1) % size}=1")
   (texts, lead_at): (List<Text>, [Str]) = match rng.below(7) {
@@ -91,27 +91,27 @@ fn draw_knot(edit rng: random.Rng, k: Str) -> Knot {
     else => (ring, level_names)
   }
 
-  Knot { texts, lead_at: lead_at.map(level => copy level) }
+  Group { texts, lead_at: lead_at.map(level => copy level) }
 }
 
 test "whatever a log holds, and in any order, its leads are just what has no example to show it" {
   set_time_limit(120s)
   var rng = random.new(each(1..=6))
-  knots = List.filled_by(1 + rng.below(24), k => draw_knot(edit rng, "k{k}_"))
+  drawn = List.filled_by(1 + rng.below(24), k => draw_group(edit rng, "k{k}_"))
 
-  // Each transaction, and its knot. Some that are in none read a knot's list, and have stray
+  // Each transaction, and its group. Some that are in none read a group's list, and have stray
   // values.
   var log = List<(Text, Int?)>()
-  for k, knot in knots {
-    for text in knot.texts { log.push((text, k)) }
+  for k, group in drawn {
+    for text in group.texts { log.push((text, k)) }
     log.push(("k{k}_0=1 s+{k}", none))
     log.push(("{["committed", "failed", "unknown"][rng.below(3)]} k{k}_1=1,{k + 2},99 s=-1", none))
   }
 
   rng.shuffle(edit log)
   var members = Map<Int, List<Int>>(), strays = List<Text>()
-  for t, (text, knot) in log {
-    if knot is some(k) { members.get_or_insert(k, []).push(t) }
+  for t, (text, group) in log {
+    if group is some(k) { members.get_or_insert(k, []).push(t) }
     if not text.starts_with("committed") { continue }
     for operation in shorthand.parse([text])[0].operations {
       :read(seen) = operation else continue
@@ -131,7 +131,7 @@ test "whatever a log holds, and in any order, its leads are just what has no exa
     tess = tester()
     for level in level_names {
       groups = members.filter_map((k, ids) => {
-        if not knots[k].lead_at.has(level) { return none }
+        if not drawn[k].lead_at.has(level) { return none }
         json.object()
           .put("type", "group")
           .put("transaction_count", ids.size)
