@@ -1,6 +1,8 @@
-// The checker decides whether an example shows that no serial order explains its transactions. It
-// looks at nothing but the example, and shares no reasoning with the search that proposes one.
-part kinds, soundness, weak_soundness
+// The checker decides whether an example shows that a database broke an isolation level. The
+// example has to have no flaw, and be of a kind that the level forbids. The checker looks at
+// nothing else, and shares no reasoning with the search that proposes one. soundness.stet proves
+// that it never accuses a database wrongly, at any level.
+part concurrent_soundness, kinds, serial_soundness, soundness
 
 import json { Json }
 import server/store

@@ -1,23 +1,8 @@
-// The proof that the checker never accuses a database of breaking a level that it kept.
+// The part of the checker's proof for `read_committed` and `snapshot`, where transactions overlap.
 part of checker
 
-// No database that keeps a level could have given an example that passes at that level. That covers
-// every order of commits, and so every guess at which of the unknown transactions took effect.
-pub proof fn no_database_gives_example(
-  example: Example,
-  isolation: Isolation,
-  order: [Int],
-  moments: [List<Int>],
-) {
-  require passes(example, isolation)
-
-  claim not explains_at(isolation, example.transactions, order, moments)
-
-  no_database_gives(example.transactions, example.anomaly, isolation, order, moments)
-}
-
-// The same goes for any history, such as a whole log, that has such an anomaly.
-pub proof fn no_database_gives(
+// No order of commits, with any moments between them, explains a history that has such an anomaly.
+proof fn no_moments_explain(
   transactions: [Transaction],
   anomaly: Anomaly,
   isolation: Isolation,
@@ -25,12 +10,11 @@ pub proof fn no_database_gives(
   moments: [List<Int>],
 ) {
   require history.appends_are_unique(transactions), is_violation(transactions, anomaly, isolation)
+  require isolation is not :serializable
 
   claim not explains_at(isolation, transactions, order, moments)
 
-  if isolation is :serializable {
-    no_order_explains(transactions, anomaly, order)
-  } else if explains_at(isolation, transactions, order, moments) {
+  if explains_at(isolation, transactions, order, moments) {
     match anomaly {
       :aborted_read(found) =>
         seen_append_was_visible(transactions, order, moments, found.append, found.read)
@@ -75,39 +59,6 @@ spec fn committed_part(
 
 spec fn own_part(transactions: [Transaction], list: [u8], reader: Place) -> [Int] {
   contents(transactions, [reader.transaction], list, 0, reader.operation)
-}
-
-// If a list has an append's value, the append ran earlier, when the list was just that long.
-proof fn value_has_source(
-  transactions: [Transaction],
-  order: [Int],
-  writer: Place,
-  now: Instant,
-  position: Int,
-) {
-  require history.appends_are_unique(transactions)
-  require every i in 0..order.size {
-    every j in 0..i { order[i] != order[j] }
-  }
-
-  claim if append_at(transactions, writer) is some(append)
-      and contents(transactions, order, append.list, now.turn, now.done).get(position)
-        == some(append.value) {
-    runs(order, writer)
-      and is_earlier(instant_of(order, writer), now)
-      and list_at(transactions, order, append.list, writer).size == position
-  }
-
-  if append_at(transactions, writer) is some(append)
-      and contents(transactions, order, append.list, now.turn, now.done).get(position)
-        == some(append.value) {
-    then = serial.source(transactions, order, append.list, now, position)
-    prove appended(transactions, order, append.list, then.turn, then.done) == some(append.value)
-    prove transactions[order[then.turn]].operations[then.done]
-      == transactions[writer.transaction].operations[writer.operation]
-    prove order[then.turn] == writer.transaction and then.done == writer.operation
-    prove instant_of(order, writer) == then
-  }
 }
 
 // A value is in a read's committed part or its own part, at the place where it was appended.
