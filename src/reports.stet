@@ -34,6 +34,8 @@ pub data Heading is Json {
   invalidation: Invalidation?,
 }
 
+// Among other things, no publication is shown as standing on an invalidated run, and nothing else
+// is shown as retracted.
 spec fn is_heading_of(shown: Heading, dossier: Dossier) -> Bool {
   Dossier { id, finding, run } = dossier
   shown.id == id
@@ -58,11 +60,6 @@ spec fn is_heading_of(shown: Heading, dossier: Dossier) -> Bool {
 
 pub fn heading(dossier: Dossier) -> Heading {
   claim is_heading_of(result, dossier)
-
-  // Nothing is shown as standing on an invalidated run, and nothing else as retracted.
-  claim if dossier.finding.stage is :published(_, _) {
-    result.status == if dossier.run.invalidation is none { :published } else { :retracted }
-  }
 
   Dossier { id, finding, run } = dossier
   (reply_by, published_at): (Moment?, Moment?) = match finding.stage {
