@@ -24,6 +24,7 @@ proof fn no_moments_explain(
         }
 
         if kind_of(transactions, anomaly) is :lost_update {
+          // This may have two misses in a row, which the other case leaves out.
           no_update_is_lost(transactions, order, moments, steps[0], steps[1])
         } else if steps.size > 1 {
           no_cycle_fits_order(transactions, isolation, order, moments, steps)

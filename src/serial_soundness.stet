@@ -55,6 +55,7 @@ proof fn value_was_appended(
       and list_at(transactions, order, append.list, writer).size == position
   }
 
+  // The read is the whole list at that instant, so the value is in the list.
   committed_read_is_right(transactions, order, reader)
   value_has_source(transactions, order, writer, instant_of(order, reader), position)
 }
