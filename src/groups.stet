@@ -18,15 +18,17 @@ import ./timelines { Timeline }
 // The groups that hold a tangle.
 pub data Tally {
   count: Int,
-  unexplained: List<List<Int>>,  // the transactions, in rising order, of each with no known cycle
+  unexplained: List<List<Int>> = [],  // the transactions, in order, of each with no known cycle
 }
 
 // `known` is every cycle that was found, and `own` is those that the tangles themselves gave.
 pub fn tally(timelines: [Timeline], tangles: [Tangle], own: [Cycle], known: [Cycle]) -> Tally {
-  // It takes time to work out the groups. There's no need if each has one tangle, and that a cycle.
-  has_one_each = tangles.size < 2 or tangles[0].isolation is :serializable
-  if has_one_each and own.size == tangles.size {
-    return Tally { count: tangles.size, unexplained: [] }
+  is_all_explained = own.size == tangles.size
+
+  // It takes time to work out the groups, and there's no need just to count them if no two tangles
+  // can share one.
+  if is_all_explained and (tangles.size < 2 or tangles[0].isolation is :serializable) {
+    return Tally { count: tangles.size }
   }
 
   groups = precedence.knots(timelines, :serializable)
@@ -35,6 +37,8 @@ pub fn tally(timelines: [Timeline], tangles: [Tangle], own: [Cycle], known: [Cyc
   }))
 
   count = labels.size
+  if is_all_explained { return Tally { count } }
+
   for cycle in known {
     label = groups.label_of_commit(cycle.steps[0].before.transaction) else continue
     if cycle.steps.all(step => groups.label_of_commit(step.after.transaction) == label) {
