@@ -30,47 +30,56 @@
     published from that log.
 
 ## Other rules that a user would notice
+### Accounts
 - There's one tester: whoever `TESTER_NAME` last named. An earlier one is shut out until she's named
   again, and then has her old password. The server won't start if that name is a vendor's, or if its
   account can't be made.
 - A vendor is an account, which anyone can make, and its name is published. Nothing verifies that
-  name, so a finding names its vendor by id.
-- A finding needs a vendor's account, and a vendor's password can't be reset.
-- A finding's vendor can't be changed, and once its preview opens it can't be withdrawn or deleted.
-  The tester can leave it unpublished.
-- A finding's id shows when it was drafted, and `revision` counts the changes to its draft too, including
-  each new name that its run is given.
-- Nothing is published automatically, and nobody is notified of a preview or a change. The tester
-  tells the vendor.
-- Replies are taken until publication, even after the 14 days. Those to earlier revisions are
-  published too, with their revision's number. The earlier revisions themselves aren't published or
-  kept, since they may say things that the tester has taken back.
-- A reply, a summary or a reason has up to 20,000 characters, a title or a database's name up to 200,
-  and a list's name or a transaction's id up to 200 bytes.
-- A retracted finding stays public, with its evidence, its replies and the reason. An unpublished one
-  on an invalidated run can go on with evidence from another run.
-- Older data may have a valid run beside an invalidated one of the same log. It can be cited and
-  published until the tester invalidates it, by its own id or that of another valid run of the log.
-  The earlier invalidation keeps its reason and time.
-- An invalidation saves its reason with each run of the log, and one change may write 64 MiB. So with
-  hundreds of uploads of one log, the longest reasons may be refused. A shorter one then works.
-- To publish under a corrected name what's already published, the tester drafts another finding.
-- A rename saves each of the run's drafts and previews again, within the same 64 MiB. So it gets 413, and
-  changes nothing, if the run has over about 800 of them with the longest summaries.
-- A run gets up to 10 examples of each kind: cycles from the shortest up, and then aborted reads. A
-  cycle of over 100 steps isn't one. Evidence is only a repeat if its JSON is the same, so one cycle
-  that's told from two starting points is two examples.
-- `anomaly_count` counts aborted reads, cycles that one list shows by itself, and groups of transactions
-  that all have to precede each other, including those that got no example. A group counts once, if it
-  holds a cycle that the level forbids. It may give several examples, so there can be more examples
-  than the count.
-- A lead's group includes the transactions that are only tied in by cycles that the level allows. A group
-  isn't a lead if any forbidden cycle was found wholly inside it, even one that's counted apart because one
-  list shows it.
+  name, so a finding names its vendor by id. A vendor's password can't be reset.
+
+### Runs
+- A log that differs in any byte is another log. Its level isn't part of it.
+- No level judges the order of a log, or of each client's transactions.
+- Examples are cycles from the shortest up, and then aborted reads. A repeat is counted, but takes no
+  place. It's only a repeat if its JSON is the same, so one cycle from two starting points is two examples.
+- `anomaly_count` counts aborted reads, cycles that one list shows by itself, and groups that hold a
+  forbidden cycle. A group counts once, though it may give several examples, or none. Stray values are
+  counted apart, in `stray_value_count`.
 - Below `serializable`, a read's own appends are set aside before it's compared with other reads. So
   where reads disagree, a weaker level may count them differently, and even get a higher count.
-- An aborted read is evidence, as a cycle is. A value that a committed read has and nothing appended
-  isn't, since evidence has to pass on its own. It's counted in `stray_value_count`, and may be a lead.
-- No level judges the order of a log, or of each client's transactions.
-- A query parameter with no name, as in `/check?=snapshot`, gets a 400 that has no `field`.
-- `POST /check` takes up to 2 MiB, and its answer is 200 whether or not the evidence passes.
+- Leads are the 10 groups that begin earliest in the log, and then the first 10 reads that have a stray
+  value, each with its first. A group includes the transactions that only allowed cycles tie in. It isn't
+  a lead if any forbidden cycle was found wholly inside it, even one that's counted apart or gave no
+  example.
+- A run from before there were levels is `serializable`, and one from before leads has no `leads` field.
+- Only a valid run can be renamed. That changes no other run, and the name that it has changes nothing.
+- Invalidating gives each valid run of the log the same reason and time. Older data may have a valid run
+  beside an invalidated one of the same log, and it can be used until the tester invalidates it too.
+- `POST /runs` and `/check` give 400 to an unknown level or any other query parameter, with its name, if
+  it has one, as `field`.
+- `/check` answers 200 whether or not the evidence passes. If it's sound but the level allows its kind,
+  its `flaw` is `allowed_kind`.
+
+### Findings
+- A finding's vendor can't be changed, and once its preview opens it can't be withdrawn or deleted.
+  The tester can leave it unpublished.
+- A finding's id shows when it was drafted, and `revision` counts the changes to its draft too. Citing
+  another run or example is a change, even if the evidence is the same.
+- Nothing is published automatically, and nobody is notified of a preview or a change.
+- Replies are taken until publication, even after the 14 days. Those to earlier revisions are published
+  too. The earlier revisions themselves aren't kept, since they may say what the tester has taken back.
+- A retracted finding stays public, with its evidence, its replies and the reason. An unpublished one
+  on an invalidated run can go on with evidence from another run.
+
+### Limits
+- A reply, a summary or a reason has up to 20,000 characters, and a title or a database's name up to 200.
+  None may be blank. A list's name or a transaction's id has 1 to 200 bytes. Evidence for `/check` has up
+  to 2 MiB and 100 steps.
+- One change may write 64 MiB, or it gets 413 and changes nothing. So a rename is refused if the run has
+  over about 800 drafts and previews with the longest summaries, and the longest reasons may be refused
+  for a log that has hundreds of runs.
+- Revisions have no limit, so many hundreds of filled ones could make a report too large to send. A
+  request for one may use 4 GiB, since older data may have 50 replies to every revision.
+- From 76% of the memory limit, the tester can't upload, draft, revise, preview or rename, and only she
+  and the vendors who have been shown a finding can log in. Very many invalidations or vendors' logins
+  can still take it past 77%.
